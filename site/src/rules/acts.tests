@@ -1,0 +1,63 @@
+import ./stage { Place, obstacle_radius, skater_radius }
+import ./turns { Turn, Way, Winding }
+
+const oak = Turn { tree: :oak, way: :clockwise }
+const birch = Turn { tree: :birch, way: :clockwise }
+const willow = Turn { tree: :willow, way: :clockwise }
+
+fn place(at: Point, turns: [Turn]) -> Place { Place { point: at, winding: Winding().after(turns) } }
+
+fn scene_after(act: Act, turns: [Turn]) -> Scene {
+  act.script().stage.scene_at(place(point(0, 0), turns))
+}
+
+test "the number and direction of her circles choose the season" {
+  expect scene_after(:year, []) == :spring
+  expect scene_after(:year, [oak]) == :summer
+  expect scene_after(:year, [oak, oak]) == :autumn
+  expect scene_after(:year, [oak.opposite()]) == :winter
+  expect scene_after(:year, [oak, oak, oak, oak, oak]) == :summer
+}
+
+test "each tree leads somewhere else, or nowhere" {
+  expect scene_after(:voyage, [willow]) == :reef
+  expect scene_after(:voyage, [birch]) == :clouds
+  expect scene_after(:voyage, [willow, birch]) == :reef
+}
+
+test "the order of the turns matters" {
+  expect scene_after(:crossing, [oak, birch]) == :clouds
+  expect scene_after(:crossing, [birch, oak]) == :moon
+}
+
+test "the opposite turn leads back from every scene" {
+  stage = each(Act.all).script().stage
+  for scene in Scene.all {
+    for trunk in stage.grove.trunks {
+      for way in Way.all {
+        turn = Turn { tree: trunk.tree, way }
+        expect stage.leads(stage.leads(scene, turn), turn.opposite()) == scene
+      }
+    }
+  }
+}
+
+test "an obstacle is solid in its own scene alone" {
+  stage = Act.year.script().stage
+  beehive = point(870, 290)
+  expect stage.solid_at(place(beehive, [oak])) is some(:obstacle(_))
+  expect stage.solid_at(place(beehive, [])) is none
+  expect stage.solid_at(place(beehive, [oak, oak])) is none
+}
+
+// Otherwise one could stop her just before she entered its scene.
+test "no obstacle reaches a seam" {
+  stage = each(Act.all).script().stage
+  clearance = F64(obstacle_radius + skater_radius) + 10.0
+  for obstacle in stage.obstacles {
+    for trunk in stage.grove.trunks {
+      offset = obstacle.spot.units() - trunk.foot.units()
+      expect offset.x.abs() > clearance or offset.y > clearance
+    }
+  }
+}

@@ -1,0 +1,89 @@
+// A set stage: which scene each list of turns leads to, and what stands in the way there.
+import ./grove { Grove, Trunk }
+import ./rink { Point }
+import ./scenes { Scene }
+import ./turns { Tree, Turn, Winding, wound }
+
+pub const skater_radius = 14
+pub const trunk_radius = 24
+pub const obstacle_radius = 32
+
+// Each clockwise turn round the tree leads to the next of these scenes, and the last leads to the
+// first.
+pub data Ring { tree: Tree, scenes: List<Scene> }
+
+pub data Obstacle { scene: Scene, spot: Point }
+
+pub data Stage { grove: Grove, opening: Scene, rings: List<Ring>, obstacles: List<Obstacle> }
+
+// A point doesn't say where she is until you know how she wound her way to it.
+pub data Place { point: Point, winding: Winding }
+
+pub type Solid = trunk(Trunk) | obstacle(Obstacle)
+
+// The scene that's one turn away. A tree leaves alone any scene that's on none of its rings.
+pub fn Stage.leads(self, from: Scene, turn: Turn) -> Scene {
+  for ring in @rings {
+    if ring.tree == turn.tree and ring.scenes.find(from) is some(at) {
+      step = if turn.way == :clockwise { 1 } else { -1 }
+      return ring.scenes[(at + step).floor_mod(ring.scenes.size)]
+    }
+  }
+
+  from
+}
+
+// The current scene is never stored. It's worked out from the turns whenever it's needed.
+pub fn Stage.scene_at(self, place: Place) -> Scene {
+  claim result == led_to(self, place.winding.turns)
+
+  var scene = @opening
+  for at, turn in place.winding.turns {
+    invariant scene == led_to(self, place.winding.turns[..at])
+
+    scene = @leads(scene, turn)
+  }
+
+  scene
+}
+
+pub spec fn led_to(stage: Stage, turns: [Turn]) -> Scene {
+  last = turns.last() else return stage.opening
+  stage.leads(led_to(stage, turns[..turns.size - 1]), last)
+}
+
+// Where a straight line ends, whether she skates it or looks along it.
+pub fn Stage.reach(self, from: Place, to: Point) -> Place {
+  claim result.point == to
+  claim result.winding.turns == wound(from.winding.turns, @grove.turns_between(from.point, to))
+
+  Place { point: to, winding: from.winding.after(@grove.turns_between(from.point, to)) }
+}
+
+// What she would be touching if she stood there.
+pub fn Stage.solid_at(self, place: Place) -> Solid? {
+  claim (result is none) == has_room(self, place)
+  claim if result is some(:obstacle(found)) { found.scene == @scene_at(place) }
+
+  if @grove.trunks.first_where(trunk => touches_trunk(place.point, trunk)) is some(trunk) {
+    return Solid.trunk(trunk)
+  }
+
+  scene = @scene_at(place)
+  Solid.obstacle(try @obstacles.first_where(it => it.scene == scene and touches(place.point, it)))
+}
+
+pub spec fn has_room(stage: Stage, place: Place) -> Bool {
+  (every trunk in stage.grove.trunks { not touches_trunk(place.point, trunk) })
+    and every obstacle in stage.obstacles {
+      if obstacle.scene == led_to(stage, place.winding.turns) { not touches(place.point, obstacle) }
+    }
+}
+
+fn touches_trunk(point: Point, trunk: Trunk) -> Bool {
+  point.is_within(skater_radius + trunk_radius, trunk.foot)
+}
+
+fn touches(point: Point, obstacle: Obstacle) -> Bool {
+  point.is_within(skater_radius + obstacle_radius, obstacle.spot)
+}
