@@ -26,11 +26,6 @@ pub fn point(x: F64, y: F64) -> Point {
 
 pub fn Point.units(self) -> Vector { vec2(F64(@x), F64(@y)) / F64(grains_per_unit) }
 
-pub fn Point.plus(self, offset: Vector) -> Point {
-  sum = @units() + offset
-  point(sum.x, sum.y)
-}
-
 pub fn Point.is_within(self, reach: Radius, other: Point) -> Bool {
   (across, down) = (@x - other.x, @y - other.y)
   limit = reach * grains_per_unit

@@ -54,10 +54,14 @@ pub spec fn led_to(stage: Stage, turns: [Turn]) -> Scene {
 
 // Where a straight line ends, whether she skates it or looks along it.
 pub fn Stage.reach(self, from: Place, to: Point) -> Place {
-  claim result.point == to
-  claim result.winding.turns == wound(from.winding.turns, @grove.turns_between(from.point, to))
+  claim result.point == to and is_straight_on(self, from, result)
 
   Place { point: to, winding: from.winding.after(@grove.turns_between(from.point, to)) }
+}
+
+// The second place has wound just the turns of the straight line from the first.
+pub spec fn is_straight_on(stage: Stage, from: Place, to: Place) -> Bool {
+  to.winding.turns == wound(from.winding.turns, stage.grove.turns_between(from.point, to.point))
 }
 
 // What she would be touching if she stood there.

@@ -1,0 +1,48 @@
+import random
+import ./acts { Act }
+import ./rink { Point, point }
+
+fn panes_from(act: Act, x: F64, y: F64) -> List<Pane> {
+  panes(act.script().stage, Place { point: point(x, y), winding: Winding() })
+}
+
+test "summer wipes across the backdrop as she rounds the oak" {
+  expect spans(panes_from(:year, 480, 400), :summer, 0.0) == []
+  expect spans(panes_from(:year, 380, 360), :summer, 0.0) == [Span { left: 480, right: 740 }]
+  expect spans(panes_from(:year, 380, 260), :summer, 0.0) == [Span { left: 480, right: 960 }]
+}
+
+test "winter shows on the oak's other side" {
+  seen = panes_from(:year, 580, 360)
+  expect spans(seen, :winter, 0.0) == [Span { left: 220, right: 480 }]
+  expect spans(seen, :spring, 0.0) == [Span { left: 0, right: 220 }, Span { left: 480, right: 960 }]
+  expect spans(seen, :spring, 400.0) == [Span { left: 0, right: 960 }]
+}
+
+fn expect_panes_match_skating(stage: Stage, place: Place) {
+  seen = panes(stage, place)
+  expect seen.sum(pane => pane.outline.area()).is_near(960.0 * 540.0, 0.01)
+
+  var rng = random.new(place.point.x)
+  for _ in 0..40 {
+    target = point(rng.float() * 959.0, rng.float() * 539.0)
+    (x, y) = (target.units().x, target.units().y)
+    met = stage.scene_at(stage.reach(place, target))
+    expect spans(seen, met, y).any(span => span.left - 1e-6 <= x <= span.right + 1e-6)
+  }
+}
+
+test "the panes cover the ice, and each shows what she'd meet there" (
+  act: Act,
+  eye: Point,
+  turns: List<Turn>,
+) {
+  stage = act.script().stage
+  place = Place { point: eye, winding: Winding().after(turns) }
+  if stage.solid_at(place) is none { expect_panes_match_skating(stage, place) }
+}
+
+test "that holds on a seam, and in line with two trunks" {
+  eye = each(point(480, 100), point(479.99, 100), point(250, 400), point(100, 220), point(20, 140))
+  expect_panes_match_skating(Act.finale.script().stage, Place { point: eye, winding: Winding() })
+}
