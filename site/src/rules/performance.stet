@@ -1,0 +1,113 @@
+// One go at an act, from her entrance to the last prop.
+import ./acts { Act, Script }
+import ./rink { Vector }
+import ./route { Route }
+import ./scenes { Scene }
+import ./skater { Impact, Skater }
+import ./stage { Place, Stage, has_room }
+import ./turns { Turn, wound }
+
+// She picks up a prop from this many units away.
+const arms_length = 42
+
+// A slower touch than this is only a brush.
+const least_bump_speed = 60.0
+
+// A bump leaves her wobbling for this long, and another doesn't count until she has steadied.
+const wobble_ticks = 80
+
+// Something that has just happened, for the prompter and the music box.
+pub type Cue = turned(Turn) | fetched(Scene) | bumped(Scene)
+
+pub type Performance {
+  pub readonly act: Act,
+  pub readonly script: Script,
+  pub readonly skater: Skater,
+  pub readonly route: Route,
+  // The scenes whose props she has fetched, in the order that she fetched them.
+  pub readonly basket: List<Scene> = [],
+  pub readonly bumps: Int = 0,
+  wobble: Int = 0,
+}
+  // She's never inside a trunk, or inside an obstacle of the scene that she's in.
+  claim has_room(@script.stage, @skater.place)
+  // Her winding, and so her scene, follows from the list of every turn that she has made.
+  claim @skater.place.winding.turns == wound([], @route.turns)
+  // Props are fetched in order, and none is skipped.
+  claim @basket.size <= @script.errands.size and @basket == @script.errands[..@basket.size]
+
+pub fn Performance.new(act: Act) -> Performance {
+  script = act.script()
+  newcomer = Skater(script.entrance)
+  if script.stage.solid_at(newcomer.place) is not none { panic("her entrance is blocked") }
+  Performance { act, script, skater: newcomer, route: Route(script.stage.opening, script.entrance) }
+}
+
+pub fn Performance.scene(self) -> Scene { @script.stage.scene_at(@skater.place) }
+
+// The scene whose prop she has to fetch next.
+pub fn Performance.errand(self) -> Scene? { @script.errands.get(@basket.size) }
+
+pub fn Performance.errands_left(self) -> List<Scene> { @script.errands[@basket.size..] }
+
+pub fn Performance.is_over(self) -> Bool { @errand() is none }
+
+// The scene's prop, if she's beside it and it's still on the ice.
+pub fn Performance.prop_at_hand(self) -> Scene? {
+  scene = @scene()
+  is_near = @skater.place.point.is_within(arms_length, scene.prop_spot())
+  if is_near and @errands_left().has(scene) { scene } else { none }
+}
+
+pub fn Performance.is_wobbling(self) -> Bool { @wobble > 0 }
+
+pub fn Performance.tick(edit self, steering: Vector) -> List<Cue> {
+  turn_count = @route.turns.size
+  impact = @skate(steering)
+  var cues = @route.turns[turn_count..].map(turn => Cue.turned(turn))
+  if @count_bump(impact) { cues.push(:bumped(@scene())) }
+  if @pick_up() { cues.push(:fetched(@scene())) }
+  cues
+}
+
+fn Performance.skate(edit self, steering: Vector) -> Impact? {
+  from = copy @skater.place
+  impact = @skater.glide(@script.stage, steering)
+  proof turns.winds_in_parts(
+    [],
+    @route.turns,
+    @script.stage.grove.turns_between(from.point, @skater.place.point),
+  )
+  record_step(edit @route, @script.stage, from, @skater.place)
+  impact
+}
+
+fn record_step(edit record: Route, stage: Stage, from: Place, to: Place) {
+  claim record.turns == old record.turns + stage.grove.turns_between(from.point, to.point)
+
+  for turn in stage.grove.turns_between(from.point, to.point) {
+    record.turn_into(stage.scene_at(to), turn, to.point)
+  }
+
+  record.skate_to(to.point)
+}
+
+fn Performance.count_bump(edit self, impact: Impact?) -> Bool {
+  @wobble = max(@wobble - 1, 0)
+  hit = impact else return false
+  if @is_wobbling() or hit.solid is :trunk(_) or hit.speed < least_bump_speed { return false }
+  @bumps += 1
+  @wobble = wobble_ticks
+  true
+}
+
+fn Performance.pick_up(edit self) -> Bool {
+  claim result == old (@errand() is some(scene) and @prop_at_hand() == scene)
+  claim @basket.size == old @basket.size + Int(result)
+
+  scene = @errand() else return false
+  if @prop_at_hand() != scene { return false }
+  @basket.push(scene)
+  @route.note_prop()
+  true
+}
