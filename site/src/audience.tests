@@ -1,0 +1,56 @@
+// What the page tests do and see, in terms of places on the ice.
+import test_tabs { BrowserTab, css, wait }
+
+pub const theater = css("#theater")
+
+pub fn drawn_y(y: F64) -> F64 { 300.0 + y * 0.62 }
+
+pub fn press_ice(tab: BrowserTab, x: F64, y: F64) {
+  tab.point_at(theater, x, drawn_y(y))
+  tab.pointer_down()
+}
+
+// Leads her to each place in turn, and lets her settle there.
+pub fn skate(tab: BrowserTab, path: [(F64, F64)]) {
+  for (x, y) in path {
+    press_ice(tab, x, y)
+    wait(3s)
+    tab.pointer_up()
+  }
+}
+
+pub fn open_theater() -> BrowserTab {
+  tab = test_tabs.open_tab("/")
+  tab.set_frame_rate(10)
+  tab
+}
+
+pub fn hold(tab: BrowserTab, key: Str, time: Duration) {
+  tab.key_down(key)
+  wait(time)
+  tab.key_up(key)
+}
+
+pub fn attribute(tab: BrowserTab, selector: Str, name: Str) -> Text {
+  tab.attribute(css(selector), name) else panic("{selector} has no {name}")
+}
+
+pub fn numbers_in(text: Str) -> List<F64> {
+  var spaced = ""
+  for c in text.chars {
+    spaced.push_char(if c.is_digit() or c is '.' | '-' { c } else { ' ' })
+  }
+
+  spaced.words().list().filter_map(word => word.to_float())
+}
+
+// Where she's drawn, turned back into a place on the ice.
+pub fn position(tab: BrowserTab) -> (F64, F64) {
+  drawn = numbers_in(attribute(tab, "#skater", "transform"))
+  (drawn[0], (drawn[1] - 300.0) / 0.62)
+}
+
+pub fn is_near(tab: BrowserTab, x: F64, y: F64, within: F64 = 3.0) -> Bool {
+  (actual_x, actual_y) = position(tab)
+  (actual_x - x).hypot(actual_y - y) < within
+}

@@ -1,0 +1,83 @@
+// What the player is asking for. She follows the keys while any are held, and otherwise skates to
+// where the stage was last pressed.
+import vectors { vec2 }
+import ../rules/rink { Vector }
+import ../rules/skater { Skater }
+
+// Once the pointer is let go, she stops steering when she's this close, or after this long.
+const near_enough = 12.0
+const patience: Duration = 4s
+
+// Keys are known by their place on the keyboard, which Shift and the layout don't change.
+var held_keys: List<Text> = []
+var held_pointer: Int? = none
+pub var target: Vector? = none
+
+table direction_of(code: Str) -> Vector? {
+  "ArrowLeft" or "KeyA"  => vec2(-1.0, 0.0)
+  "ArrowRight" or "KeyD" => vec2(1.0, 0.0)
+  "ArrowUp" or "KeyW"    => vec2(0.0, -1.0)
+  "ArrowDown" or "KeyS"  => vec2(0.0, 1.0)
+  else                   => none
+}
+
+pub fn press_key(event: KeyEvent) {
+  if direction_of(event.code) is none or event.ctrl or event.meta or event.alt { return }
+  event.prevent_default()
+  if not @held_keys.has(event.code) { @held_keys.push(event.code) }
+  drop_target()
+}
+
+pub fn release_key(event: KeyEvent) { @held_keys.retain(code => code != event.code) }
+
+pub fn press_pointer(id: Int, at: Vector) {
+  @held_pointer = id
+  @target = at
+}
+
+pub fn move_pointer(id: Int, at: Vector) {
+  if @held_pointer == id { @target = at }
+}
+
+pub fn release_pointer(id: Int) {
+  if @held_pointer == id { @held_pointer = none }
+}
+
+pub fn drop_target() {
+  @held_pointer = none
+  @target = none
+}
+
+pub fn release_all() {
+  @held_keys = []
+  drop_target()
+}
+
+pub fn steer(skater: Skater) -> Vector {
+  goal = @target else return along_keys()
+  if @held_pointer is none and (goal - skater.position()).length() < near_enough { drop_target() }
+  skater.steering_toward(goal)
+}
+
+fn along_keys() -> Vector {
+  var total: Vector = vec2(0.0, 0.0)
+  for direction in @held_keys.filter_map(code => direction_of(code)) { total += direction }
+  total
+}
+
+// A target may be somewhere that she can't get to, such as inside a trunk.
+task give_up {
+  run while @target is not none and @held_pointer is none
+  restart on @target
+
+  await sleep(patience)
+  drop_target()
+}
+
+// A key that's let go in another window is never reported.
+task release_on_blur {
+  loop {
+    await Window.wait_for(["blur"])
+    release_all()
+  }
+}

@@ -1,0 +1,67 @@
+import test_tabs { wait }
+import ../audience { drawn_y, hold, is_near, open_theater, position, press_ice, theater }
+
+with test_tabs
+
+test "the arrow keys and WASD steer her, and she coasts to a stop" {
+  (left, down) = each(("left", "down"), ("a", "s"))
+  tab = open_theater()
+  wait(200ms)
+  hold(tab, left, 300ms)
+  wait(3s)
+  expect is_near(tab, 201, 280, within: 6.0)
+  hold(tab, down, 300ms)
+  wait(3s)
+  expect is_near(tab, 201, 379, within: 8.0)
+}
+
+test "a key is let go even if Shift was pressed meanwhile" {
+  tab = open_theater()
+  tab.key_down("s")
+  tab.key_down("shift")
+  tab.key_up("s")
+  wait(3s)
+  expect position(tab).1 < 330.0
+}
+
+test "she follows a drag, and not a pointer that only hovers" {
+  tab = open_theater()
+  press_ice(tab, 300, 400)
+  tab.point_at(theater, 600, drawn_y(450))
+  wait(4s)
+  tab.pointer_up()
+  tab.point_at(theater, 100, drawn_y(100))
+  wait(2s)
+  expect is_near(tab, 600, 450)
+}
+
+test "a click sends her there, and a key takes over from it" {
+  tab = open_theater()
+  press_ice(tab, 400, 450)
+  tab.pointer_up()
+  wait(3s)
+  expect is_near(tab, 400, 450, within: 25.0)
+  press_ice(tab, 900, 500)
+  tab.pointer_up()
+  tab.press("left")
+  wait(3s)
+  expect position(tab).0 < 450.0
+}
+
+test "a touch that's interrupted stops steering her" {
+  tab = open_theater()
+  tab.finger_down(theater, 900, drawn_y(500))
+  tab.cancel_touch()
+  wait(3s)
+  expect position(tab).0 < 350.0
+}
+
+test "the newest finger steers, even after an older one lifts" {
+  tab = open_theater()
+  tab.finger_down(theater, 100, drawn_y(300))
+  tab.finger_down(theater, 300, drawn_y(450), finger: 2)
+  tab.finger_up()
+  tab.finger_move(theater, 500, drawn_y(450), finger: 2)
+  wait(4s)
+  expect is_near(tab, 500, 450)
+}

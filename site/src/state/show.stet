@@ -1,0 +1,34 @@
+// The performance that's on the stage, and the clock that runs it.
+import ../rules/acts { Act }
+import ../rules/performance { Performance }
+import ../rules/sight
+import ../rules/skater { tick_seconds }
+import ./controls
+
+// A hidden tab gets no frames, so a longer gap than this counts as this.
+const longest_frame_seconds = 0.1
+
+pub var now = Performance(Act.year)
+
+// A view that reads one of these is left alone until that part changes.
+pub live act = @now.act
+pub live script = @act.script()
+pub live place = @now.skater.place
+pub live scene = @now.scene()
+pub live panes = sight.panes(@script.stage, @place)
+
+task run_clock {
+  run while not @now.is_over()
+
+  var last_frame = await Window.next_frame(), seconds_due = 0.0
+  loop {
+    frame = await Window.next_frame()
+    seconds_due += min((frame - last_frame) / 1000.0, longest_frame_seconds)
+    last_frame = frame
+    while seconds_due >= tick_seconds and not @now.is_over() {
+      seconds_due -= tick_seconds
+      steering = controls.steer(@now.skater)
+      _ = @now.tick(steering)
+    }
+  }
+}

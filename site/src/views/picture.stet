@@ -1,0 +1,41 @@
+// Where things go in the picture. The backdrop hangs above the horizon, and the ice lies below it,
+// foreshortened. Nothing converges, so a seam stays exactly behind its upright trunk.
+import vectors { vec2 }
+import ../art/shapes { block }
+import ../rules/rink { Vector }
+import ../rules/scenes { Scene }
+import ../rules/sight { Pane, Span }
+
+pub const foreshortening = 0.62
+pub const horizon = 300.0
+pub const width: F64 = rink.width
+pub const height: F64 = horizon + rink.depth * foreshortening
+
+pub fn project(on_ice: Vector) -> Vector { vec2(on_ice.x, horizon + on_ice.y * foreshortening) }
+
+pub fn unproject(drawn: Vector) -> Vector { vec2(drawn.x, (drawn.y - horizon) / foreshortening) }
+
+fn coordinates(on_ice: Vector) -> Text {
+  drawn = project(on_ice)
+  "{drawn.x.round_to(1)} {drawn.y.round_to(1)}"
+}
+
+// The transform that stands a cutout on the ice.
+pub fn standing_at(on_ice: Vector) -> Text { "translate({coordinates(on_ice)})" }
+
+pub fn line_through(on_ice: [Vector]) -> Text {
+  if on_ice.is_empty() { "" } else { "M" + on_ice.map(coordinates).join("L") }
+}
+
+// Bands that run down from the top of the picture.
+pub fn columns(spans: [Span], bottom: F64 = height) -> Text {
+  spans.map(span => block(span.left, 0, span.right - span.left, bottom)).join("")
+}
+
+// The outline of all the ice and backdrop on which a scene shows.
+pub fn window(panes: [Pane], scene: Scene) -> Text {
+  ice = panes
+    .filter(pane => pane.scene == scene)
+    .map(pane => line_through(pane.outline.corners) + "Z")
+  ice.join("") + columns(sight.spans(panes, scene, 0.0), bottom: horizon)
+}

@@ -1,0 +1,34 @@
+// The toy theater, which is one SVG.
+import vectors { vec2 }
+import ../rules/rink { Vector }
+import ../state/controls
+import ../state/show
+import ./cast
+import ./picture
+import ./scenery
+
+// The theater's front reaches this far beyond the picture.
+const side = 50.0
+const top = 70.0
+const bottom = 65.0
+const full_width: F64 = picture.width + 2.0 * side
+
+fn on_ice(event: PointerEvent) -> Vector {
+  picture.unproject(vec2(event.x, event.y) * (full_width / event.width) - vec2(side, top))
+}
+
+pub view Theater() {
+  <svg
+    id="theater"
+    viewBox="{-side} {-top} {full_width} {top + picture.height + bottom}"
+    role="img"
+    aria-label="A paper skater {show.scene.whereabouts}"
+    on.pointerdown={if event.button == 0 { controls.press_pointer(event.id, on_ice(event)) }}
+    on.pointermove={controls.move_pointer(event.id, on_ice(event))}
+    on.pointerup={controls.release_pointer(event.id)}
+    on.pointercancel={controls.drop_target()}
+  >
+    <scenery.Sheets/>
+    <cast.Cast/>
+  </svg>
+}
