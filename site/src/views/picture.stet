@@ -1,13 +1,12 @@
 // Where things go in the picture. The backdrop hangs above the horizon, and the ice lies below it,
 // foreshortened. Nothing converges, so a seam stays exactly behind its upright trunk.
 import vectors { vec2 }
-import ../art/shapes { block }
+import ../art/shapes { block, horizon }
 import ../rules/rink { Vector }
 import ../rules/scenes { Scene }
 import ../rules/sight { Pane, Span }
 
 pub const foreshortening = 0.62
-pub const horizon = 300.0
 pub const width: F64 = rink.width
 pub const height: F64 = horizon + rink.depth * foreshortening
 

@@ -1,5 +1,8 @@
 // The backdrops and the ice. Each scene is a whole sheet, of which only its panes are shown.
 import ../art/colors
+import ../art/paper { Cutout }
+import ../art/shapes { horizon }
+import ../art/sheets
 import ../rules/scenes { Scene }
 import ../state/show
 import ./picture
@@ -16,11 +19,11 @@ pub view Sheets() {
 }
 
 pub view Sheet(scene: Scene) {
-  <rect width={picture.width} height={picture.height} fill={colors.of(scene).sky}/>
-  <rect
-    y={picture.horizon}
-    width={picture.width}
-    height={picture.height - picture.horizon}
-    fill={colors.of(scene).ice}
-  />
+  papers = colors.of(scene)
+
+  <rect width={picture.width} height={horizon} fill={papers.sky}/>
+  <Cutout pieces={sheets.backdrop(scene)}/>
+  <rect y={horizon} width={picture.width} height={picture.height - horizon} fill={papers.ice}/>
+  <rect y={horizon} width={picture.width} height="5" fill="#1e0e2824"/>
+  <Cutout pieces={sheets.ice_pattern(scene)}/>
 }
