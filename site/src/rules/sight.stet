@@ -12,6 +12,12 @@ pub data Pane { scene: Scene, outline: Polygon }
 // A stretch of a line that runs across the stage.
 pub data Span { left: F64, right: F64 }
 
+// The part of it that's within `reach` of x.
+pub fn Span.near(self, x: F64, reach: F64) -> Span? {
+  (left, right) = (max(@left, x - reach), min(@right, x + reach))
+  if left < right { Span { left, right } } else { none }
+}
+
 // A piece of the ice, and her winding if she were to skate straight to it.
 data Patch { winding: Winding, outline: Polygon }
 

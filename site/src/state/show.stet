@@ -1,6 +1,7 @@
 // The performance that's on the stage, and the clock that runs it.
 import ../rules/acts { Act }
 import ../rules/performance { Performance }
+import ../rules/scenes { Scene }
 import ../rules/sight
 import ../rules/skater { tick_seconds }
 import ./controls
@@ -16,6 +17,10 @@ pub live script = @act.script()
 pub live place = @now.skater.place
 pub live scene = @now.scene()
 pub live panes = sight.panes(@script.stage, @place)
+pub live scenes_in_sight = Scene.all.filter(it => @panes.any(pane => pane.scene == it))
+pub live obstacles_in_sight = @script.stage.obstacles.filter(it => @scenes_in_sight.has(it.scene))
+pub live errand = @now.errand()
+pub live errands_left = @now.errands_left()
 
 task run_clock {
   run while not @now.is_over()

@@ -1,21 +1,36 @@
 // Everything that stands upright on the ice, drawn from the back to the front.
 import ../art/colors
 import ../art/doll { Doll }
+import ../art/obstacles
 import ../art/paper { Cutout }
+import ../art/props
 import ../art/trees
 import ../rules/grove { Trunk }
+import ../rules/rink { Point }
+import ../rules/scenes { Scene }
+import ../rules/sight
+import ../rules/stage { Obstacle }
 import ../state/show
 import ./picture
 
-type Figure = skater | trunk(Trunk)
+// No obstacle or prop is drawn further than this from its middle.
+const half_width = 45.0
 
-live figures = show.script.stage.grove.trunks.map(trunk => Figure.trunk(trunk)) + [Figure.skater]
+type Figure = skater | trunk(Trunk) | obstacle(Obstacle) | prop(Scene)
+
+live figures = show.script.stage.grove.trunks.map(trunk => Figure.trunk(trunk))
+  + show.obstacles_in_sight.map(obstacle => Figure.obstacle(obstacle))
+  + show.errands_left.map(scene => Figure.prop(scene))
+  + [Figure.skater]
+
 live back_to_front = @figures.sorted_by(figure => depth_of(figure, show.place.point.y))
 
 fn depth_of(figure: Figure, skater_depth: Int) -> Int {
   match figure {
     :skater => skater_depth
     :trunk(trunk) => trunk.foot.y
+    :obstacle(obstacle) => obstacle.spot.y
+    :prop(scene) => scene.prop_spot().y
   }
 }
 
@@ -24,8 +39,50 @@ pub view Cast() {
     match figure {
       :skater => <Skater/>
       :trunk(trunk) => <TreeTrunk trunk={trunk}/>
+      :obstacle(obstacle) => {
+        <InScene scene={obstacle.scene} spot={obstacle.spot} name={obstacle.scene.obstacle}>
+          <Cutout pieces={obstacles.of(obstacle.scene)}/>
+        </InScene>
+      }
+      :prop(scene) => {
+        <InScene scene={scene} spot={scene.prop_spot()} name={scene.prop}>
+          <Prop scene={scene}/>
+        </InScene>
+      }
     }
   }
+}
+
+// Stands its children on the ice, and shows just as much of them as stands in their own scene.
+view InScene(scene: Scene, spot: Point, name: Str, children: view()) {
+  live at = spot.units()
+  live showing =
+    sight.spans(show.panes, scene, @at.y).filter_map(span => span.near(@at.x, half_width))
+
+  if @showing.is_empty() { return }
+  <g data-thing={name}>
+    <clipPath id="thing-{Int(scene)}-{spot.x}-{spot.y}">
+      <path d={picture.columns(@showing)}/>
+    </clipPath>
+    <g clip-path="url(#thing-{Int(scene)}-{spot.x}-{spot.y})">
+      <g transform={picture.standing_at(@at)}>children()</g>
+    </g>
+  </g>
+}
+
+view Prop(scene: Scene) {
+  number = (show.script.errands.find(scene) else return) + 1
+
+  <g class="prop" class.next={show.errand == scene}>
+    <ellipse rx="20" ry="8" fill="#1e0e2830"/>
+    <ellipse class="ripple" rx="42" ry="26"/>
+    <g class="medal">
+      <circle class="backing" r="30"/>
+      <Cutout pieces={props.of(scene)}/>
+      <circle class="tag" cx="24" cy="-23" r="11"/>
+      <text x="24" y="-17.5">"{number}"</text>
+    </g>
+  </g>
 }
 
 view Skater() {

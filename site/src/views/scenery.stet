@@ -3,17 +3,20 @@ import ../art/colors
 import ../art/paper { Cutout }
 import ../art/shapes { horizon }
 import ../art/sheets
+import ../rules/rink { Point }
 import ../rules/scenes { Scene }
+import ../rules/stage { obstacle_radius }
 import ../state/show
 import ./picture
 
-pub live in_sight = Scene.all.filter(scene => show.panes.any(pane => pane.scene == scene))
-
 pub view Sheets() {
-  for scene in @in_sight {
+  for scene in show.scenes_in_sight {
     <clipPath id="window-{Int(scene)}"><path d={picture.window(show.panes, scene)}/></clipPath>
     <g class="sheet" data-scene={scene.name} clip-path="url(#window-{Int(scene)})">
       <Sheet scene={scene}/>
+      for obstacle in show.obstacles_in_sight key obstacle {
+        if obstacle.scene == scene { <Footprint spot={obstacle.spot}/> }
+      }
     </g>
   }
 }
@@ -26,4 +29,13 @@ pub view Sheet(scene: Scene) {
   <rect y={horizon} width={picture.width} height={picture.height - horizon} fill={papers.ice}/>
   <rect y={horizon} width={picture.width} height="5" fill="#1e0e2824"/>
   <Cutout pieces={sheets.ice_pattern(scene)}/>
+}
+
+view Footprint(spot: Point) {
+  <ellipse
+    transform={picture.standing_at(spot.units())}
+    rx={obstacle_radius}
+    ry={obstacle_radius * picture.foreshortening}
+    fill="#1e0e2830"
+  />
 }

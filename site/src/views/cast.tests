@@ -1,0 +1,39 @@
+import test_tabs { css }
+import ../audience { attribute, is_near, numbers_in, open_theater, skate }
+
+with test_tabs
+
+const beehives = css("[data-thing=beehive]")
+
+test "a beehive that she sees past the trunk stops her when she gets there" {
+  tab = open_theater()
+  skate(tab, [(300, 160)])
+  expect tab.count(beehives) == 2
+  skate(tab, [(520, 160), (870, 290)])
+  expect not is_near(tab, 870, 290, within: 45.5)
+}
+
+test "from in front of the trunk the same spot is empty, and she skates onto it" {
+  tab = open_theater()
+  skate(tab, [(480, 400)])
+  expect tab.count(beehives) == 0
+  skate(tab, [(870, 290)])
+  expect is_near(tab, 870, 290, within: 8.0)
+}
+
+test "the wipe cuts through a thing where it crosses the ice that the thing stands on" {
+  tab = open_theater()
+
+  // From here the trunk is in line with the middle of the beehive at (620, 50).
+  skate(tab, [(380, 410)])
+  band = numbers_in(attribute(tab, "[data-thing=beehive] clipPath path", "d"))
+  expect band[0] == 575.0 and (band[0] + band[2]).is_near(620.0, 3.0)
+}
+
+test "a prop leaves the ice when it's fetched" {
+  tab = open_theater()
+  expect tab.count(css("[data-thing='sun hat'] .next")) == 1
+  expect tab.texts(css("[data-thing=kite] text")) == ["4"]
+  skate(tab, [(380, 160), (810, 110)])
+  expect tab.count(css("[data-thing='sun hat']")) == 0
+}
