@@ -4,7 +4,7 @@ import ./land
 import ./paper { Piece, ink }
 import ./sea
 import ./seasons
-import ./shapes { arch, cloud, flower, leaf, oval, star, strew }
+import ./shapes { arch, cloud, disc, flower, leaf, oval, row, star, strew }
 import ./sky
 
 pub table backdrop(scene: Scene) -> List<Piece> {
@@ -56,4 +56,23 @@ table motif_color(scene: Scene) -> Literal {
   :volcano                      => "#ff7a2e90"
   :clouds or :moon              => "#5d4a9c24"
   :reef or :deep or :fair       => "#ffffff40"
+}
+
+// What drifts through the air.
+pub fn weather(scene: Scene) -> List<Piece> {
+  match scene {
+    :spring => [flurry("#f59ab5", (x, y, _) => leaf(x, y, 10, x))]
+    :autumn => [flurry("#c7442a", (x, y, _) => leaf(x, y, 15, x))]
+    :winter => [flurry("#ffffff", (x, y, size) => disc(x, y, 2.5 + size * 2.0))]
+    :reef | :deep => [flurry("#ffffff50", (x, y, size) => disc(x, y, 3.0 + size * 4.0))]
+    :volcano => [flurry("#ffb12e", (x, y, size) => disc(x, y, 1.5 + size))]
+    else => []
+  }
+}
+
+// It repeats every 320 units, which is how far the style sheet slides it before starting over.
+fn flurry(color: Literal, flake: fn(F64, F64, F64) -> Text) -> Piece {
+  ink(color, [
+    strew(16, 0, 320, (x, y, size) => row(-320, 640, 320, drop => flake(x, y + drop, size))),
+  ])
 }

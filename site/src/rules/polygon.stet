@@ -41,6 +41,16 @@ pub fn Polygon.extent_at(self, y: F64) -> (F64, F64)? {
   if right - left < sliver { none } else { (left, right) }
 }
 
+pub fn Polygon.edge_with(self, neighbor: Polygon) -> (Vector, Vector)? {
+  @edges().first_where(((from, to)) => {
+    not is_same(from, to) and neighbor.has_corner(from) and neighbor.has_corner(to)
+  })
+}
+
+fn Polygon.has_corner(self, at: Vector) -> Bool { @corners.any(corner => is_same(corner, at)) }
+
+fn is_same(a: Vector, b: Vector) -> Bool { (a - b).length() < sliver }
+
 test "a cut across a square leaves a triangle" {
   triangle = rectangle(4.0, 4.0).part_facing(vec2(1.0, -1.0), vec2(2.0, 0.0))
   expect triangle.corners == [vec2(2.0, 0.0), vec2(4.0, 0.0), vec2(4.0, 2.0)]

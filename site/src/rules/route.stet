@@ -33,3 +33,16 @@ pub fn Route.turn_into(edit self, scene: Scene, turn: Turn, point: Point) {
 pub fn Route.note_prop(edit self) { @legs[@turns.size].has_prop = true }
 
 pub fn Route.has_visited(self, scene: Scene) -> Bool { @legs.any(leg => leg.scene == scene) }
+
+// The end of the route, cut down to at most this many points.
+pub fn Route.latest(self, points: Size) -> List<Leg> {
+  var recent = List<Leg>(), wanted: Int = points
+  for leg in reverse @legs {
+    if wanted == 0 { break }
+    kept = min(wanted, leg.track.size)
+    recent.insert(0, Leg { scene: leg.scene, track: leg.track[leg.track.size - kept..] })
+    wanted -= kept
+  }
+
+  recent
+}

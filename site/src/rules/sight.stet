@@ -72,3 +72,17 @@ pub fn spans(panes: [Pane], scene: Scene, y: F64) -> List<Span> {
 
   joined
 }
+
+// The edges that two panes of different scenes share. Each runs toward the backdrop.
+pub fn borders(panes: [Pane]) -> List<(Vector, Vector)> {
+  var found = List<(Vector, Vector)>()
+  for i, pane in panes {
+    for other in panes[..i] {
+      if pane.scene != other.scene and pane.outline.edge_with(other.outline) is some((a, b)) {
+        found.push(if a.y > b.y { (a, b) } else { (b, a) })
+      }
+    }
+  }
+
+  found
+}

@@ -19,6 +19,12 @@ test "winter shows on the oak's other side" {
   expect spans(seen, :spring, 400.0) == [Span { left: 0, right: 960 }]
 }
 
+test "summer's border is her line of sight past the trunk" {
+  ends = borders(panes_from(:year, 380, 360))
+    .map(((from, to)) => (point(from.x, from.y), point(to.x, to.y)))
+  expect ends == [(point(480, 260), point(740, 0))]
+}
+
 fn expect_panes_match_skating(stage: Stage, place: Place) {
   seen = panes(stage, place)
   expect seen.sum(pane => pane.outline.area()).is_near(960.0 * 540.0, 0.01)

@@ -33,6 +33,11 @@ pub fn Stage.leads(self, from: Scene, turn: Turn) -> Scene {
   from
 }
 
+// A tree is bare in a scene that it doesn't lead out of.
+pub fn Stage.is_in_leaf(self, tree: Tree, scene: Scene) -> Bool {
+  @leads(scene, Turn { tree, way: :clockwise }) != scene
+}
+
 // The current scene is never stored. It's worked out from the turns whenever it's needed.
 pub fn Stage.scene_at(self, place: Place) -> Scene {
   claim result == led_to(self, place.winding.turns)

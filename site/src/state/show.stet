@@ -19,6 +19,7 @@ pub live scene = @now.scene()
 pub live panes = sight.panes(@script.stage, @place)
 pub live scenes_in_sight = Scene.all.filter(it => @panes.any(pane => pane.scene == it))
 pub live obstacles_in_sight = @script.stage.obstacles.filter(it => @scenes_in_sight.has(it.scene))
+pub live fresh_tracks = @now.route.latest(130)
 pub live errand = @now.errand()
 pub live errands_left = @now.errands_left()
 

@@ -2,7 +2,7 @@
 // foreshortened. Nothing converges, so a seam stays exactly behind its upright trunk.
 import vectors { vec2 }
 import ../art/shapes { block, horizon }
-import ../rules/rink { Vector }
+import ../rules/rink { Point, Vector }
 import ../rules/scenes { Scene }
 import ../rules/sight { Pane, Span }
 
@@ -24,6 +24,13 @@ pub fn standing_at(on_ice: Vector) -> Text { "translate({coordinates(on_ice)})" 
 
 pub fn line_through(on_ice: [Vector]) -> Text {
   if on_ice.is_empty() { "" } else { "M" + on_ice.map(coordinates).join("L") }
+}
+
+pub fn track(points: [Point]) -> Text { line_through(points.map(point => point.units())) }
+
+// The cut edge between two scenes, which goes on up the backdrop if it gets that far.
+pub fn wipe(from: Vector, to: Vector) -> Text {
+  line_through([from, to]) + if to.y < 0.01 { "V0" } else { "" }
 }
 
 // Bands that run down from the top of the picture.

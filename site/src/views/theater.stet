@@ -29,6 +29,10 @@ pub view Theater() {
     on.pointercancel={controls.drop_target()}
   >
     <scenery.Sheets/>
+    if controls.target is some(target) {
+      <ellipse class="target" transform={picture.standing_at(target)} rx="13" ry="8"/>
+    }
     <cast.Cast/>
+    <scenery.Canopy/>
   </svg>
 }

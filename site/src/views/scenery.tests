@@ -1,0 +1,44 @@
+import test_tabs { BrowserTab, css }
+import ../audience { attribute, numbers_in, open_theater, skate }
+
+with test_tabs
+
+// The stretches of the backdrop that a scene's sheet is clipped to, to the nearest ten units.
+fn backdrop_of(tab: BrowserTab, scene: Scene) -> List<(F64, F64)> {
+  sheet = ".sheet[data-scene={scene.name}]"
+  if tab.count(css(sheet)) == 0 { return [] }
+  clip = attribute(tab, sheet, "clip-path").replace("url(", "").replace(")", "")
+  bands = attribute(tab, "{clip} path", "d")
+    .split('M')
+    .list()
+    .filter(shape => shape.has('h'))
+    .map(shape => numbers_in(shape))
+  bands.map(band => (nearest_ten(band[0]), nearest_ten(band[0] + band[2])))
+}
+
+fn nearest_ten(x: F64) -> F64 { (x / 10.0).round() * 10.0 }
+
+test "spring wipes into summer along the bark, and circling backward undoes it" {
+  tab = open_theater()
+  skate(tab, [(380, 360)])
+  expect backdrop_of(tab, :summer) == [(480, 740)]
+  expect backdrop_of(tab, :spring) == [(0, 480), (740, 960)]
+  expect numbers_in(attribute(tab, ".wipe", "d")).map(nearest_ten) == [480, 460, 740, 300, 0]
+
+  skate(tab, [(380, 160), (580, 160), (580, 360)])
+  expect backdrop_of(tab, :summer) == [(0, 220), (480, 960)]
+  expect backdrop_of(tab, :spring) == [(220, 480)]
+
+  skate(tab, [(580, 160), (380, 160), (380, 360)])
+  expect backdrop_of(tab, :summer) == [(480, 740)]
+  expect backdrop_of(tab, :autumn) == []
+}
+
+test "her tracks are left in the scene where she made them" {
+  tab = open_theater()
+  skate(tab, [(380, 160), (580, 160)])
+  in_spring = numbers_in(attribute(tab, "[data-scene=spring] .tracks", "d")).map(nearest_ten)
+  in_summer = numbers_in(attribute(tab, "[data-scene=summer] .tracks", "d")).map(nearest_ten)
+  expect (in_spring[0], in_spring[in_spring.size - 2]) == (300, 480)
+  expect in_summer[0] == 480 and in_summer[in_summer.size - 2] >= 570.0
+}
