@@ -16,6 +16,33 @@
   --gold: #e2b655;
 }
 
-body { background: radial-gradient(ellipse at 40% 45%, #4a2a3e, var(--night) 75%) fixed var(--night); }
+.tree-oak { --tree: #96561c; }
+.tree-birch { --tree: #3f62a8; }
+.tree-willow { --tree: #38753a; }
 
-.house { max-width: 60rem; margin: auto; }
+html { background: var(--night); }
+
+/* The theater is as large as fits the window's height, with room for the prompter below it. */
+.house {
+  display: grid;
+  grid-template-columns: minmax(0, max(26rem, (100dvh - 7rem) * 1.376)) 20.5rem;
+  place-content: center;
+  align-items: center;
+  gap: 1.25rem;
+  min-height: 100dvh;
+  padding: 0.75rem 1.25rem;
+  background: radial-gradient(ellipse at 40% 45%, #4a2a3e, var(--night) 75%);
+}
+
+@media (orientation: portrait), (max-width: 44rem) {
+  .house { grid-template-columns: minmax(0, 46rem); align-content: start; gap: 0.25rem; padding: 0.5rem 0.25rem; }
+}
+
+/* In a low window, the playbill scrolls past the theater. */
+@media (orientation: landscape) and (min-width: 44rem) and (max-height: 44rem) {
+  .auditorium { position: sticky; top: 0.75rem; align-self: start; }
+}
+
+@media (prefers-reduced-motion: reduce) {
+  * { animation: none !important; transition: none !important; }
+}

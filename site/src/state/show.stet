@@ -1,5 +1,7 @@
 // The performance that's on the stage, and the clock that runs it.
+import widgets/dialog
 import ../rules/acts { Act }
+import ../rules/directions
 import ../rules/performance { Performance }
 import ../rules/scenes { Scene }
 import ../rules/sight
@@ -10,6 +12,9 @@ import ./controls
 const longest_frame_seconds = 0.1
 
 pub var now = Performance(Act.year)
+
+// How many times an act has been begun. The curtains open afresh for each.
+pub var takes = 0
 
 // A view that reads one of these is left alone until that part changes.
 pub live act = @now.act
@@ -22,9 +27,34 @@ pub live obstacles_in_sight = @script.stage.obstacles.filter(it => @scenes_in_si
 pub live fresh_tracks = @now.route.latest(130)
 pub live errand = @now.errand()
 pub live errands_left = @now.errands_left()
+pub live turn_count = @now.route.turns.size
+pub live par = directions.fewest_turns(@script)
+
+pub fn begin(chosen: Act) {
+  @now = Performance(chosen)
+  @takes += 1
+  controls.release_all()
+}
+
+pub action ask_to_begin(chosen: Act) {
+  skip if running
+
+  if not @now.basket.is_empty() and not @now.is_over() {
+    controls.release_all()
+    agrees = await dialog.confirm(
+      "Put the props back?",
+      detail: "Act {chosen.numeral} will start from its beginning.",
+      accept: "Put them back",
+      decline: "Keep skating",
+    )
+    if not agrees { return }
+  }
+
+  begin(chosen)
+}
 
 task run_clock {
-  run while not @now.is_over()
+  run while not @now.is_over() and not ask_to_begin.running
 
   var last_frame = await Window.next_frame(), seconds_due = 0.0
   loop {

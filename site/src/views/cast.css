@@ -15,3 +15,6 @@ text { fill: white; font: bold 16px system-ui, sans-serif; text-anchor: middle; 
   from { scale: 0.4; }
   to { scale: 1.2; opacity: 0; }
 }
+
+.sign rect { fill: var(--tree); stroke: var(--paper); stroke-width: 2; }
+.sign text { font: bold 17px var(--font-sans); }

@@ -102,4 +102,8 @@ pub view TreeTrunk(trunk: Trunk) {
   <g transform={picture.standing_at(foot)}>
     <Cutout pieces={trees.trunk(trunk.tree, picture.project(foot).y)}/>
   </g>
+  <g class="sign tree-{trunk.tree.name}" transform="translate({foot.x} 214) rotate(-3)">
+    <rect x="-34" y="-13" width="68" height="26" rx="3"/>
+    <text y="6">{trunk.tree.title}</text>
+  </g>
 }

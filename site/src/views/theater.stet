@@ -4,6 +4,7 @@ import ../rules/rink { Vector }
 import ../state/controls
 import ../state/show
 import ./cast
+import ./front
 import ./picture
 import ./scenery
 
@@ -18,21 +19,24 @@ fn on_ice(event: PointerEvent) -> Vector {
 }
 
 pub view Theater() {
-  <svg
-    id="theater"
-    viewBox="{-side} {-top} {full_width} {top + picture.height + bottom}"
-    role="img"
-    aria-label="A paper skater {show.scene.whereabouts}"
-    on.pointerdown={if event.button == 0 { controls.press_pointer(event.id, on_ice(event)) }}
-    on.pointermove={controls.move_pointer(event.id, on_ice(event))}
-    on.pointerup={controls.release_pointer(event.id)}
-    on.pointercancel={controls.drop_target()}
-  >
-    <scenery.Sheets/>
-    if controls.target is some(target) {
-      <ellipse class="target" transform={picture.standing_at(target)} rx="13" ry="8"/>
-    }
-    <cast.Cast/>
-    <scenery.Canopy/>
-  </svg>
+  <div class="grained">
+    <svg
+      id="theater"
+      viewBox="{-side} {-top} {full_width} {top + picture.height + bottom}"
+      role="img"
+      aria-label="A paper skater {show.scene.whereabouts}"
+      on.pointerdown={if event.button == 0 { controls.press_pointer(event.id, on_ice(event)) }}
+      on.pointermove={controls.move_pointer(event.id, on_ice(event))}
+      on.pointerup={controls.release_pointer(event.id)}
+      on.pointercancel={controls.drop_target()}
+    >
+      <scenery.Sheets/>
+      if controls.target is some(target) {
+        <ellipse class="target" transform={picture.standing_at(target)} rx="13" ry="8"/>
+      }
+      <cast.Cast/>
+      <scenery.Canopy/>
+      <front.Front/>
+    </svg>
+  </div>
 }

@@ -1,0 +1,58 @@
+aside {
+  display: flex;
+  flex-direction: column;
+  gap: 0.8rem;
+  padding: 1.1rem;
+  background: var(--paper);
+  color: var(--ink);
+  outline: 1px solid #c9b382;
+  outline-offset: -7px;
+  box-shadow: 0 14px 40px rgb(0 0 0 / 45%);
+  text-align: center;
+}
+
+h2 { color: var(--red); font-size: 1.55rem; font-style: italic; }
+hgroup p { margin: 0; color: var(--ink); font-size: 0.95rem; line-height: 1.3; text-wrap: balance; }
+
+h3 {
+  display: flex;
+  align-items: center;
+  gap: 0.6rem;
+  margin-bottom: 0.5rem;
+  color: var(--faint-ink);
+  font-size: 0.72rem;
+  letter-spacing: 0.1em;
+  text-transform: uppercase;
+}
+
+h3::before, h3::after { content: ""; flex: 1; border-top: 1px solid #d8c69b; }
+ol { display: flex; justify-content: center; gap: 4px; margin: 0; padding: 0; list-style: none; }
+li { margin: 0; }
+
+nav { display: flex; gap: 4px; }
+nav button { flex: 1; flex-direction: column; gap: 0; padding: 0.25rem 0; line-height: 1.15; }
+nav button[aria-pressed="true"] { border-color: var(--red); background: var(--red); color: white; }
+
+#props li { position: relative; flex: 0 1 3.4rem; min-width: 0; color: var(--faint-ink); font-size: 0.78rem; }
+#props li > svg { display: block; width: 2.6rem; margin: auto; border: 2px dashed #c9b382; border-radius: 50%; }
+#props .next { color: var(--red); font-weight: bold; }
+#props .next > svg { border: 2px solid #dd9f1e; background: white; box-shadow: 0 0 0 2px #dd9f1e; }
+#props .fetched > svg { border: 2px solid #3d7a3a; }
+
+.tick {
+  position: absolute;
+  top: -3px;
+  right: 0;
+  display: grid;
+  padding: 2px;
+  border-radius: 50%;
+  background: #3d7a3a;
+  color: white;
+}
+
+#winding { flex-wrap: wrap; align-content: start; min-height: 3.1rem; font-size: 0.85rem; line-height: 1.4rem; }
+.aside { color: var(--faint-ink); font-style: italic; }
+.turn { display: flex; align-items: center; gap: 3px; padding: 0 6px; border-radius: 3px; background: var(--tree); color: white; }
+
+footer { display: grid; justify-items: center; gap: 0.5rem; margin-top: auto; --gap: 6px; }
+footer p { margin: 0; font-size: 0.95rem; }

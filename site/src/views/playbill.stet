@@ -1,0 +1,84 @@
+// The playbill beside the theater, which has the acts, the props and her turns.
+import icons { Icon }
+import ../art/paper { Cutout }
+import ../art/props
+import ../rules/acts { Act }
+import ../rules/scenes { Scene }
+import ../rules/turns { Turn }
+import ../state/show
+
+// There's room for this many of her latest turns.
+const turns_listed = 7
+
+pub view Playbill() {
+  <aside aria-label="Playbill">
+    <nav aria-label="Acts">
+      for act in Act.all { <ActButton act={act}/> }
+    </nav>
+    <hgroup><h2>{show.act.title}</h2><p>{show.act.lesson}</p></hgroup>
+    <section>
+      <h3>"Props, in order"</h3>
+      <ol id="props">
+        for scene in show.script.errands { <PropCard scene={scene}/> }
+      </ol>
+    </section>
+    <section><h3>"Turns she hasn't undone"</h3><TurnList/></section>
+    <footer>
+      <p id="tally">
+        "{show.turn_count.with_noun("turn", "turns")} taken, par {show.par}"
+        " · {show.now.bumps.with_noun("bump", "bumps")}"
+      </p>
+      <div class="row">
+        <button class="small" on.click={show.ask_to_begin(show.act)}>"Start over"</button>
+      </div>
+    </footer>
+  </aside>
+}
+
+view ActButton(act: Act) {
+  <button
+    aria-label="Act {act.numeral}"
+    aria-pressed={act == show.act}
+    on.click={if act != show.act { show.ask_to_begin(act) }}
+  >
+    "Act {act.numeral}"
+  </button>
+}
+
+view PropCard(scene: Scene) {
+  live is_fetched = not show.errands_left.has(scene)
+
+  <li class.fetched={@is_fetched} class.next={show.errand == scene}>
+    <svg viewBox="-30 -30 60 60" role="img" aria-label={scene.prop}>
+      <Cutout pieces={props.of(scene)}/>
+    </svg>
+    {scene.title}
+    if @is_fetched {
+      <span class="tick" role="img" aria-label="fetched"><Icon name={icons.check}/></span>
+    }
+  </li>
+}
+
+view TurnList() {
+  live wound = show.place.winding.turns
+  live left_out = max(@wound.size - turns_listed, 0)
+
+  <ol id="winding">
+    if @wound.is_empty() {
+      <li class="aside">"None, so she's in the scene where she began."</li>
+    }
+    if @left_out > 0 { <li class="aside">"{@left_out} earlier"</li> }
+    for i, turn in @wound[@left_out..] key i { <li><TurnTag turn={turn}/></li> }
+  </ol>
+}
+
+pub view TurnTag(turn: Turn) {
+  <span
+    class="turn tree-{turn.tree.name}"
+    role="img"
+    aria-label="{turn.tree.title} {turn.way.name}"
+  >
+    {turn.tree.title}
+    <Icon name={if turn.way == :clockwise { icons.rotate_cw } else { icons.rotate_ccw }}/>
+  </span>
+}
