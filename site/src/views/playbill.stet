@@ -6,6 +6,7 @@ import ../rules/acts { Act }
 import ../rules/scenes { Scene }
 import ../rules/turns { Turn }
 import ../state/show
+import ./scene_map { SceneMap }
 
 // There's room for this many of her latest turns.
 const turns_listed = 7
@@ -22,6 +23,7 @@ pub view Playbill() {
         for scene in show.script.errands { <PropCard scene={scene}/> }
       </ol>
     </section>
+    <section><h3>"Where the trees lead"</h3><SceneMap/></section>
     <section><h3>"Turns she hasn't undone"</h3><TurnList/></section>
     <footer>
       <p id="tally">

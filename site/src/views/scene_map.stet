@@ -1,0 +1,111 @@
+// A map of an act's scenes, with an arrow for each clockwise turn.
+import vectors { vec2 }
+import ../rules/acts { Act }
+import ../rules/rink { Vector }
+import ../rules/scenes { Scene }
+import ../rules/turns { Tree, Turn }
+import ../state/show
+
+const label_width = 54.0
+const label_height = 21.0
+
+// An arrow that's longer than this bows out, to get round the label that's in its way.
+const longest_straight_arrow = 180.0
+
+// The scenes in rows and columns, with none for a gap.
+table grid(act: Act) -> List<List<Scene?>> {
+  :year     => [[none, :spring, none], [:winter, none, :summer], [none, :autumn, none]]
+  :voyage   => [[:deep, none, :clouds], [none, :harbor, none], [:reef, none, :moon]]
+  :crossing => [[:winter, :clouds, :moon], [:fair, :desert, :volcano]]
+  :finale   => whole_world
+}
+
+const whole_world: List<List<Scene?>> = [
+  [:clouds, :spring, :summer, :harbor],
+  [:moon, :winter, :autumn, :reef],
+  [:volcano, :desert, :fair, :deep],
+]
+
+fn position(act: Act, scene: Scene) -> Vector {
+  rows = grid(act)
+  for down, row in rows {
+    if row.find(scene) is some(across) {
+      return vec2(
+        (F64(across) + 0.5) * 320.0 / F64(row.size),
+        (F64(down) + 0.5) * 160.0 / F64(rows.size),
+      )
+    }
+  }
+
+  panic("{scene.title} isn't on the map of Act {act.numeral}")
+}
+
+pub view SceneMap() {
+  <svg id="map" viewBox="9 4 302 152" role="group" aria-label="Map of the scenes" key={show.act}>
+    for ring in show.script.stage.rings key ring {
+      for scene in ring.scenes { <Arrow tree={ring.tree} from={scene}/> }
+    }
+    for scene in grid(show.act).flat_map(row => row.filter_map(cell => cell)) {
+      <Label scene={scene}/>
+    }
+  </svg>
+  <p class="legend">
+    "Clockwise round"
+    for trunk in show.script.stage.grove.trunks key trunk.tree {
+      <span class="tree-{trunk.tree.name}">
+        {trunk.tree.title}
+        <svg viewBox="0 -5 22 10" aria-hidden="true">
+          <path class="shaft" d="M0 0H16"/><path class="tip" d="M22 0l-7 -4v8Z"/>
+        </svg>
+      </span>
+    }
+  </p>
+}
+
+view Label(scene: Scene) {
+  at = position(show.act, scene)
+
+  <g
+    class="label"
+    class.here={scene == show.scene}
+    class.goal={show.errand == scene}
+    transform="translate({at.x} {at.y})"
+  >
+    <rect
+      x={-label_width / 2.0}
+      y={-label_height / 2.0}
+      width={label_width}
+      height={label_height}
+      rx="4"
+    />
+    <text y="4">{scene.title}</text>
+  </g>
+}
+
+view Arrow(tree: Tree, from: Scene) {
+  to = show.script.stage.leads(from, Turn { tree, way: :clockwise })
+  (start, bend, end) = curve(position(show.act, from), position(show.act, to))
+  heading = (end.y - bend.y).atan2(end.x - bend.x).to_degrees()
+
+  <g
+    class="arrow tree-{tree.name}"
+    role="img"
+    aria-label="{tree.title}: {from.title} to {to.title}"
+  >
+    <path class="shaft" d="M{start.x} {start.y}Q{bend.x} {bend.y} {end.x} {end.y}"/>
+    <path class="tip" d="M3 0l-8 -4.5v9Z" transform="translate({end.x} {end.y}) rotate({heading})"/>
+  </g>
+}
+
+// The start, the control point and the end of an arrow between two labels.
+fn curve(from: Vector, to: Vector) -> (Vector, Vector, Vector) {
+  bow = if (to - from).length() > longest_straight_arrow { 0.22 } else { 0.0 }
+  bend = from.mix(to, 0.5) - (to - from).perpendicular() * bow
+  (just_outside(from, bend), bend, just_outside(to, bend))
+}
+
+fn just_outside(label: Vector, toward: Vector) -> Vector {
+  way = toward - label
+  label
+    + way / max(way.x.abs() / (label_width / 2.0 + 4.0), way.y.abs() / (label_height / 2.0 + 5.0))
+}
