@@ -1,18 +1,39 @@
 // Around the Paper Tree: a skating game in a toy theater.
 import widgets/dialog
+import widgets/shortcuts { Command }
+import widgets/tooltips
 import ./state/controls
+import ./state/show
 import ./views/playbill { Playbill }
 import ./views/theater { Theater }
 
+type Shortcut = hints | start_over
+
+const commands: List<Command<Shortcut>> = [
+  Command { id: Shortcut.hints, label: "Hints", keys: "h" },
+  Command { id: Shortcut.start_over, label: "Start over", keys: "r" },
+]
+
+var listener = shortcuts.Listener()
+
+fn press_key(event: KeyEvent) {
+  match @listener.press(event, commands) {
+    some(:hints) => show.toggle_hints()
+    some(:start_over) => show.ask_to_begin(show.act)
+    none => controls.press_key(event)
+  }
+}
+
 view Page() {
-  <main
-    class="house light"
-    on.keydown={controls.press_key(event)}
-    on.keyup={controls.release_key(event)}
-  >
+  <main class="house light" on.keydown={press_key(event)} on.keyup={controls.release_key(event)}>
     <h1 class="sr-only">"Around the Paper Tree"</h1>
-    <div class="auditorium"><Theater/></div>
+    <div class="auditorium">
+      <Theater/>
+      <p id="prompter" role="status">{show.prompt}</p>
+      <p class="how-to">"Drag on the ice to lead her, or hold the arrow keys."</p>
+    </div>
     <Playbill/>
     <dialog.ConfirmDialog/>
+    <tooltips.Tooltips/>
   </main>
 }

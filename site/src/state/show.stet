@@ -3,6 +3,7 @@ import widgets/dialog
 import ../rules/acts { Act }
 import ../rules/directions
 import ../rules/performance { Performance }
+import ../rules/prompter
 import ../rules/scenes { Scene }
 import ../rules/sight
 import ../rules/skater { tick_seconds }
@@ -15,6 +16,7 @@ pub var now = Performance(Act.year)
 
 // How many times an act has been begun. The curtains open afresh for each.
 pub var takes = 0
+pub var wants_hints = true
 
 // A view that reads one of these is left alone until that part changes.
 pub live act = @now.act
@@ -29,8 +31,13 @@ pub live errand = @now.errand()
 pub live errands_left = @now.errands_left()
 pub live turn_count = @now.route.turns.size
 pub live par = directions.fewest_turns(@script)
+pub live hint = if @wants_hints { prompter.hint(@now) } else { none }
+pub live prompt = prompter.line(@now, @hint)
+
+pub fn toggle_hints() { @wants_hints = not @wants_hints }
 
 pub fn begin(chosen: Act) {
+  if chosen != @act { @wants_hints = chosen == :year }
   @now = Performance(chosen)
   @takes += 1
   controls.release_all()

@@ -29,9 +29,12 @@ h3::before, h3::after { content: ""; flex: 1; border-top: 1px solid #d8c69b; }
 ol { display: flex; justify-content: center; gap: 4px; margin: 0; padding: 0; list-style: none; }
 li { margin: 0; }
 
+button { background: #ebdcb6; color: var(--ink); }
+button:hover { background: #e2ce9c; }
+button[aria-pressed="true"] { background: var(--red); color: white; }
+
 nav { display: flex; gap: 4px; }
 nav button { flex: 1; flex-direction: column; gap: 0; padding: 0.25rem 0; line-height: 1.15; }
-nav button[aria-pressed="true"] { border-color: var(--red); background: var(--red); color: white; }
 
 #props li { position: relative; flex: 0 1 3.4rem; min-width: 0; color: var(--faint-ink); font-size: 0.78rem; }
 #props li > svg { display: block; width: 2.6rem; margin: auto; border: 2px dashed #c9b382; border-radius: 50%; }

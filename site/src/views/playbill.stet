@@ -30,11 +30,31 @@ pub view Playbill() {
         "{show.turn_count.with_noun("turn", "turns")} taken, par {show.par}"
         " · {show.now.bumps.with_noun("bump", "bumps")}"
       </p>
-      <div class="row">
-        <button class="small" on.click={show.ask_to_begin(show.act)}>"Start over"</button>
-      </div>
+      <Buttons/>
     </footer>
   </aside>
+}
+
+view Buttons() {
+  <div class="row">
+    <button
+      class="small"
+      aria-pressed={show.wants_hints}
+      data-tip="Show which tree to circle"
+      data-tip-keys="H"
+      on.click={show.toggle_hints()}
+    >
+      <Icon name={icons.lightbulb}/>"Hints"
+    </button>
+    <button
+      class="small"
+      data-tip="Begin this act again"
+      data-tip-keys="R"
+      on.click={show.ask_to_begin(show.act)}
+    >
+      "Start over"
+    </button>
+  </div>
 }
 
 view ActButton(act: Act) {

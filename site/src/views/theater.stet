@@ -5,6 +5,7 @@ import ../state/controls
 import ../state/show
 import ./cast
 import ./front
+import ./hint { HintArrow }
 import ./picture
 import ./scenery
 
@@ -31,6 +32,7 @@ pub view Theater() {
       on.pointercancel={controls.drop_target()}
     >
       <scenery.Sheets/>
+      if show.hint is some(turn) { <HintArrow turn={turn}/> }
       if controls.target is some(target) {
         <ellipse class="target" transform={picture.standing_at(target)} rx="13" ry="8"/>
       }

@@ -1,0 +1,37 @@
+import test_tabs { BrowserTab, css }
+import ../audience { attribute, numbers_in, open_theater, skate }
+
+with test_tabs
+
+fn whisper(tab: BrowserTab) -> Text { tab.texts(css("#prompter")).join("") }
+
+test "the prompter talks her through the first act" {
+  tab = open_theater()
+  expect whisper(tab) == "The sun hat is in Summer. Circle the oak clockwise."
+  skate(tab, [(120, 190)])
+  expect whisper(tab) == "Not yet! The sun hat comes before the kite."
+  skate(tab, [(600, 160)])
+  expect whisper(tab) == "This is the place. Fetch the sun hat!"
+  expect tab.count(css("#hint")) == 0
+  skate(tab, [(810, 110)])
+  expect whisper(tab) == "The mitten is in Winter. Circle the oak clockwise."
+}
+
+test "the arrow turns round when the other way is shorter" {
+  tab = open_theater()
+  expect numbers_in(attribute(tab, "#hint", "transform")) == [480, 461.2, 1, 0.62]
+  skate(tab, [(380, 160), (810, 110), (380, 160)])
+  expect whisper(tab) == "The mitten is in Winter. Circle the oak counterclockwise."
+  expect numbers_in(attribute(tab, "#hint", "transform")) == [480, 461.2, -1, 0.62]
+}
+
+test "later acts give hints only when asked" {
+  tab = open_theater()
+  tab.click("Act II")
+  expect whisper(tab) == "The seashell is on the Reef."
+  tab.click("Hints")
+  expect whisper(tab) == "The seashell is on the Reef. Circle the willow clockwise."
+  expect numbers_in(attribute(tab, "#hint", "transform"))[0] == 250.0
+  tab.press("h")
+  expect tab.count(css("#hint")) == 0
+}
