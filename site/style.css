@@ -34,6 +34,8 @@ html { background: var(--night); }
   background: radial-gradient(ellipse at 40% 45%, #4a2a3e, var(--night) 75%);
 }
 
+.auditorium { position: relative; }
+
 @media (orientation: portrait), (max-width: 44rem) {
   .house { grid-template-columns: minmax(0, 46rem); align-content: start; gap: 0.25rem; padding: 0.5rem 0.25rem; }
 }
@@ -44,5 +46,5 @@ html { background: var(--night); }
 }
 
 @media (prefers-reduced-motion: reduce) {
-  * { animation: none !important; transition: none !important; }
+  * { animation: none !important; transition: none !important; scroll-behavior: auto !important; }
 }

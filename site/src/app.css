@@ -6,3 +6,5 @@ p { margin: 0; text-align: center; line-height: 1.3; }
 @media (max-width: 30rem) {
   #prompter { min-height: 2.6em; align-content: center; text-wrap: balance; }
 }
+
+.unfold { position: absolute; top: 42%; left: 50%; translate: -50%; background: var(--gold); color: var(--night); font-weight: bold; }

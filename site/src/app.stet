@@ -4,6 +4,7 @@ import widgets/shortcuts { Command }
 import widgets/tooltips
 import ./state/controls
 import ./state/show
+import ./views/curtain_call { CurtainCall }
 import ./views/playbill { Playbill }
 import ./views/theater { Theater }
 
@@ -29,10 +30,14 @@ view Page() {
     <h1 class="sr-only">"Around the Paper Tree"</h1>
     <div class="auditorium">
       <Theater/>
+      if show.errand is none and not show.take_a_bow.running {
+        <button class="unfold" on.click={show.open_curtain_call()}>"Unfold her route"</button>
+      }
       <p id="prompter" role="status">{show.prompt}</p>
       <p class="how-to">"Drag on the ice to lead her, or hold the arrow keys."</p>
     </div>
     <Playbill/>
+    if show.is_curtain_call { <CurtainCall/> }
     <dialog.ConfirmDialog/>
     <tooltips.Tooltips/>
   </main>

@@ -2,21 +2,32 @@
 import widgets/dialog
 import ../rules/acts { Act }
 import ../rules/directions
-import ../rules/performance { Performance }
+import ../rules/performance { Cue, Performance }
 import ../rules/prompter
 import ../rules/scenes { Scene }
 import ../rules/sight
 import ../rules/skater { tick_seconds }
+import ../rules/strip
 import ./controls
 
 // A hidden tab gets no frames, so a longer gap than this counts as this.
 const longest_frame_seconds = 0.1
+
+const time_aloft: Duration = 1300ms
+const time_for_curtains: Duration = 1800ms
 
 pub var now = Performance(Act.year)
 
 // How many times an act has been begun. The curtains open afresh for each.
 pub var takes = 0
 pub var wants_hints = true
+pub var is_curtain_call = false
+
+// The prop that she has only just fetched, and is holding aloft.
+pub var trophy: Scene? = none
+
+// The latest finished performance of each act, since the page was opened.
+var finished = Map<Act, Performance>()
 
 // A view that reads one of these is left alone until that part changes.
 pub live act = @now.act
@@ -34,12 +45,25 @@ pub live par = directions.fewest_turns(@script)
 pub live hint = if @wants_hints { prompter.hint(@now) } else { none }
 pub live prompt = prompter.line(@now, @hint)
 
+// The last act ends with the whole play's route.
+live acts_on_strip = Act.all.filter(it => it == @act or @act.next() is none)
+
+pub live strip_panels =
+  @acts_on_strip.filter_map(it => @finished.get(it)).flat_map(it => strip.panels(it))
+
+pub fn open_curtain_call() { @is_curtain_call = true }
+
+pub fn close_curtain_call() { @is_curtain_call = false }
+
 pub fn toggle_hints() { @wants_hints = not @wants_hints }
 
 pub fn begin(chosen: Act) {
   if chosen != @act { @wants_hints = chosen == :year }
   @now = Performance(chosen)
   @takes += 1
+  @trophy = none
+  take_a_bow.stop()
+  close_curtain_call()
   controls.release_all()
 }
 
@@ -71,7 +95,31 @@ task run_clock {
     while seconds_due >= tick_seconds and not @now.is_over() {
       seconds_due -= tick_seconds
       steering = controls.steer(@now.skater)
-      _ = @now.tick(steering)
+      for cue in @now.tick(steering) { react_to(cue) }
     }
   }
+}
+
+fn react_to(cue: Cue) {
+  if cue is :fetched(found) {
+    hold_aloft(found)
+    if @now.is_over() { take_a_bow() }
+  }
+}
+
+action hold_aloft(found: Scene) {
+  restart if running
+
+  @trophy = found
+  await sleep(time_aloft)
+  @trophy = none
+}
+
+pub action take_a_bow() {
+  restart if running
+
+  @finished[@now.act] = @now
+  controls.release_all()
+  await sleep(time_for_curtains)
+  open_curtain_call()
 }

@@ -4,6 +4,7 @@ import ../art/doll { Doll }
 import ../art/obstacles
 import ../art/paper { Cutout }
 import ../art/props
+import ../art/shapes
 import ../art/trees
 import ../rules/grove { Trunk }
 import ../rules/rink { Point }
@@ -93,6 +94,12 @@ view Skater() {
       color={colors.of(show.scene).accent}
       is_wobbling={show.now.is_wobbling()}
     />
+    if show.trophy is some(scene) {
+      <g class="trophy" transform="translate(0 -126)">
+        <path d={shapes.star(0, 0, 40, points: 12, waist: 0.75)} fill="#fff3c4"/>
+        <Cutout pieces={props.of(scene)}/>
+      </g>
+    }
   </g>
 }
 

@@ -17,7 +17,9 @@ pub view Front() {
 }
 
 view Wing() {
-  <g class="curtain" key={show.takes}><Cutout pieces={proscenium.closed_curtain}/></g>
+  <g class="curtain" class.closed={show.errand is none} key={show.takes}>
+    <Cutout pieces={proscenium.closed_curtain}/>
+  </g>
   <Cutout pieces={proscenium.drape}/>
   <Cutout pieces={proscenium.column}/>
 }

@@ -1,0 +1,30 @@
+.curtain-call {
+  display: grid;
+  grid-template-columns: minmax(0, 1fr);
+  align-content: safe center;
+  gap: 1rem;
+  width: 100vw;
+  max-width: none;
+  height: 100dvh;
+  max-height: none;
+  margin: 0;
+  padding: 1rem 0;
+  border: 0;
+  border-radius: 0;
+  background:
+    radial-gradient(ellipse, transparent, var(--night) 90%),
+    repeating-linear-gradient(to right, #6d1728, #4b1020 2rem, #6d1728 4rem);
+  color: var(--paper);
+  text-align: center;
+  animation: fade-in 0.6s;
+}
+
+hgroup, .choices { padding: 0 1rem; }
+h2 { color: var(--gold); font-size: clamp(2rem, 8vh, 4rem); font-style: italic; }
+p { color: var(--paper); font-size: 1.1rem; text-wrap: balance; }
+.choices { justify-content: center; }
+button { background: rgb(248 239 217 / 16%); color: var(--paper); outline-color: var(--paper); }
+button:hover { filter: brightness(1.15); }
+.onward { background: var(--gold); color: var(--night); font-weight: bold; }
+
+@keyframes fade-in { from { opacity: 0; } }

@@ -1,0 +1,31 @@
+// The end of an act.
+import widgets/dialog
+import ../state/show
+import ./paper_strip { PaperStrip }
+
+pub view CurtainCall() {
+  <dialog.Dialog
+    class="curtain-call"
+    aria-label="Curtain call"
+    on.close={show.close_curtain_call()}
+  >
+    <hgroup>
+      <h2>
+        if show.act.next() is none { "The End" } else { "Brava!" }
+      </h2>
+      <p>"It looked like going in circles. Unfolded, it was one long way."</p>
+    </hgroup>
+    <PaperStrip panels={show.strip_panels}/>
+    <div class="row choices">
+      <button on.click={show.close_curtain_call()}>"Fold it up"</button>
+      <button on.click={show.begin(show.act)}>"Skate it again"</button>
+      if show.act.next() is some(next) {
+        <button class="onward" autofocus on.click={show.begin(next)}>
+          "On to Act {next.numeral}"
+        </button>
+      } else {
+        <button class="onward" autofocus on.click={show.begin(:year)}>"Back to Act I"</button>
+      }
+    </div>
+  </dialog.Dialog>
+}

@@ -1,0 +1,47 @@
+import test_tabs { css, role, wait }
+import ../audience { attribute, hold, is_near, numbers_in, open_theater }
+import ../walkthrough { play_first_act, play_last_act }
+
+with test_tabs
+
+test "the ending unfolds every scene that she passed through, with her turns and her track" {
+  set_time_limit(180s)
+  tab = open_theater()
+  play_first_act(tab)
+  expect tab.texts(css("#strip .caption")) == [
+    "Spring",
+    "Summer, for the sun hat",
+    "Spring",
+    "Winter, for the mitten",
+    "Autumn, for the umbrella",
+    "Winter",
+    "Spring, for the kite",
+  ]
+  ways = List.filled_by(6, i => attribute(tab, "#strip li:nth-child({i + 2}) .turn", "aria-label"))
+  (forward, back) = ("Oak clockwise", "Oak counterclockwise")
+  expect ways == [forward, back, back, back, forward, forward]
+
+  // Her first track runs from her entrance to the seam.
+  track = numbers_in(attribute(tab, "#strip li:nth-child(2) .thread", "d"))
+  expect track[..2] == [300, 473.6] and track[track.size - 2].is_near(480.0, 3.0)
+
+  tab.press("escape")
+  expect not tab.is_visible(role(:dialog))
+  tab.click("Unfold her route")
+  tab.click("On to Act II")
+  expect tab.texts(css("#placard")) == ["Harbor · smooth ice"] and is_near(tab, 480, 280)
+  hold(tab, "down", 1s)
+  expect not is_near(tab, 480, 280)
+}
+
+test "the last act's strip joins on to those before it" {
+  set_time_limit(300s)
+  tab = open_theater()
+  play_first_act(tab)
+  tab.click("Fold it up")
+  tab.click("Act IV")
+  play_last_act(tab)
+  expect tab.is_visible("The End")
+  expect tab.texts(css("#strip .title small")) == ["Act I", "Act IV"]
+  expect tab.count(css("#strip .caption")) == 7 + 15
+}

@@ -1,0 +1,48 @@
+#strip {
+  display: flex;
+  overflow: auto hidden;
+  padding: 1.75rem 0 1.75rem 2rem;
+  outline-offset: -3px;
+  scroll-behavior: smooth;
+  scrollbar-color: var(--gold) transparent;
+}
+
+#strip-end { flex: 0 0 2rem; margin-right: auto; }
+ol { display: flex; flex: none; margin: 0 0 0 auto; padding: 0; list-style: none; }
+
+/* The panels lean alternate ways, and every other one is in shade. */
+li { flex: none; margin: 0; perspective: 1600px; transform: skewY(-3.5deg); --shade: 0%; }
+li:nth-child(even) { transform: skewY(3.5deg); --shade: 14%; }
+
+.fold {
+  position: relative;
+  width: clamp(12rem, min(72vw, 44vh), 26rem);
+  height: 100%;
+  padding-top: 0.7rem;
+  background: var(--paper);
+  color: var(--ink);
+  transform-origin: left;
+  animation: unfold 0.55s ease-out;
+}
+
+.fold::after {
+  content: "";
+  position: absolute;
+  inset: 0;
+  background: linear-gradient(to right, rgb(30 14 40 / var(--shade)), rgb(30 14 40 / 3%));
+}
+
+.title { display: grid; place-content: center; width: 9rem; padding: 0.8rem; color: var(--red); font-size: 1.5rem; font-style: italic; font-weight: bold; line-height: 1.15; }
+.title small { color: var(--faint-ink); font-size: 0.95rem; font-style: normal; }
+
+svg { display: block; width: 100%; }
+p { display: flex; align-items: center; justify-content: space-between; height: 2.5rem; margin: 0; padding: 0 0.5rem 0 0.7rem; font-size: 0.9rem; }
+.caption { line-height: 1; text-align: left; }
+
+.thread, .thread-edge { fill: none; stroke-linecap: round; stroke-linejoin: round; }
+.thread-edge { stroke: #fffaf0; stroke-width: 16; }
+.thread { stroke: #c2183c; stroke-width: 8; stroke-dasharray: 1; animation: stitch 1.3s ease-in-out; }
+.prize circle { fill: #fffaf0; stroke: #dd9f1e; stroke-width: 4; }
+
+@keyframes unfold { from { transform: rotateY(-120deg); } }
+@keyframes stitch { from { stroke-dashoffset: 1; } }

@@ -1,0 +1,97 @@
+// Her route as one long strip of paper, which unfolds a panel at a time like an accordion.
+import ../art/paper { Cutout }
+import ../art/obstacles
+import ../art/props
+import ../rules/acts { Act }
+import ../rules/route { Leg }
+import ../rules/strip { Panel }
+import ../rules/turns { Turn }
+import ./cast { TreeTrunk }
+import ./picture
+import ./playbill { TurnTag }
+import ./scenery { Crowns, Sheet }
+
+const time_per_fold: Duration = 520ms
+const longest_unfolding: Duration = 14s
+
+pub view PaperStrip(panels: [Panel]) {
+  var unfolded = 1
+
+  // The view follows the newest panel, until the player starts to look around.
+  var is_following = true
+
+  task unfold {
+    while @unfolded < panels.size {
+      await sleep(min(time_per_fold, longest_unfolding / panels.size))
+      @unfolded += 1
+      if @is_following { Window.scroll_into_view("strip-end") }
+    }
+  }
+
+  <div
+    id="strip"
+    role="region"
+    aria-label="Her route"
+    tabindex="0"
+    on.wheel={@is_following = false}
+    on.pointerdown={@is_following = false}
+    on.focus={@is_following = false}
+  >
+    <ol>
+      for i, panel in panels[..min(@unfolded, panels.size)] key i {
+        <li>
+          match panel {
+            :title(act) => <div class="fold title">
+              <small>"Act {act.numeral}"</small>{act.title}
+            </div>
+            :leg(act, leg, exit) => <LegPanel act={act} leg={leg} exit={exit}/>
+          }
+        </li>
+      }
+    </ol>
+    <div id="strip-end"></div>
+  </div>
+}
+
+view LegPanel(act: Act, leg: Leg, exit: Turn?) {
+  <div class="fold">
+    <Miniature act={act} leg={leg}/>
+    <p>
+      <span class="caption">
+        <b>{leg.scene.title}</b>
+        if leg.has_prop { ", for the {leg.scene.prop}" }
+      </span>
+      if exit is some(turn) { <TurnTag turn={turn}/> }
+    </p>
+  </div>
+}
+
+view Miniature(act: Act, leg: Leg) {
+  stage = act.script().stage
+
+  <svg
+    viewBox="0 0 {picture.width} {picture.height}"
+    role="img"
+    aria-label="Her track {leg.scene.whereabouts}"
+  >
+    <Sheet scene={leg.scene}/>
+    <path class="thread-edge" d={picture.track(leg.track)}/>
+    <path class="thread" d={picture.track(leg.track)} pathLength="1"/>
+    for spot in leg.scene.obstacle_spots() key spot {
+      <g transform={picture.standing_at(spot.units())}>
+        <Cutout pieces={obstacles.of(leg.scene)}/>
+      </g>
+    }
+    for trunk in stage.grove.trunks key trunk.tree { <TreeTrunk trunk={trunk}/> }
+    <Crowns stage={stage} scene={leg.scene}/>
+    if leg.has_prop {
+      <g
+        class="prize"
+        transform="{picture.standing_at(leg.scene.prop_spot().units())} scale(1.7) translate(0 -22)"
+      >
+        <circle r="30"/>
+        <Cutout pieces={props.of(leg.scene)}/>
+      </g>
+    }
+  </svg>
+}

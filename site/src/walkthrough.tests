@@ -1,0 +1,31 @@
+// Whole acts, skated by hand in the fewest turns. Each `skate` is one errand.
+import test_tabs { BrowserTab, wait }
+import ./audience { skate }
+
+// She goes clockwise for the first prop and the last, and counterclockwise for the others.
+pub fn play_first_act(tab: BrowserTab) {
+  skate(tab, [(380, 170), (810, 110)])
+  skate(tab, [(380, 170), (380, 350), (580, 350), (580, 170), (380, 170), (400, 340), (850, 370)])
+  skate(tab, [(600, 300), (580, 170), (380, 170), (130, 400)])
+  skate(tab, [
+    (380, 170), (580, 170), (580, 340), (380, 340), (380, 170), (580, 170), (560, 380), (120, 190),
+  ])
+  wait(10s)
+}
+
+pub fn play_last_act(tab: BrowserTab) {
+  round_birch: List<(F64, F64)> = [(185, 370), (180, 150), (350, 150)]
+  round_oak: List<(F64, F64)> = [(380, 370), (380, 180), (580, 180), (580, 370)]
+  skate(tab, [(380, 180), (780, 140), (780, 300), (620, 300), (600, 80)])
+  skate(tab, [(780, 140), (780, 380)] + round_birch + [(340, 340), (110, 420)])
+  skate(tab, round_birch + [(780, 150), (780, 380), (180, 380), (170, 150), (110, 110)])
+  skate(
+    tab,
+    [(200, 380), (620, 380), (620, 150), (780, 150), (780, 370)]
+      + round_birch
+      + [(380, 380), (850, 420)],
+  )
+  skate(tab, round_birch + [(580, 180), (580, 370)] + round_oak + [(130, 380)])
+  skate(tab, round_oak + round_oak + [(180, 380), (120, 190)])
+  wait(20s)
+}
