@@ -20,6 +20,8 @@
 .tree-birch { --tree: #3f62a8; }
 .tree-willow { --tree: #38753a; }
 
+.rose { display: block; width: auto; height: var(--rose-size, 1rem); }
+
 html { background: var(--night); }
 
 /* The theater is as large as fits the window's height, with room for the prompter below it. */

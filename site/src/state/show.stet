@@ -4,11 +4,13 @@ import ../rules/acts { Act }
 import ../rules/directions
 import ../rules/performance { Cue, Performance }
 import ../rules/prompter
+import ../rules/roses
 import ../rules/scenes { Scene }
 import ../rules/sight
 import ../rules/skater { tick_seconds }
 import ../rules/strip
 import ./controls
+import ./scrapbook
 
 // A hidden tab gets no frames, so a longer gap than this counts as this.
 const longest_frame_seconds = 0.1
@@ -42,6 +44,7 @@ pub live errand = @now.errand()
 pub live errands_left = @now.errands_left()
 pub live turn_count = @now.route.turns.size
 pub live par = directions.fewest_turns(@script)
+pub live verdict = roses.judge(@script.errands.size, @turn_count, @par, @now.bumps)
 pub live hint = if @wants_hints { prompter.hint(@now) } else { none }
 pub live prompt = prompter.line(@now, @hint)
 
@@ -119,6 +122,7 @@ pub action take_a_bow() {
   restart if running
 
   @finished[@now.act] = @now
+  scrapbook.record(@act, @verdict.count(rose => rose.is_won))
   controls.release_all()
   await sleep(time_for_curtains)
   open_curtain_call()

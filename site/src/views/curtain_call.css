@@ -27,4 +27,8 @@ button { background: rgb(248 239 217 / 16%); color: var(--paper); outline-color:
 button:hover { filter: brightness(1.15); }
 .onward { background: var(--gold); color: var(--night); font-weight: bold; }
 
+#roses { display: flex; justify-content: center; gap: clamp(1rem, 5vw, 3rem); margin: 0 0 0.5rem; padding: 0; }
+#roses li { display: grid; justify-items: center; margin: 0; --rose-size: clamp(1.5rem, 7vh, 3.5rem); }
+#roses li:not(.won) span { filter: grayscale(1); opacity: 0.3; }
+
 @keyframes fade-in { from { opacity: 0; } }

@@ -1,5 +1,6 @@
 // The end of an act.
 import widgets/dialog
+import ../art/rose { PaperRose }
 import ../state/show
 import ./paper_strip { PaperStrip }
 
@@ -16,6 +17,16 @@ pub view CurtainCall() {
       <p>"It looked like going in circles. Unfolded, it was one long way."</p>
     </hgroup>
     <PaperStrip panels={show.strip_panels}/>
+    <ul id="roses">
+      for i, award in show.verdict key i {
+        <li class.won={award.is_won}>
+          <span role="img" aria-label={if award.is_won { "A rose" } else { "No rose" }}>
+            <PaperRose/>
+          </span>
+          {award.reason}
+        </li>
+      }
+    </ul>
     <div class="row choices">
       <button on.click={show.close_curtain_call()}>"Fold it up"</button>
       <button on.click={show.begin(show.act)}>"Skate it again"</button>

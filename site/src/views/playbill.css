@@ -35,6 +35,7 @@ button[aria-pressed="true"] { background: var(--red); color: white; }
 
 nav { display: flex; gap: 4px; }
 nav button { flex: 1; flex-direction: column; gap: 0; padding: 0.25rem 0; line-height: 1.15; }
+.bouquet { display: flex; }
 
 #props li { position: relative; flex: 0 1 3.4rem; min-width: 0; color: var(--faint-ink); font-size: 0.78rem; }
 #props li > svg { display: block; width: 2.6rem; margin: auto; border: 2px dashed #c9b382; border-radius: 50%; }

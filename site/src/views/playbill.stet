@@ -2,9 +2,11 @@
 import icons { Icon }
 import ../art/paper { Cutout }
 import ../art/props
+import ../art/rose { PaperRose }
 import ../rules/acts { Act }
 import ../rules/scenes { Scene }
 import ../rules/turns { Turn }
+import ../state/scrapbook
 import ../state/show
 import ./scene_map { SceneMap }
 
@@ -58,12 +60,18 @@ view Buttons() {
 }
 
 view ActButton(act: Act) {
+  live best = scrapbook.best(act)
+
   <button
     aria-label="Act {act.numeral}"
+    data-tip="{act.title} · {@best} of 3 roses"
     aria-pressed={act == show.act}
     on.click={if act != show.act { show.ask_to_begin(act) }}
   >
     "Act {act.numeral}"
+    <span class="bouquet">
+      for _ in 0..@best { <PaperRose/> }
+    </span>
   </button>
 }
 

@@ -1,0 +1,20 @@
+// The roses that the audience throws at the end of an act.
+
+pub type RoseCount = Int where 0 <= it <= 3
+
+pub data Rose { is_won: Bool, reason: Text }
+
+pub fn judge(props: Int, turns: Int, par: Int, bumps: Int) -> List<Rose> {
+  [
+    Rose { is_won: true, reason: "All {props} props" },
+    Rose { is_won: turns <= par, reason: "{turns} turns, par {par}" },
+    Rose {
+      is_won: bumps == 0,
+      reason: if bumps == 0 { "No bumps" } else { bumps.with_noun("bump", "bumps") },
+    },
+  ]
+}
+
+expect judge(4, 6, 6, 0).map(rose => rose.is_won) == [true, true, true]
+expect judge(4, 7, 6, 0).map(rose => rose.is_won) == [true, false, true]
+expect judge(4, 6, 6, 1).map(rose => rose.is_won) == [true, true, false]
