@@ -3,30 +3,40 @@ import widgets/dialog
 import widgets/shortcuts { Command }
 import widgets/tooltips
 import ./state/controls
+import ./state/music_box
 import ./state/show
 import ./views/curtain_call { CurtainCall }
 import ./views/playbill { Playbill }
 import ./views/theater { Theater }
 
-type Shortcut = hints | start_over
+type Shortcut = hints | music | start_over
 
 const commands: List<Command<Shortcut>> = [
   Command { id: Shortcut.hints, label: "Hints", keys: "h" },
+  Command { id: Shortcut.music, label: "Music", keys: "m" },
   Command { id: Shortcut.start_over, label: "Start over", keys: "r" },
 ]
 
 var listener = shortcuts.Listener()
 
 fn press_key(event: KeyEvent) {
+  music_box.wake()
   match @listener.press(event, commands) {
     some(:hints) => show.toggle_hints()
+    some(:music) => music_box.toggle()
     some(:start_over) => show.ask_to_begin(show.act)
     none => controls.press_key(event)
   }
 }
 
 view Page() {
-  <main class="house light" on.keydown={press_key(event)} on.keyup={controls.release_key(event)}>
+  <main
+    class="house light"
+    on.keydown={press_key(event)}
+    on.keyup={controls.release_key(event)}
+    on.pointerdown={music_box.wake()}
+    on.pointerup={music_box.wake()}
+  >
     <h1 class="sr-only">"Around the Paper Tree"</h1>
     <div class="auditorium">
       <Theater/>

@@ -5,7 +5,7 @@ import ./route { Route }
 import ./scenes { Scene }
 import ./skater { Impact, Skater }
 import ./stage { Place, Stage, has_room }
-import ./turns { Turn, wound }
+import ./turns { wound }
 
 // She picks up a prop from this many units away.
 const arms_length = 42
@@ -16,8 +16,8 @@ const least_bump_speed = 60.0
 // A bump leaves her wobbling for this long, and another doesn't count until she has steadied.
 const wobble_ticks = 80
 
-// Something that has just happened, for the prompter and the music box.
-pub type Cue = turned(Turn) | fetched(Scene) | bumped(Scene)
+// Something that has just happened, for the page to react to.
+pub type Cue = fetched(Scene) | bumped
 
 pub type Performance {
   pub readonly act: Act,
@@ -62,10 +62,9 @@ pub fn Performance.prop_at_hand(self) -> Scene? {
 pub fn Performance.is_wobbling(self) -> Bool { @wobble > 0 }
 
 pub fn Performance.tick(edit self, steering: Vector) -> List<Cue> {
-  turn_count = @route.turns.size
   impact = @skate(steering)
-  var cues = @route.turns[turn_count..].map(turn => Cue.turned(turn))
-  if @count_bump(impact) { cues.push(:bumped(@scene())) }
+  var cues = List<Cue>()
+  if @count_bump(impact) { cues.push(:bumped) }
   if @pick_up() { cues.push(:fetched(@scene())) }
   cues
 }

@@ -1,5 +1,6 @@
 import vectors { vec2 }
 import ./directions
+import ./turns { Turn }
 import ./understudy
 
 const clockwise_circle: List<(F64, F64)> = [(380, 180), (580, 180), (580, 350), (380, 350)]
@@ -38,7 +39,8 @@ test "a prop stays put until its turn, and is only there in its own scene" {
 test "the next prop is picked up once" {
   var show = Performance(:year)
   cues = skate_through(edit show, [(380, 180), (810, 110)])
-  expect cues == [:turned(Turn { tree: :oak, way: :clockwise }), :fetched(:summer)]
+  expect cues == [:fetched(:summer)]
+  expect show.route.turns == [Turn { tree: :oak, way: :clockwise }]
   expect show.errand() == Scene.winter
   expect show.route.legs.map(leg => leg.has_prop) == [false, true]
 }
@@ -53,6 +55,6 @@ test "the route remembers turns that the winding has undone" {
 test "leaning on an obstacle is one bump, and a trunk is none" {
   var show = Performance(:year)
   expect skate_through(edit show, [(480, 260)]) == []
-  expect skate_through(edit show, [(130, 440)]) == [:bumped(:spring)]
+  expect skate_through(edit show, [(130, 440)]) == [:bumped]
   expect show.bumps == 1
 }

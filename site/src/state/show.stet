@@ -9,7 +9,9 @@ import ../rules/scenes { Scene }
 import ../rules/sight
 import ../rules/skater { tick_seconds }
 import ../rules/strip
+import ../rules/tune
 import ./controls
+import ./music_box
 import ./scrapbook
 
 // A hidden tab gets no frames, so a longer gap than this counts as this.
@@ -40,6 +42,7 @@ pub live panes = sight.panes(@script.stage, @place)
 pub live scenes_in_sight = Scene.all.filter(it => @panes.any(pane => pane.scene == it))
 pub live obstacles_in_sight = @script.stage.obstacles.filter(it => @scenes_in_sight.has(it.scene))
 pub live fresh_tracks = @now.route.latest(130)
+live pin = tune.pin_at(@script.stage.grove, @place.point)
 pub live errand = @now.errand()
 pub live errands_left = @now.errands_left()
 pub live turn_count = @now.route.turns.size
@@ -103,10 +106,20 @@ task run_clock {
   }
 }
 
+task crank_music_box {
+  restart on @pin
+
+  music_box.play_pin(@scene, @pin else return)
+}
+
 fn react_to(cue: Cue) {
-  if cue is :fetched(found) {
-    hold_aloft(found)
-    if @now.is_over() { take_a_bow() }
+  match cue {
+    :bumped => music_box.play_thud()
+    :fetched(found) => {
+      music_box.play_fanfare(found)
+      hold_aloft(found)
+      if @now.is_over() { take_a_bow() }
+    }
   }
 }
 

@@ -6,6 +6,7 @@ import ../art/rose { PaperRose }
 import ../rules/acts { Act }
 import ../rules/scenes { Scene }
 import ../rules/turns { Turn }
+import ../state/music_box
 import ../state/scrapbook
 import ../state/show
 import ./scene_map { SceneMap }
@@ -47,6 +48,15 @@ view Buttons() {
       on.click={show.toggle_hints()}
     >
       <Icon name={icons.lightbulb}/>"Hints"
+    </button>
+    <button
+      class="small"
+      aria-pressed={music_box.is_on}
+      data-tip="Her circles turn a music box"
+      data-tip-keys="M"
+      on.click={music_box.toggle()}
+    >
+      <Icon name={icons.music}/>"Music"
     </button>
     <button
       class="small"

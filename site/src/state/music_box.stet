@@ -1,0 +1,52 @@
+// The page's sounds.
+import browser
+import storage
+import ../rules/scenes { Scene }
+import ../rules/tune
+
+const middle_c_hertz = 261.63
+
+live preference = storage.slot("music", true)
+pub live is_on = @preference.value
+
+var audio: AudioContext? = none
+
+// A browser allows sound only once a key has been pressed, or a click or a touch has been made.
+pub action wake() {
+  restart if running
+
+  if @audio is none and window.supports("AudioContext") { @audio = AudioContext() }
+  context = @audio else return
+
+  // If it refuses, the page stays silent until the next try.
+  if context.state != :running {
+    await context.resume() catch _ { return }
+  }
+}
+
+pub fn toggle() { @preference.set(not @is_on) }
+
+pub fn play_pin(scene: Scene, pin: Int) { pluck(tune.note(scene, pin), loudness: 0.06) }
+
+pub fn play_fanfare(scene: Scene) {
+  for pin in 0..4 {
+    pluck(tune.note(scene, pin) + 12, loudness: 0.12, delay: F64(pin) * 0.08)
+  }
+}
+
+pub fn play_thud() { pluck(-17, loudness: 0.3, seconds: 0.2) }
+
+fn pluck(note: Int, loudness: F64, delay: F64 = 0.0, seconds: F64 = 0.9) {
+  context = @audio else return
+  if not @is_on or context.state != :running { return }
+  start = context.current_time + delay
+  frequency = middle_c_hertz * (F64(note) / 12.0).exp2()
+  tone = OscillatorNode(context, frequency: frequency, type: :triangle)
+  volume = GainNode(context)
+  volume.gain.set_value_at_time(loudness, start)
+  volume.gain.exponential_ramp_to_value_at_time(0.001, start + seconds)
+  tone.connect(volume)
+  volume.connect(context.destination)
+  tone.start(start)
+  tone.stop(start + seconds)
+}
