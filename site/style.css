@@ -27,23 +27,23 @@ html { background: var(--night); }
 /* The theater is as large as fits the window's height, with room for the prompter below it. */
 .house {
   display: grid;
-  grid-template-columns: minmax(0, max(26rem, (100dvh - 7rem) * 1.376)) 20.5rem;
+  grid-template-columns: minmax(0, max(26rem, (100dvh - 7rem) * 1.376)) clamp(16rem, 32vw, 20.5rem);
   place-content: center;
   align-items: center;
-  gap: 1.25rem;
+  gap: min(1.25rem, 1.6vw);
   min-height: 100dvh;
-  padding: 0.75rem 1.25rem;
+  padding: 0.75rem min(1.25rem, 1.6vw);
   background: radial-gradient(ellipse at 40% 45%, #4a2a3e, var(--night) 75%);
 }
 
 .auditorium { position: relative; }
 
-@media (orientation: portrait), (max-width: 44rem) {
-  .house { grid-template-columns: minmax(0, 46rem); align-content: start; gap: 0.25rem; padding: 0.5rem 0.25rem; }
+@media (orientation: portrait), (max-width: 38rem) {
+  .house { grid-template-columns: minmax(0, 46rem); align-content: start; gap: 0.75rem; padding: 0.5rem 0.25rem; }
 }
 
 /* In a low window, the playbill scrolls past the theater. */
-@media (orientation: landscape) and (min-width: 44rem) and (max-height: 44rem) {
+@media (orientation: landscape) and (min-width: 38rem) and (max-height: 44rem) {
   .auditorium { position: sticky; top: 0.75rem; align-self: start; }
 }
 

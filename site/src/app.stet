@@ -21,11 +21,14 @@ var listener = shortcuts.Listener()
 
 fn press_key(event: KeyEvent) {
   music_box.wake()
-  match @listener.press(event, commands) {
-    some(:hints) => show.toggle_hints()
-    some(:music) => music_box.toggle()
-    some(:start_over) => show.ask_to_begin(show.act)
-    none => controls.press_key(event)
+
+  // Steering comes first, since on some keyboards one of its keys has a shortcut's letter.
+  if controls.press_key(event) or event.repeat { return }
+  shortcut = @listener.press(event, commands) else return
+  match shortcut {
+    :hints => show.toggle_hints()
+    :music => music_box.toggle()
+    :start_over => show.ask_to_begin(show.act)
   }
 }
 

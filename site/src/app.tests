@@ -1,4 +1,4 @@
-import test_tabs
+import test_tabs { css }
 import ./audience { open_theater }
 
 with test_tabs
@@ -11,4 +11,28 @@ test "the music can be turned off, and stays off" {
   expect tab.attribute("Music", "aria-pressed") == "false"
   tab.click("Music")
   expect tab.attribute("Music", "aria-pressed") == "true"
+}
+
+test "holding a shortcut down runs it once" {
+  tab = open_theater()
+  tab.key_down("h")
+  tab.key_repeat("h")
+  expect tab.attribute("Hints", "aria-pressed") == "false"
+}
+
+test "the whole theater fits a phone, a laptop and a large screen" {
+  tab = open_theater()
+  tab.click("Act IV")
+  for (width, height) in [
+    (320, 640), (390, 844), (667, 375), (844, 390), (1366, 650), (1920, 1080),
+  ] {
+    tab.resize(width, height)
+    expect not tab.overflows_horizontally(css("html"))
+    expect tab.bounding_box(css("#theater")).height < F64(height)
+  }
+}
+
+test "random clicks and keys don't break it" {
+  set_time_limit(120s)
+  open_theater().run_random_steps(40)
 }

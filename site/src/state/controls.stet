@@ -21,11 +21,15 @@ table direction_of(code: Str) -> Vector? {
   else                   => none
 }
 
-pub fn press_key(event: KeyEvent) {
-  if direction_of(event.code) is none or event.ctrl or event.meta or event.alt { return }
+// Returns whether the key is one that steers.
+pub fn press_key(event: KeyEvent) -> Bool {
+  // A Mac doesn't report the keys that are let go while Command is down.
+  if event.meta { @held_keys = [] }
+  if direction_of(event.code) is none or event.ctrl or event.meta or event.alt { return false }
   event.prevent_default()
   if not @held_keys.has(event.code) { @held_keys.push(event.code) }
   drop_target()
+  true
 }
 
 pub fn release_key(event: KeyEvent) { @held_keys.retain(code => code != event.code) }

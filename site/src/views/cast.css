@@ -1,10 +1,10 @@
-.medal { transform: translateY(-26px) scale(0.75); opacity: 0.72; }
+.medal { opacity: 0.72; }
 .backing { fill: #fffaf0; stroke: var(--faint-ink); stroke-width: 2; stroke-dasharray: 5 5; }
 .tag { fill: var(--faint-ink); }
 text { fill: white; font: bold 16px system-ui, sans-serif; text-anchor: middle; }
 .ripple { fill: none; }
 
-.next .medal { transform: translateY(-38px); opacity: 1; animation: bob 1s ease-in-out infinite alternate; }
+.next .medal { opacity: 1; animation: bob 1s ease-in-out infinite alternate; }
 .next .backing { stroke: #dd9f1e; stroke-width: 4; stroke-dasharray: none; }
 .next .tag { fill: var(--red); }
 .next .ripple { stroke: white; stroke-width: 4; animation: ripple 2s ease-out infinite; }

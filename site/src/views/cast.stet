@@ -1,4 +1,5 @@
 // Everything that stands upright on the ice, drawn from the back to the front.
+import vectors { vec2 }
 import ../art/colors
 import ../art/doll { Doll }
 import ../art/obstacles
@@ -7,7 +8,7 @@ import ../art/props
 import ../art/shapes
 import ../art/trees
 import ../rules/grove { Trunk }
-import ../rules/rink { Point }
+import ../rules/rink { Point, Vector }
 import ../rules/scenes { Scene }
 import ../rules/sight
 import ../rules/stage { Obstacle }
@@ -16,6 +17,10 @@ import ./picture
 
 // No obstacle or prop is drawn further than this from its middle.
 const half_width = 45.0
+
+// The next prop floats this far above its spot, on a round card.
+const medal_height = 38.0
+const medal_radius = 30.0
 
 type Figure = skater | trunk(Trunk) | obstacle(Obstacle) | prop(Scene)
 
@@ -71,14 +76,28 @@ view InScene(scene: Scene, spot: Point, name: Str, children: view()) {
   </g>
 }
 
+// Where a press on the picture sends her. That's the ice under it, unless it's on the next prop.
+pub fn spot_meant_by(drawn: Vector) -> Vector {
+  if show.errand is some(scene) and show.scenes_in_sight.has(scene) {
+    spot = scene.prop_spot().units()
+    medal = picture.project(spot) - vec2(0.0, medal_height)
+    if (drawn - medal).length() < medal_radius + 6.0 { return spot }
+  }
+
+  picture.unproject(drawn)
+}
+
 view Prop(scene: Scene) {
   number = (show.script.errands.find(scene) else return) + 1
 
   <g class="prop" class.next={show.errand == scene}>
     <ellipse rx="20" ry="8" fill="#1e0e2830"/>
     <ellipse class="ripple" rx="42" ry="26"/>
-    <g class="medal">
-      <circle class="backing" r="30"/>
+    <g
+      class="medal"
+      transform="scale({if show.errand == scene { 1.0 } else { 0.75 }}) translate(0 {-medal_height})"
+    >
+      <circle class="backing" r={medal_radius}/>
       <Cutout pieces={props.of(scene)}/>
       <circle class="tag" cx="24" cy="-23" r="11"/>
       <text x="24" y="-17.5">"{number}"</text>

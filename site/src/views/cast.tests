@@ -37,3 +37,12 @@ test "a prop leaves the ice when it's fetched" {
   skate(tab, [(380, 160), (810, 110)])
   expect tab.count(css("[data-thing='sun hat']")) == 0
 }
+
+test "pressing a prop fetches it, though it floats above its spot" {
+  tab = open_theater()
+  skate(tab, [(380, 160), (700, 130), (710, 30)])
+
+  // This is the ice that's drawn behind the sun hat, and is out of arm's length from it.
+  skate(tab, [(810, 40)])
+  expect tab.texts(css("#props .fetched")) == ["Summer"]
+}

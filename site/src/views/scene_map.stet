@@ -60,6 +60,7 @@ pub view SceneMap() {
       </span>
     }
   </p>
+  <p class="legend">"Counterclockwise goes against an arrow."</p>
 }
 
 view Label(scene: Scene) {
