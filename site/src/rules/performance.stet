@@ -4,7 +4,7 @@ import ./rink { Vector }
 import ./route { Route }
 import ./scenes { Scene }
 import ./skater { Impact, Skater }
-import ./stage { Place, Stage, has_room }
+import ./stage { Place, Stage, has_room, is_straight_on, led_to }
 import ./turns { wound }
 
 // She picks up a prop from this many units away.
@@ -62,6 +62,13 @@ pub fn Performance.prop_at_hand(self) -> Scene? {
 pub fn Performance.is_wobbling(self) -> Bool { @wobble > 0 }
 
 pub fn Performance.tick(edit self, steering: Vector) -> List<Cue> {
+  // Tick by tick she skates a path, to which the theorems in grove.stet apply.
+  claim @script == old @script and is_straight_on(@script.stage, old @skater.place, @skater.place)
+
+  // A prop is only ever fetched in its own scene, and is never lost.
+  claim @basket == old @basket
+    or @basket == old @basket + [led_to(@script.stage, @skater.place.winding.turns)]
+
   impact = @skate(steering)
   var cues = List<Cue>()
   if @count_bump(impact) { cues.push(:bumped) }
