@@ -37,7 +37,7 @@ view Page() {
     class="house light"
     on.keydown={press_key(event)}
     on.keyup={controls.release_key(event)}
-    on.pointerdown={music_box.wake()}
+    on.pointerdown={if not event.touch { music_box.wake() }}
     on.pointerup={music_box.wake()}
   >
     <h1 class="sr-only">"Around the Paper Tree"</h1>

@@ -11,7 +11,7 @@ pub live is_on = @preference.value
 
 var audio: AudioContext? = none
 
-// A browser allows sound only once a key has been pressed, or a click or a touch has been made.
+// A browser allows sound only once a key or a button has been pressed, or a finger has lifted.
 pub action wake() {
   restart if running
 
