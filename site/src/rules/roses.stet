@@ -4,10 +4,10 @@ pub type RoseCount = Int where 0 <= it <= 3
 
 pub data Rose { is_won: Bool, reason: Text }
 
-pub fn judge(props: Int, turns: Int, par: Int, bumps: Int) -> List<Rose> {
+pub fn judge(props: Int, changes: Int, par: Int, bumps: Int) -> List<Rose> {
   [
     Rose { is_won: true, reason: "All {props} props" },
-    Rose { is_won: turns <= par, reason: "{turns} turns, par {par}" },
+    Rose { is_won: changes <= par, reason: "{changes} scene changes, par {par}" },
     Rose {
       is_won: bumps == 0,
       reason: if bumps == 0 { "No bumps" } else { bumps.with_noun("bump", "bumps") },

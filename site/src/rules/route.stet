@@ -32,7 +32,15 @@ pub fn Route.turn_into(edit self, scene: Scene, turn: Turn, point: Point) {
 
 pub fn Route.note_prop(edit self) { @legs[@turns.size].has_prop = true }
 
-pub fn Route.has_visited(self, scene: Scene) -> Bool { @legs.any(leg => leg.scene == scene) }
+// A turn round a bare tree changes nothing, so it isn't one of these.
+pub fn Route.scene_changes(self) -> Int {
+  var changes = 0
+  for i in 1..@legs.size {
+    if @legs[i].scene != @legs[i - 1].scene { changes += 1 }
+  }
+
+  changes
+}
 
 // The end of the route, cut down to at most this many points.
 pub fn Route.latest(self, points: Size) -> List<Leg> {

@@ -13,7 +13,7 @@ test "a bump costs a rose, and the others are still there after a reload" {
   tab = open_theater()
   skate(tab, [(130, 440)])
   play_first_act(tab)
-  expect tab.texts(css("#roses .won")) == ["All 4 props", "6 turns, par 6"]
+  expect tab.texts(css("#roses .won")) == ["All 4 props", "6 scene changes, par 6"]
   expect tab.count(css("#roses li")) == 3
   tab.reload()
   expect roses_on_playbill(tab) == [2, 0, 0, 0]
@@ -25,10 +25,10 @@ test "a worse performance doesn't replace a better one from another tab" {
   skate(tab, [(380, 170), (580, 170)])
   tab.store(:local, "scrapbook", `{"roses":{"year":3,"crossing":1}}`, is_heard: false)
   play_first_act(tab)
-  expect tab.texts(css("#roses li:not(.won)")).has("8 turns, par 6")
+  expect tab.texts(css("#roses li:not(.won)")).has("8 scene changes, par 6")
   tab.click("Skate it again")
   expect roses_on_playbill(tab) == [3, 0, 1, 0]
-  expect tab.texts(css("#tally")) == ["0 turns taken, par 6 · 0 bumps"]
+  expect tab.texts(css("#tally")) == ["0 scene changes, par 6 · 0 bumps"]
 }
 
 test "a scrapbook that can't be read counts as empty" {

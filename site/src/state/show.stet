@@ -45,9 +45,9 @@ pub live fresh_tracks = @now.route.latest(130)
 live pin = tune.pin_at(@script.stage.grove, @place.point)
 pub live errand = @now.errand()
 pub live errands_left = @now.errands_left()
-pub live turn_count = @now.route.turns.size
+pub live scene_changes = @now.route.scene_changes()
 pub live par = directions.fewest_turns(@script)
-pub live verdict = roses.judge(@script.errands.size, @turn_count, @par, @now.bumps)
+pub live verdict = roses.judge(@script.errands.size, @scene_changes, @par, @now.bumps)
 pub live hint = if @wants_hints { prompter.hint(@now) } else { none }
 pub live prompt = prompter.line(@now, @hint)
 

@@ -30,7 +30,7 @@ pub view Playbill() {
     <section><h3>"Turns she hasn't undone"</h3><TurnList/></section>
     <footer>
       <p id="tally">
-        "{show.turn_count.with_noun("turn", "turns")} taken, par {show.par}"
+        "{show.scene_changes.with_noun("scene change", "scene changes")}, par {show.par}"
         " · {show.now.bumps.with_noun("bump", "bumps")}"
       </p>
       <Buttons/>

@@ -16,7 +16,7 @@ test "the placard, her turns and the tally follow her round the oak and back" {
   skate(tab, (circle + circle + circle).reversed())
   expect tab.texts(css("#placard")) == ["Winter · glassy ice"]
   expect tab.name_of(css("#winding .turn")) == "Oak counterclockwise"
-  expect tab.texts(css("#tally")) == ["5 turns taken, par 6 · 0 bumps"]
+  expect tab.texts(css("#tally")) == ["5 scene changes, par 6 · 0 bumps"]
 }
 
 test "a long list of turns shows its end, and counts the rest" {
@@ -33,7 +33,7 @@ test "a fetched prop is ticked off, and a bump is counted" {
   skate(tab, to_the_sun_hat + [(870, 290)])
   expect tab.texts(css("#props .fetched")) == ["Summer"]
   expect tab.texts(css("#props .next")) == ["Winter"]
-  expect tab.texts(css("#tally")) == ["1 turn taken, par 6 · 1 bump"]
+  expect tab.texts(css("#tally")) == ["1 scene change, par 6 · 1 bump"]
 }
 
 test "starting over asks first if she has fetched anything" {
@@ -65,4 +65,13 @@ test "a tree is bare in a scene that it doesn't lead out of" {
   expect tab.texts(css("#placard")) == ["Deep · slick ice"]
   expect tab.attribute(css("[data-canopy=deep] > g"), "data-crown") == "willow"
   expect tab.count(css("[data-canopy=harbor] > g")) == 2
+}
+
+test "a turn round a bare tree is listed, but doesn't count against par" {
+  tab = open_theater()
+  tab.click("Act II")
+  skate(tab, [(180, 350), (180, 170), (800, 140)])
+  expect tab.texts(css("#winding .turn")) == ["Willow", "Birch"]
+  expect tab.texts(css("#placard")) == ["Reef · slick ice"]
+  expect tab.texts(css("#tally")) == ["1 scene change, par 6 · 0 bumps"]
 }
