@@ -22,6 +22,8 @@
 
 .rose { display: block; width: auto; height: var(--rose-size, 1rem); }
 
+dialog.confirm { background: var(--paper); }
+
 html { background: var(--night); }
 
 /* The theater is as large as fits the window's height, with room for the prompter below it. */

@@ -44,4 +44,8 @@ test "the last act's strip joins on to those before it" {
   expect tab.is_visible("The End")
   expect tab.texts(css("#strip .title small")) == ["Act I", "Act IV"]
   expect tab.count(css("#strip .caption")) == 7 + 15
+
+  expect tab.overflows_horizontally(css("#strip"))
+  tab.click("See it end to end")
+  expect not tab.overflows_horizontally(css("#strip"))
 }

@@ -1,5 +1,8 @@
 #strip {
+  --panel-width: clamp(12rem, min(72vw, 44vh), 26rem);
   display: flex;
+  align-items: center;
+  min-height: calc(var(--panel-width) * 0.67 + 6.7rem);
   overflow: auto hidden;
   padding: 1.75rem 0 1.75rem 2rem;
   outline-offset: -3px;
@@ -16,7 +19,7 @@ li:nth-child(even) { transform: skewY(3.5deg); --shade: 14%; }
 
 .fold {
   position: relative;
-  width: clamp(12rem, min(72vw, 44vh), 26rem);
+  width: var(--panel-width);
   height: 100%;
   padding-top: 0.7rem;
   background: var(--paper);
@@ -43,6 +46,15 @@ p { display: flex; align-items: center; justify-content: space-between; height: 
 .thread-edge { stroke: #fffaf0; stroke-width: 16; }
 .thread { stroke: #c2183c; stroke-width: 8; stroke-dasharray: 1; animation: stitch 1.3s ease-in-out; }
 .prize circle { fill: #fffaf0; stroke: #dd9f1e; stroke-width: 4; }
+
+/* From end to end, the panels share the window, and are too small for their words. */
+.whole ol, .whole li { flex: 1; min-width: 0; justify-content: center; }
+.whole li { max-width: var(--panel-width); }
+.whole .fold { width: auto; padding: 5% 0; }
+.whole p { display: none; }
+.whole .title { overflow: hidden; font-size: 0; white-space: nowrap; }
+
+button { justify-self: center; margin-top: -1rem; color: var(--gold); text-decoration: underline; outline-color: var(--paper); }
 
 @keyframes unfold { from { transform: rotateY(-120deg); } }
 @keyframes stitch { from { stroke-dashoffset: 1; } }

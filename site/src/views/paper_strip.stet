@@ -16,6 +16,7 @@ const longest_unfolding: Duration = 14s
 
 pub view PaperStrip(panels: [Panel]) {
   var unfolded = 1
+  var is_whole = false
 
   // The view follows the newest panel, until the player starts to look around.
   var is_following = true
@@ -30,6 +31,7 @@ pub view PaperStrip(panels: [Panel]) {
 
   <div
     id="strip"
+    class.whole={@is_whole}
     role="region"
     aria-label="Her route"
     tabindex="0"
@@ -51,6 +53,9 @@ pub view PaperStrip(panels: [Panel]) {
     </ol>
     <div id="strip-end"></div>
   </div>
+  <button class="link" on.click={@is_whole = not @is_whole}>
+    if @is_whole { "Look closer" } else { "See it end to end" }
+  </button>
 }
 
 view LegPanel(act: Act, leg: Leg, exit: Turn?) {
