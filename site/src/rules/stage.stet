@@ -43,11 +43,7 @@ pub fn Stage.scene_at(self, place: Place) -> Scene {
   claim result == led_to(self, place.winding.turns)
 
   var scene = @opening
-  for at, turn in place.winding.turns {
-    invariant scene == led_to(self, place.winding.turns[..at])
-
-    scene = @leads(scene, turn)
-  }
+  for turn in place.winding.turns { scene = @leads(scene, turn) }
 
   scene
 }

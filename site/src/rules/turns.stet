@@ -38,11 +38,7 @@ pub fn Winding.after(self, turns: [Turn]) -> Winding {
   claim result.turns == wound(@turns, turns)
 
   var winding = self
-  for at, turn in turns {
-    invariant winding.turns == wound(@turns, turns[..at])
-
-    winding.add(turn)
-  }
+  for turn in turns { winding.add(turn) }
 
   winding
 }
@@ -89,5 +85,3 @@ pub proof fn undoing_unwinds(thread: [Turn], turns: [Turn]) {
     undoing_unwinds(thread, earlier)
   }
 }
-
-pub proof fn undoing_twice(turns: [Turn]) { claim undoing(undoing(turns)) == turns }

@@ -1,17 +1,10 @@
 // The steps behind the two theorems in grove.stet.
 part of grove
 
-proof fn line_reverses(grove: Grove, a: Point, b: Point) {
-  claim grove.turns_between(b, a) == undoing(grove.turns_between(a, b))
-
-  turns.undoing_twice(rightward_turns(grove.trunks, b, a))
-}
-
 proof fn step_reverses(grove: Grove, thread: [Turn], a: Point, b: Point) {
   require turns.is_taut(thread)
   claim wound(wound(thread, grove.turns_between(a, b)), grove.turns_between(b, a)) == thread
 
-  line_reverses(grove, a, b)
   turns.undoing_unwinds(thread, grove.turns_between(a, b))
 }
 
@@ -30,7 +23,6 @@ proof fn retraces(grove: Grove, thread: [Turn], path: [Point]) {
   if path.size >= 2 {
     walks_first_step(grove, thread, path)
     retraces(grove, wound(thread, grove.turns_between(path[0], path[1])), path[1..])
-    prove path.reversed()[..path.size - 1] == path[1..].reversed()
     step_reverses(grove, thread, path[0], path[1])
   }
 }
@@ -41,7 +33,7 @@ proof fn one_trunk_splits(left: Point, middle: Point, right: Point, foot: Point)
   claim passes_behind(left, right, foot)
     == (passes_behind(left, middle, foot) or passes_behind(middle, right, foot))
 
-  prove side(right, left, foot) == -side(left, right, foot)
+  // The foot cuts the triangle into three signed areas, which balance about it.
   prove side(left, right, foot) * (middle.x - foot.x)
     == side(left, middle, foot) * (right.x - foot.x) + side(middle, right, foot) * (left.x - foot.x)
 }
@@ -66,11 +58,6 @@ spec fn is_clear(grove: Grove, a: Point, b: Point, c: Point) -> Bool {
   every trunk in grove.trunks { not encloses(a, b, c, trunk.foot) }
 }
 
-proof fn corners_swap(a: Point, b: Point, c: Point, foot: Point) {
-  claim encloses(a, b, c, foot) == encloses(b, a, c, foot)
-  claim encloses(a, b, c, foot) == encloses(a, c, b, foot)
-}
-
 // Two sides of an empty triangle wind the same as the third. The corners are swapped until they
 // run from left to right, and each swap is a step taken back.
 proof fn cuts_corner(grove: Grove, thread: [Turn], a: Point, b: Point, c: Point) {
@@ -79,14 +66,10 @@ proof fn cuts_corner(grove: Grove, thread: [Turn], a: Point, b: Point, c: Point)
     == wound(thread, grove.turns_between(a, c))
   decreases Int(a.x > b.x) + Int(b.x > c.x) + Int(a.x > c.x)
 
-  prove every trunk in grove.trunks {
-    not encloses(b, a, c, trunk.foot) and not encloses(a, c, b, trunk.foot)
-  } by {
-    corners_swap(a, b, c, trunk.foot)
-  }
-
   if a.x > b.x {
     cuts_corner(grove, wound(thread, grove.turns_between(a, b)), b, a, c)
+
+    // That went by way of a, so it began by taking back the step from a to b.
     step_reverses(grove, thread, a, b)
   } else if b.x > c.x {
     cuts_corner(grove, thread, a, c, b)
