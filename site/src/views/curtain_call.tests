@@ -20,6 +20,7 @@ test "the ending unfolds every scene that she passed through, with her turns and
   ways = List.filled_by(6, i => attribute(tab, "#strip li:nth-child({i + 2}) .turn", "aria-label"))
   (forward, back) = ("Oak clockwise", "Oak counterclockwise")
   expect ways == [forward, back, back, back, forward, forward]
+  expect tab.count(css("#strip .prize")) == 4
 
   // Her first track runs from her entrance to the seam.
   track = numbers_in(attribute(tab, "#strip li:nth-child(2) .thread", "d"))

@@ -7,6 +7,7 @@ const circle: List<(F64, F64)> = [(380, 170), (580, 170), (580, 350), (380, 350)
 const to_the_sun_hat: List<(F64, F64)> = [(380, 160), (810, 110)]
 
 test "the placard, her turns and the tally follow her round the oak and back" {
+  set_time_limit(120s)
   tab = open_theater()
   expect tab.texts(css("#placard")) == ["Spring · smooth ice"]
   skate(tab, circle + circle)

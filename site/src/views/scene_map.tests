@@ -17,6 +17,10 @@ test "an arrow starts at her scene, and points to where a clockwise turn leads" 
   summer = numbers_in(attribute(tab, "#map .goal", "transform"))
   expect (shaft[0] - spring[0]).hypot(shaft[1] - spring[1]) < 36.0
   expect (shaft[4] - summer[0]).hypot(shaft[5] - summer[1]) < 36.0
+
+  // Summer is twice as far to the right of Spring as it is below it.
+  tip = numbers_in(attribute(tab, "[aria-label='Oak: Spring to Summer'] .tip", "transform"))
+  expect tip[..2] == shaft[4..] and tip[2].is_near(26.6, 0.1)
 }
 
 test "each act has its own map" {

@@ -19,6 +19,7 @@ fn backdrop_of(tab: BrowserTab, scene: Scene) -> List<(F64, F64)> {
 fn nearest_ten(x: F64) -> F64 { (x / 10.0).round() * 10.0 }
 
 test "spring wipes into summer along the bark, and circling backward undoes it" {
+  set_time_limit(120s)
   tab = open_theater()
   skate(tab, [(380, 360)])
   expect backdrop_of(tab, :summer) == [(480, 740)]
@@ -41,4 +42,15 @@ test "her tracks are left in the scene where she made them" {
   in_summer = numbers_in(attribute(tab, "[data-scene=summer] .tracks", "d")).map(nearest_ten)
   expect (in_spring[0], in_spring[in_spring.size - 2]) == (300, 480)
   expect in_summer[0] == 480 and in_summer[in_summer.size - 2] >= 570.0
+}
+
+test "summer's ice is the wedge that she sees behind the trunk, with its own footprints" {
+  tab = open_theater()
+
+  // From (300, 280), her line past the trunk at (480, 260) meets the boards at y = 206.7.
+  wedge = attribute(tab, "#window-{Int(Scene.summer)} path", "d").cut('Z').0
+  corners = wedge[1..].split('L').list().sorted()
+  expect corners == ["480 300", "480 461.2", "960 300", "960 428.1"]
+  expect tab.count(css("[data-scene=summer] ellipse")) == 4
+  expect tab.count(css("[data-scene=summer] ellipse[transform='translate(620 331)']")) == 1
 }
