@@ -1,10 +1,16 @@
-import test_tabs { css, role, wait }
-import ../audience { is_near, open_theater, position, skate }
+import test_tabs { BrowserTab, css, role, wait }
+import ../audience { attribute, is_near, numbers_in, open_theater, position, skate }
 
 with test_tabs
 
 const circle: List<(F64, F64)> = [(380, 170), (580, 170), (580, 350), (380, 350)]
 const to_the_sun_hat: List<(F64, F64)> = [(380, 160), (810, 110)]
+
+// The icon begins with a move and an arc, whose sweep flag says which way it goes.
+fn is_icon_clockwise(tab: BrowserTab) -> Bool {
+  outline = attribute(tab, "#winding li:first-child path:first-of-type", "d")
+  numbers_in(outline.replace("-", " -"))[6] == 1.0
+}
 
 test "the placard, her turns and the tally follow her round the oak and back" {
   set_time_limit(120s)
@@ -13,19 +19,25 @@ test "the placard, her turns and the tally follow her round the oak and back" {
   skate(tab, circle + circle)
   expect tab.texts(css("#placard")) == ["Autumn · slick ice"]
   expect tab.count(role(:img, "Oak clockwise")) == 2
+  expect is_icon_clockwise(tab)
 
   skate(tab, (circle + circle + circle).reversed())
   expect tab.texts(css("#placard")) == ["Winter · glassy ice"]
   expect tab.name_of(css("#winding .turn")) == "Oak counterclockwise"
+  expect not is_icon_clockwise(tab)
   expect tab.texts(css("#tally")) == ["5 scene changes, par 6 · 0 bumps"]
 }
 
 test "a long list of turns shows its end, and counts the rest" {
   set_time_limit(120s)
   tab = open_theater()
-  for _ in 0..9 { skate(tab, circle) }
-  expect tab.texts(css("#winding .aside")) == ["2 earlier"]
-  expect tab.count(css("#winding .turn")) == 7
+  tab.click("Act II")
+
+  // Each lap goes behind the willow and then the birch.
+  for _ in 0..5 { skate(tab, [(180, 370), (180, 160), (780, 160), (780, 370)]) }
+  expect tab.texts(css("#winding .aside")) == ["3 earlier"]
+  expect tab.texts(css("#winding .turn"))
+    == ["Birch", "Willow", "Birch", "Willow", "Birch", "Willow", "Birch"]
 }
 
 test "a fetched prop is ticked off, and a bump is counted" {
