@@ -1,0 +1,178 @@
+// Reads the whole picture back, and compares it with a plain model of what she'd meet.
+import test_tabs { BrowserTab, css }
+import ../art/colors
+import ../audience { attribute, drawn_y, is_near, numbers_in, open_theater, position, skate }
+import ../rules/acts { Act, Script }
+import ../rules/scenes { Scene }
+import ../rules/turns { Turn }
+
+with test_tabs
+
+// Where the page says that she is.
+data Viewpoint { script: Script, scene: Scene, x: F64, y: F64 }
+
+// Follows a straight line from her, and takes a turn at each trunk that it passes behind.
+fn Viewpoint.meets(self, x: F64, y: F64) -> Scene {
+  trunks = @script.stage.grove.trunks
+  var scene = @scene
+  for trunk in if x > @x { trunks } else { trunks.reversed() } {
+    foot = trunk.foot.units()
+    along = (foot.x - @x) / (x - @x)
+    if 0.0 < along < 1.0 and @y + (y - @y) * along < foot.y {
+      turn = Turn { tree: trunk.tree, way: if x > @x { :clockwise } else { :counterclockwise } }
+      scene = @script.stage.leads(scene, turn)
+    }
+  }
+
+  scene
+}
+
+// The page rounds her position, so this is none for a spot that's within two units of a border.
+fn Viewpoint.surely_meets(self, x: F64, y: F64) -> Scene? {
+  scene = @meets(x, y)
+  corners = [(-2.0, -2.0), (2.0, -2.0), (2.0, 2.0), (-2.0, 2.0)]
+  if corners.all(((across, down)) => @meets(x + across, y + down) == scene) { scene } else { none }
+}
+
+// One part of an SVG path, in the picture's coordinates.
+data Shape { corners: List<(F64, F64)> }
+
+fn shapes_in(path: Str) -> List<Shape> {
+  path.split('M').list().filter(part => not part.is_empty()).map(part => {
+    numbers = numbers_in(part)
+    if part.has('h') and numbers is [x, y, across, down, _] {
+      Shape { corners: [(x, y), (x + across, y), (x + across, y + down), (x, y + down)] }
+    } else {
+      Shape { corners: List.filled_by(numbers.size / 2, i => (numbers[2 * i], numbers[2 * i + 1])) }
+    }
+  })
+}
+
+// The heights at which its outline crosses an upright line.
+fn Shape.crossings(self, x: F64) -> List<F64> {
+  var heights = List<F64>()
+  for i, (from_x, from_y) in @corners {
+    (to_x, to_y) = @corners[(i + 1) % @corners.size]
+    if (from_x <= x) != (to_x <= x) {
+      heights.push(from_y + (to_y - from_y) * (x - from_x) / (to_x - from_x))
+    }
+  }
+
+  heights
+}
+
+fn covers(shapes: [Shape], x: F64, y: F64) -> Bool {
+  shapes.any(shape => shape.crossings(x).count(height => height < y) % 2 == 1)
+}
+
+// What an element is clipped to, which is nothing if it isn't drawn.
+fn clip_of(tab: BrowserTab, selector: Str) -> List<Shape> {
+  if tab.count(css(selector)) == 0 { return [] }
+  clip = attribute(tab, selector, "clip-path").replace("url(", "").replace(")", "")
+  shapes_in(attribute(tab, "{clip} path", "d"))
+}
+
+const columns: List<F64> = List.filled_by(48, i => F64(i) * 20.0 + 5.0)
+const rows: List<F64> = List.filled_by(36, i => F64(i) * 15.0 + 5.0)
+
+fn expect_sheets(tab: BrowserTab, eye: Viewpoint) {
+  windows = Scene.all.map(scene => clip_of(tab, ".sheet[data-scene={scene.name}]"))
+  for x in columns {
+    // The backdrop shows the scene of the ice at its foot.
+    for (y, drawn) in rows.map(y => (y, drawn_y(y))) + [(0.0, 5.0), (0.0, 295.0)] {
+      met = eye.surely_meets(x, y) else continue
+      shown = Scene.all.filter(scene => covers(windows[Int(scene)], x, drawn))
+      expect (x, drawn, shown) == (x, drawn, [met])
+    }
+  }
+
+  for scene in Scene.all {
+    expect clip_of(tab, "[data-canopy={scene.name}]") == windows[Int(scene)]
+    if windows[Int(scene)].is_empty() { continue }
+    sky = attribute(tab, ".sheet[data-scene={scene.name}] > rect:first-of-type", "fill")
+    expect sky == "{colors.of(scene).sky}"
+  }
+}
+
+// Going down the ice, the scene changes just where a cut edge is drawn.
+fn expect_wipes(tab: BrowserTab, eye: Viewpoint) {
+  wipes = shapes_in(attribute(tab, ".wipe", "d"))
+  for x in columns {
+    cuts = wipes.flat_map(wipe => wipe.crossings(x)).map(drawn => (drawn - 300.0) / 0.62)
+    expect cuts.all(y => eye.surely_meets(x, y) is none)
+    for i in 1..rows.size {
+      above = eye.surely_meets(x, rows[i - 1]) else continue
+      below = eye.surely_meets(x, rows[i]) else continue
+      if above != below { expect cuts.any(y => rows[i - 1] < y < rows[i]) }
+    }
+  }
+}
+
+fn expect_thing(tab: BrowserTab, eye: Viewpoint, name: Str, scene: Scene, spot: Vector) {
+  standing = "translate({spot.x} {drawn_y(spot.y).round_to(1)})"
+  clip = clip_of(tab, "[data-thing='{name}'] > g:has(> g[transform='{standing}'])")
+  for x in [spot.x - 35.0, spot.x, spot.x + 35.0] {
+    met = eye.surely_meets(x, spot.y) else continue
+    expect (name, x, covers(clip, x, drawn_y(spot.y))) == (name, x, met == scene)
+  }
+}
+
+// She mustn't have fetched anything. Returns how many scenes are in sight.
+fn expect_true_picture(tab: BrowserTab, act: Act, scene: Scene) -> Int {
+  expect tab.texts(css("#placard tspan")) == [scene.title]
+  (x, y) = position(tab)
+  eye = Viewpoint { script: act.script(), scene, x, y }
+  expect_sheets(tab, eye)
+  expect_wipes(tab, eye)
+  for it in eye.script.stage.obstacles {
+    expect_thing(tab, eye, it.scene.obstacle, it.scene, it.spot.units())
+  }
+
+  for errand in eye.script.errands {
+    expect_thing(tab, eye, errand.prop, errand, errand.prop_spot().units())
+  }
+
+  tab.count(css(".sheet"))
+}
+
+// Each stop has the scene that she should be in there. Returns the most scenes seen at once.
+fn tour(act: Act, stops: [(F64, F64, Scene)]) -> Int {
+  tab = open_theater()
+  tab.click("Act {act.numeral}")
+  var most = 0
+  for (x, y, scene) in stops {
+    skate(tab, [(x, y)])
+    expect is_near(tab, x, y, within: 25.0)
+    most = max(most, expect_true_picture(tab, act, scene))
+  }
+
+  most
+}
+
+test "what's drawn past the willow and the birch is what she'd meet" {
+  set_time_limit(120s)
+  stops: List<(F64, F64, Scene)> = [
+    (480, 160, :harbor), (180, 170, :deep), (180, 340, :deep), (800, 320, :deep),
+  ]
+  expect tour(:voyage, stops) == 3
+}
+
+test "what's drawn past two trunks takes their turns in the order that she'd pass them" {
+  set_time_limit(120s)
+  stops: List<(F64, F64, Scene)> = [
+    (250, 380, :fair), (100, 310, :fair), (120, 220, :fair), (790, 30, :clouds),
+    (790, 200, :clouds),
+  ]
+  expect tour(:crossing, stops) == 3
+}
+
+test "what's drawn past three trunks is what she'd meet, from either end and from among them" {
+  set_time_limit(120s)
+  stops: List<(F64, F64, Scene)> = [
+    (60, 300, :spring), (160, 160, :spring), (380, 160, :moon), (600, 160, :moon),
+    (790, 150, :desert), (860, 240, :desert),
+  ]
+
+  // From the last stop she sees the Desert, the Moon, the Fair, the Deep and Spring.
+  expect tour(:finale, stops) == 5
+}
