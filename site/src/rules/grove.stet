@@ -39,13 +39,40 @@ fn rightward_turns(trunks: [Trunk], left: Point, right: Point) -> List<Turn> {
     .map(trunk => Turn { tree: trunk.tree, way: :clockwise })
 }
 
-// The turns along a straight line, in order. Skating and seeing both go by this.
+// The turns along a straight line, in order. Skating goes by this, and regions.stet proves that
+// seeing agrees with it.
 pub fn Grove.turns_between(self, from: Point, to: Point) -> List<Turn> {
   if from.x <= to.x {
     rightward_turns(@trunks, from, to)
   } else {
     undo(rightward_turns(@trunks, to, from))
   }
+}
+
+pub spec fn is_behind(from: Point, to: Point, foot: Point) -> Bool {
+  passes_behind(from, to, foot) or passes_behind(to, from, foot)
+}
+
+// The same turns, gathered a trunk at a time from left to right.
+pub spec fn turns_past(trunks: [Trunk], from: Point, to: Point) -> [Turn] {
+  last = trunks.last() else return []
+  with_trunk(turns_past(trunks[..trunks.size - 1], from, to), last, from, to)
+}
+
+pub spec fn with_trunk(so_far: [Turn], trunk: Trunk, from: Point, to: Point) -> [Turn] {
+  if not is_behind(from, to, trunk.foot) {
+    so_far
+  } else if from.x < trunk.foot.x {
+    so_far + [Turn { tree: trunk.tree, way: :clockwise }]
+  } else {
+    [Turn { tree: trunk.tree, way: :counterclockwise }] + so_far
+  }
+}
+
+pub proof fn gathering_agrees(grove: Grove, from: Point, to: Point) {
+  claim turns_past(grove.trunks, from, to) == grove.turns_between(from, to)
+
+  gathers(grove.trunks, from, to)
 }
 
 // What's wound after skating from each point of a path to the next.

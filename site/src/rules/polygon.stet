@@ -18,12 +18,13 @@ pub fn Polygon.edges(self) -> List<(Vector, Vector)> {
 
 pub fn Polygon.area(self) -> F64 { @edges().sum(((from, to)) => from.cross(to)) / 2.0 }
 
-pub fn Polygon.is_empty(self) -> Bool { @area() < sliver }
+pub fn Polygon.is_empty(self) -> Bool { @corners.size < 3 or @area() < sliver }
 
 // Cuts along a line through `origin`, square to `direction`, and keeps the side that it points to.
 pub fn Polygon.part_facing(self, direction: Vector, origin: Vector) -> Polygon {
   var corners = List<Vector>()
-  for (from, to) in @edges() {
+  for i, from in @corners {
+    to = @corners[(i + 1) % @corners.size]
     (start, end) = ((from - origin).dot(direction), (to - origin).dot(direction))
     if start >= 0.0 { corners.push(from) }
     if start * end < 0.0 { corners.push(from.mix(to, start / (start - end))) }

@@ -1,6 +1,8 @@
 import random
+import vectors { vec2 }
 import ./acts { Act }
-import ./rink { Point, point }
+import ./rink { point }
+import ./turns { Turn, Winding }
 
 fn panes_from(act: Act, x: F64, y: F64) -> List<Pane> {
   panes(act.script().stage, Place { point: point(x, y), winding: Winding() })
@@ -25,9 +27,19 @@ test "summer's border is her line of sight past the trunk" {
   expect ends == [(point(480, 260), point(740, 0))]
 }
 
+// The bounds are proved not to overlap. So if the outlines keep within them, and add up to the
+// whole ice, then each fills its own region.
+fn expect_outline_within_bounds(region: Region) {
+  for half in region.bounds {
+    inward = vec2(F64(half.across), F64(half.down)).normalize_or_zero()
+    expect region.outline.corners.all(corner => (corner - half.origin.units()).dot(inward) > -1e-6)
+  }
+}
+
 fn expect_panes_match_skating(stage: Stage, place: Place) {
   seen = panes(stage, place)
-  expect seen.sum(pane => pane.outline.area()).is_near(960.0 * 540.0, 0.01)
+  for pane in seen { expect_outline_within_bounds(pane.region) }
+  expect seen.sum(pane => pane.region.outline.area()).is_near(960.0 * 540.0, 0.01)
 
   var rng = random.new(place.point.x)
   for _ in 0..40 {
@@ -35,6 +47,11 @@ fn expect_panes_match_skating(stage: Stage, place: Place) {
     (x, y) = (target.units().x, target.units().y)
     met = stage.scene_at(stage.reach(place, target))
     expect spans(seen, met, y).any(span => span.left - 1e-6 <= x <= span.right + 1e-6)
+
+    // No other scene shows there as well.
+    for other in Scene.all.filter(scene => scene != met) {
+      expect not spans(seen, other, y).any(span => span.left + 1e-6 < x < span.right - 1e-6)
+    }
   }
 }
 
@@ -51,4 +68,15 @@ test "the panes cover the ice, and each shows what she'd meet there" (
 test "that holds on a seam, and in line with two trunks" {
   eye = each(point(480, 100), point(479.99, 100), point(250, 400), point(100, 220), point(20, 140))
   expect_panes_match_skating(Act.finale.script().stage, Place { point: eye, winding: Winding() })
+}
+
+// Generated points lean toward the corner of the ice, from where little is behind a trunk.
+test "that holds from all over the ice" {
+  stage = each(Act.all).script().stage
+  for x in 20..=940 by 115 {
+    for y in 20..=520 by 40 {
+      place = Place { point: point(F64(x), F64(y)), winding: Winding() }
+      if stage.solid_at(place) is none { expect_panes_match_skating(stage, place) }
+    }
+  }
 }

@@ -42,6 +42,6 @@ pub fn columns(spans: [Span], bottom: F64 = height) -> Text {
 pub fn window(panes: [Pane], scene: Scene) -> Text {
   ice = panes
     .filter(pane => pane.scene == scene)
-    .map(pane => line_through(pane.outline.corners) + "Z")
+    .map(pane => line_through(pane.region.outline.corners) + "Z")
   ice.join("") + columns(sight.spans(panes, scene, 0.0), bottom: horizon)
 }

@@ -1,4 +1,4 @@
-// The steps behind the two theorems in grove.stet.
+// The steps behind the theorems in grove.stet.
 part of grove
 
 proof fn step_reverses(grove: Grove, thread: [Turn], a: Point, b: Point) {
@@ -98,4 +98,16 @@ proof fn keeps_in_sight(grove: Grove, thread: [Turn], path: [Point], goal: Point
       goal,
     )
   }
+}
+
+proof fn gathers(trunks: [Trunk], from: Point, to: Point) {
+  claim if from.x <= to.x {
+    turns_past(trunks, from, to) == rightward_turns(trunks, from, to)
+  }
+
+  claim if from.x > to.x {
+    turns_past(trunks, from, to) == undoing(rightward_turns(trunks, to, from))
+  }
+
+  if trunks.size > 0 { gathers(trunks[..trunks.size - 1], from, to) }
 }
