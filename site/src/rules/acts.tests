@@ -50,6 +50,14 @@ test "an obstacle is solid in its own scene alone" {
   expect stage.solid_at(place(beehive, [oak, oak])) is none
 }
 
+test "she can come to 46 units from an obstacle's middle, and 38 from a trunk's" {
+  stage = Act.year.script().stage
+  expect stage.solid_at(place(point(176, 440), [])) is none
+  expect stage.solid_at(place(point(175.99, 440), [])) is some(:obstacle(_))
+  expect stage.solid_at(place(point(480, 298), [])) is none
+  expect stage.solid_at(place(point(480, 297.99), [])) is some(:trunk(_))
+}
+
 // Otherwise one could stop her just before she entered its scene.
 test "no obstacle reaches a seam" {
   stage = each(Act.all).script().stage

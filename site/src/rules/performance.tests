@@ -1,6 +1,7 @@
 import vectors { vec2 }
 import ./directions
-import ./turns { Turn }
+import ./rink { point }
+import ./turns { Turn, Winding }
 import ./understudy
 
 const clockwise_circle: List<(F64, F64)> = [(380, 180), (580, 180), (580, 350), (380, 350)]
@@ -57,4 +58,62 @@ test "leaning on an obstacle is one bump, and a trunk is none" {
   expect skate_through(edit show, [(480, 260)]) == []
   expect skate_through(edit show, [(130, 440)]) == [:bumped]
   expect show.bumps == 1
+}
+
+test "she picks up a prop from under 42 units away, and no further" {
+  (across, down, is_fetched) = each(
+    (41.99, 0.0, true),
+    (42.0, 0.0, false),
+    (0.0, -41.99, true),
+    (0.0, -42.0, false),
+    (-29.6, 29.6, true),
+    (-29.8, 29.8, false),
+  )
+  var show = Performance(:year)
+  _ = skate_through(edit show, [(380, 180), (580, 180)])
+  beside_sun_hat = Place { ..show.skater.place, point: point(810.0 + across, 110.0 + down) }
+  show.skater = Skater { place: beside_sun_hat, velocity: vec2(0.0, 0.0) }
+  expect show.tick(vec2(0.0, 0.0)).has(:fetched(:summer)) == is_fetched
+  expect show.basket.size == Int(is_fetched)
+}
+
+// Puts her at a spot, and steers so as to hold a velocity for one tick.
+fn dash(edit show: Performance, x: F64, y: F64, velocity: Vector) -> List<Cue> {
+  show.skater = Skater { place: Place { ..show.skater.place, point: point(x, y) }, velocity }
+  show.tick(velocity / 330.0)
+}
+
+// She starts against the right of the tub of tulips at (130, 440), and bounces off it.
+fn hit_tulips(edit show: Performance, speed: F64, sideways: F64 = 0.0) -> List<Cue> {
+  cues = dash(edit show, 176, 440, vec2(-speed, sideways))
+  expect show.skater.velocity.x > 0.0
+  cues
+}
+
+test "a touch at under 60 units a second is a brush, and a faster one is a bump" {
+  var show = Performance(:year)
+  expect hit_tulips(edit show, 59.9) == []
+  expect show.bumps == 0 and not show.is_wobbling()
+  expect hit_tulips(edit show, 60.1) == [:bumped]
+  expect show.bumps == 1 and show.is_wobbling()
+}
+
+test "only her speed toward an obstacle counts, so a fast graze is a brush" {
+  var show = Performance(:year)
+  expect hit_tulips(edit show, 50, sideways: 320) == []
+}
+
+test "a second bump counts once she has wobbled for two thirds of a second" {
+  (ticks_later, bumps) = each((79, 1), (80, 2))
+  var show = Performance(:year)
+  _ = hit_tulips(edit show, 200)
+  for _ in 1..ticks_later { _ = show.tick(vec2(0.0, 0.0)) }
+  _ = hit_tulips(edit show, 200)
+  expect show.bumps == bumps
+}
+
+test "a trunk and the boards are free at any speed, and bounce her back at 45% of it" {
+  var show = Performance(:year)
+  expect dash(edit show, each(442.0, 940.0), 260, vec2(330.0, 0.0)) == []
+  expect show.bumps == 0 and show.skater.velocity.x.is_near(-148.5, 0.01)
 }

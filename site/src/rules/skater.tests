@@ -23,7 +23,14 @@ test "she coasts further where the ice has less grip" {
   // It's about her speed divided by the grip, less one tick's travel.
   expect coasting_distance(:summer).is_near(44.4, 1.0)
   expect coasting_distance(:spring).is_near(88.9, 1.0)
+  expect coasting_distance(:autumn).is_near(162.2, 1.0)
   expect coasting_distance(:winter).is_near(297.2, 1.0)
+}
+
+test "her top speed is 330 units a second, even with two keys held" {
+  var skater = Skater(point(30, 30))
+  skate(edit skater, stage_in(:summer, []), each(right, vec2(1.0, 1.0), vec2(0.0, 9.0)), 150)
+  expect skater.velocity.length().is_near(330.0, 0.1)
 }
 
 test "an obstacle stops her in its scene, and she skates through it in another" {
