@@ -11,8 +11,23 @@ pub table Act | numeral: Str | title: Str         | lesson: Str {
   finale      | "IV"         | "All the World"    | "Three trees, twelve scenes, and more than one way home."
 }
 
-// Each errand is a scene whose prop she has to fetch, and they must be run in order.
+// Each errand is a scene whose prop she has to fetch, and they must be run in order. The proofs
+// rely on these conditions, which are checked whenever a script is made.
 pub data Script { stage: Stage, entrance: Point, errands: List<Scene> }
+  where stage.is_reversible() and are_distinct(errands)
+
+// A scene has only one prop.
+fn are_distinct(errands: [Scene]) -> Bool {
+  claim result == every j in 0..errands.size {
+    every i in 0..j { errands[i] != errands[j] }
+  }
+
+  for i, errand in errands {
+    if errands[..i].has(errand) { return false }
+  }
+
+  true
+}
 
 pub fn Act.next(self) -> Act? { Act.all.get(Int(self) + 1) }
 

@@ -42,6 +42,12 @@ test "the opposite turn leads back from every scene" {
   }
 }
 
+test "a stage isn't reversible if two of a tree's rings share a scene" {
+  var stage = Act.year.script().stage
+  stage.rings.push(Ring { tree: :oak, scenes: [:moon, :spring] })
+  expect not stage.is_reversible()
+}
+
 test "an obstacle is solid in its own scene alone" {
   stage = Act.year.script().stage
   beehive = point(870, 290)

@@ -31,12 +31,18 @@ pub type Performance {
 }
   // She's never inside a trunk, or inside an obstacle of the scene that she's in.
   claim has_room(@script.stage, @skater.place)
-  // Her winding, and so her scene, follows from the list of every turn that she has made.
+  // Her winding and her scene follow from the list of every turn that she has made.
   claim @skater.place.winding.turns == wound([], @route.turns)
+  claim led_to(@script.stage, @skater.place.winding.turns) == led_to(@script.stage, @route.turns)
   // Props are fetched in order, and none is skipped.
   claim @basket.size <= @script.errands.size and @basket == @script.errands[..@basket.size]
 
 pub fn Performance.new(act: Act) -> Performance {
+  // The page draws the act's script, so she has to skate by the same one.
+  claim result.act == act and result.script == act.script()
+  claim result.skater.place.point == result.script.entrance and result.route.turns.is_empty()
+  claim result.basket.is_empty() and result.bumps == 0 and result.wobble == 0
+
   script = act.script()
   newcomer = Skater(script.entrance)
   if script.stage.solid_at(newcomer.place) is not none { panic("her entrance is blocked") }
@@ -85,6 +91,7 @@ fn Performance.skate(edit self, steering: Vector) -> Impact? {
     @script.stage.grove.turns_between(from.point, @skater.place.point),
   )
   record_step(edit @route, @script.stage, from, @skater.place)
+  proof stage.canceling_keeps_scene(@script.stage, @route.turns)
   impact
 }
 

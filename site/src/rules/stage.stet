@@ -2,7 +2,7 @@
 import ./grove { Grove, Trunk }
 import ./rink { Point }
 import ./scenes { Scene }
-import ./turns { Tree, Turn, Winding, wound }
+import ./turns { Tree, Turn, Way, Winding, wound }
 
 pub const skater_radius = 14
 pub const trunk_radius = 24
@@ -33,6 +33,24 @@ pub fn Stage.leads(self, from: Scene, turn: Turn) -> Scene {
   from
 }
 
+// Whether the opposite turn always leads back. It wouldn't if two of a tree's rings shared a scene.
+pub fn Stage.is_reversible(self) -> Bool {
+  claim if result {
+    every scene: Scene {
+      every turn: Turn { @leads_back(scene, turn) }
+    }
+  }
+
+  Scene.all.all(scene => Tree.all.all(tree => Way.all.all(way => @leads_back(scene, Turn {
+    tree,
+    way,
+  }))))
+}
+
+fn Stage.leads_back(self, scene: Scene, turn: Turn) -> Bool {
+  @leads(@leads(scene, turn), turn.opposite()) == scene
+}
+
 // A tree is bare in a scene that it doesn't lead out of.
 pub fn Stage.is_in_leaf(self, tree: Tree, scene: Scene) -> Bool {
   @leads(scene, Turn { tree, way: :clockwise }) != scene
@@ -51,6 +69,14 @@ pub fn Stage.scene_at(self, place: Place) -> Scene {
 pub spec fn led_to(stage: Stage, turns: [Turn]) -> Scene {
   last = turns.last() else return stage.opening
   stage.leads(led_to(stage, turns[..turns.size - 1]), last)
+}
+
+// All of her turns lead to the same scene as just those that she hasn't undone.
+pub proof fn canceling_keeps_scene(stage: Stage, turns: [Turn]) {
+  require stage.is_reversible()
+  claim led_to(stage, wound([], turns)) == led_to(stage, turns)
+
+  if turns.size > 0 { canceling_keeps_scene(stage, turns[..turns.size - 1]) }
 }
 
 // Where a straight line ends, whether she skates it or looks along it.
