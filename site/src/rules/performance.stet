@@ -36,6 +36,10 @@ pub type Performance {
   claim led_to(@script.stage, @skater.place.winding.turns) == led_to(@script.stage, @route.turns)
   // Props are fetched in order, and none is skipped.
   claim @basket.size <= @script.errands.size and @basket == @script.errands[..@basket.size]
+  // Each leg of her route has the scene that the turns before it lead to, and the last ends by her.
+  claim @route.follows(@script.stage) and @route.ends_near(@skater.place.point)
+  // The route has each prop that she has fetched, once and in order, on a leg of that prop's scene.
+  claim @route.props() == @basket
 
 pub fn Performance.new(act: Act) -> Performance {
   // The page draws the act's script, so she has to skate by the same one.
@@ -75,6 +79,19 @@ pub fn Performance.tick(edit self, steering: Vector) -> List<Cue> {
   claim @basket == old @basket
     or @basket == old @basket + [led_to(@script.stage, @skater.place.winding.turns)]
 
+  // The route gains just this step's turns, and no point but the one that she has come to.
+  claim @route.only_adds(old @route, @skater.place.point)
+  claim @route.turns
+    == old @route.turns
+      + @script.stage.grove.turns_between(old @skater.place.point, @skater.place.point)
+
+  // A prop goes on the leg that she's on as she fetches it, and stays there.
+  claim every i: Int {
+    @route.has_prop_on(i)
+      == ((old @route).has_prop_on(i)
+        or (i == @route.turns.size and @basket.size > old @basket.size))
+  }
+
   impact = @skate(steering)
   var cues = List<Cue>()
   if @count_bump(impact) { cues.push(:bumped) }
@@ -83,26 +100,13 @@ pub fn Performance.tick(edit self, steering: Vector) -> List<Cue> {
 }
 
 fn Performance.skate(edit self, steering: Vector) -> Impact? {
-  from = copy @skater.place
+  from = @skater.place.point
   impact = @skater.glide(@script.stage, steering)
-  proof turns.winds_in_parts(
-    [],
-    @route.turns,
-    @script.stage.grove.turns_between(from.point, @skater.place.point),
-  )
-  record_step(edit @route, @script.stage, from, @skater.place)
+  made = @script.stage.grove.turns_between(from, @skater.place.point)
+  proof turns.winds_in_parts([], @route.turns, made)
+  @route.record_step(@script.stage, made, @skater.place.point)
   proof stage.canceling_keeps_scene(@script.stage, @route.turns)
   impact
-}
-
-fn record_step(edit record: Route, stage: Stage, from: Place, to: Place) {
-  claim record.turns == old record.turns + stage.grove.turns_between(from.point, to.point)
-
-  for turn in stage.grove.turns_between(from.point, to.point) {
-    record.turn_into(stage.scene_at(to), turn, to.point)
-  }
-
-  record.skate_to(to.point)
 }
 
 fn Performance.count_bump(edit self, impact: Impact?) -> Bool {
@@ -117,6 +121,11 @@ fn Performance.count_bump(edit self, impact: Impact?) -> Bool {
 fn Performance.pick_up(edit self) -> Bool {
   claim result == old (@errand() is some(scene) and @prop_at_hand() == scene)
   claim @basket.size == old @basket.size + Int(result)
+  claim every i: Int {
+    @route.has_prop_on(i) == ((old @route).has_prop_on(i) or (result and i == @route.turns.size))
+  }
+
+  claim every i: Int { @route.track(i) == (old @route).track(i) }
 
   scene = @errand() else return false
   if @prop_at_hand() != scene { return false }

@@ -2,6 +2,7 @@
 // it keeps the turns that she later undid.
 import ./rink { Point }
 import ./scenes { Scene }
+import ./stage { Stage, led_to }
 import ./turns { Turn }
 
 // A track gains a point each time that she's gone this many units further.
@@ -13,24 +14,82 @@ pub data Leg { scene: Scene, track: List<Point>, has_prop: Bool = false }
 // Each turn joins the leg that has its index to the one after.
 pub type Route { pub readonly legs: List<Leg>, pub readonly turns: List<Turn> }
   claim @legs.size == @turns.size + 1
+  // Each leg's track begins where the one before it ended.
+  claim every leg in @legs { leg.track.size > 0 }
+  claim every i in 1..@legs.size { @legs[i].track.first() == @legs[i - 1].track.last() }
+
+// Each leg has the scene that the turns before it lead to.
+pub spec fn Route.follows(self, stage: Stage) -> Bool {
+  every i, leg in @legs { leg.scene == led_to(stage, @turns[..i]) }
+}
+
+// The scenes of the legs that have props, in order.
+pub spec fn Route.props(self) -> [Scene] { @legs.filter(leg => leg.has_prop).map(leg => leg.scene) }
+
+pub spec fn Route.has_prop_on(self, leg: Int) -> Bool {
+  0 <= leg < @legs.size and @legs[leg].has_prop
+}
+
+pub spec fn Route.ends_near(self, point: Point) -> Bool {
+  @legs[@turns.size].track.last() is some(last) and last.is_within(8, point)
+}
+
+pub spec fn Route.track(self, leg: Int) -> [Point] {
+  if 0 <= leg < @legs.size { @legs[leg].track } else { [] }
+}
+
+// Every track is as it was, except that it may have gained this point at its end.
+pub spec fn Route.only_adds(self, earlier: Route, point: Point) -> Bool {
+  every leg: Int { is_carried_on(earlier.track(leg), @track(leg), point) }
+}
+
+spec fn is_carried_on(before: [Point], after: [Point], point: Point) -> Bool {
+  before.size <= after.size and every i, it in after { it == (before.get(i) else point) }
+}
 
 pub fn Route.new(scene: Scene, start: Point) -> Route {
   Route { legs: [Leg { scene, track: [start] }], turns: [] }
 }
 
-pub fn Route.skate_to(edit self, point: Point) {
+// Records a step to a point, with the turns that she made on the way.
+pub fn Route.record_step(edit self, stage: Stage, made: [Turn], point: Point) {
+  proved require @follows(stage)
+  claim @follows(stage) and @turns == old @turns + made and @ends_near(point)
+  claim @props() == old @props() and @only_adds(old self, point)
+  claim every i: Int { @has_prop_on(i) == (old self).has_prop_on(i) }
+
+  for at, turn in made {
+    invariant @follows(stage) and @turns == old @turns + made[..at] and @props() == old @props()
+    invariant @only_adds(old self, point)
+    invariant every i: Int { @has_prop_on(i) == (old self).has_prop_on(i) }
+
+    @turn_into(stage.leads(@legs[@turns.size].scene, turn), turn, point)
+  }
+
+  @skate_to(point)
+}
+
+fn Route.skate_to(edit self, point: Point) {
   edit track = @legs[@turns.size].track
   if track.last() is some(last) and last.is_within(track_spacing, point) { return }
   track.push(point)
 }
 
-pub fn Route.turn_into(edit self, scene: Scene, turn: Turn, point: Point) {
+fn Route.turn_into(edit self, scene: Scene, turn: Turn, point: Point) {
   @legs[@turns.size].track.push(point)
   @turns.push(turn)
   @legs.push(Leg { scene, track: [point] })
 }
 
-pub fn Route.note_prop(edit self) { @legs[@turns.size].has_prop = true }
+pub fn Route.note_prop(edit self) {
+  claim every i: Int {
+    @has_prop_on(i) == ((old self).has_prop_on(i) or i == @turns.size)
+  }
+
+  claim every i: Int { @track(i) == (old self).track(i) }
+
+  @legs[@turns.size].has_prop = true
+}
 
 // A turn round a bare tree changes nothing, so it isn't one of these.
 pub fn Route.scene_changes(self) -> Int {
