@@ -50,12 +50,7 @@ pub live par = directions.fewest_turns(@script)
 pub live verdict = roses.judge(@script.errands.size, @scene_changes, @par, @now.bumps)
 pub live hint = if @wants_hints { prompter.hint(@now) } else { none }
 pub live prompt = prompter.line(@now, @hint)
-
-// The last act ends with the whole play's route.
-live acts_on_strip = Act.all.filter(it => it == @act or @act.next() is none)
-
-pub live strip_panels =
-  @acts_on_strip.filter_map(it => @finished.get(it)).flat_map(it => strip.panels(it))
+pub live strip_panels = strip.ending(@act, @finished)
 
 pub fn open_curtain_call() { @is_curtain_call = true }
 
