@@ -3,7 +3,7 @@ import ./acts { Act, Script }
 import ./rink { Vector }
 import ./route { Route }
 import ./scenes { Scene }
-import ./skater { Impact, Skater }
+import ./skater { Impact, Skater, is_step }
 import ./stage { Place, Stage, has_room, is_straight_on, led_to }
 import ./turns { wound }
 
@@ -72,8 +72,28 @@ pub fn Performance.prop_at_hand(self) -> Scene? {
 pub fn Performance.is_wobbling(self) -> Bool { @wobble > 0 }
 
 pub fn Performance.tick(edit self, steering: Vector) -> List<Cue> {
+  spec pushed = (old @skater).steered(old @script.stage, steering)
+  spec is_bumped = old @wobble <= 1 and is_bump(pushed.impact_ahead(old @script.stage))
+
+  // She moves, bumps and fetches exactly when she should, and the page is told.
+  claim is_step(@script.stage, pushed, @skater)
+  claim @bumps == old @bumps + Int(is_bumped)
+  claim @wobble == if is_bumped { 80 } else { max(old @wobble - 1, 0) }
+  claim @basket
+    == if fetchable(@script, old @basket.size, @skater.place) is some(scene) {
+      old @basket + [scene]
+    } else {
+      old @basket
+    }
+
+  claim result.has(:bumped) == is_bumped
+  claim every scene: Scene {
+    result.has(:fetched(scene)) == (@basket == old @basket + [scene])
+  }
+
   // Tick by tick she skates a path, to which the theorems in grove.stet apply.
-  claim @script == old @script and is_straight_on(@script.stage, old @skater.place, @skater.place)
+  claim @act == old @act and @script == old @script
+  claim is_straight_on(@script.stage, old @skater.place, @skater.place)
 
   // A prop is only ever fetched in its own scene, and is never lost.
   claim @basket == old @basket
@@ -99,6 +119,20 @@ pub fn Performance.tick(edit self, steering: Vector) -> List<Cue> {
   cues
 }
 
+// These two have README.md's numbers and not the constants, so that a slip in a constant is
+// refused.
+spec fn is_bump(impact: Impact?) -> Bool {
+  impact is some(hit) and hit.solid is :obstacle(_) and hit.speed >= 60.0
+}
+
+// The next prop, if a place is in its scene and within her reach of it.
+spec fn fetchable(script: Script, props_fetched: Int, place: Place) -> Scene? {
+  errand = try script.errands.get(props_fetched)
+  is_there = errand == led_to(script.stage, place.winding.turns)
+    and place.point.is_within(42, errand.prop_spot())
+  if is_there { errand } else { none }
+}
+
 fn Performance.skate(edit self, steering: Vector) -> Impact? {
   from = @skater.place.point
   impact = @skater.glide(@script.stage, steering)
@@ -112,7 +146,8 @@ fn Performance.skate(edit self, steering: Vector) -> Impact? {
 fn Performance.count_bump(edit self, impact: Impact?) -> Bool {
   @wobble = max(@wobble - 1, 0)
   hit = impact else return false
-  if @is_wobbling() or hit.solid is :trunk(_) or hit.speed < least_bump_speed { return false }
+  is_hard = hit.speed >= least_bump_speed
+  if @is_wobbling() or hit.solid is :trunk(_) or not is_hard { return false }
   @bumps += 1
   @wobble = wobble_ticks
   true

@@ -28,20 +28,50 @@ pub fn Skater.position(self) -> Vector { @place.point.units() }
 
 // Moves her on by one tick. `steering` is the way she wants to go, where a length of 1 is flat out.
 pub fn Skater.glide(edit self, stage: Stage, steering: Vector) -> Impact? {
+  spec pushed = (old self).steered(stage, steering)
+  claim is_step(stage, pushed, self)
+  claim identical(result, pushed.impact_ahead(stage))
   claim is_straight_on(stage, old @place, @place)
   claim if has_room(stage, old @place) { has_room(stage, @place) }
 
-  wanted = steering * (top_speed / max(steering.length(), 1.0))
-  @velocity = @velocity.mix(wanted, stage.scene_at(@place).ice.grip * tick_seconds)
-  @bounce_off_boards()
-
-  solid = try @step_to(stage, @next_point())
-  speed = @bounce(@position() - middle_of(solid))
+  @velocity = @steered_velocity(stage, steering)
+  solid = try @step(stage)
+  speed = @speed_toward(solid)
+  @velocity = @velocity_off(solid)
 
   // A second try lets her slide round what she's leaning on, instead of sticking to it.
-  _ = @step_to(stage, @next_point())
+  _ = @step(stage)
   Impact { solid, speed }
 }
+
+// She goes where her velocity takes her exactly when there's room there. Otherwise she bounces, and
+// goes where her new velocity takes her exactly when there's room there.
+pub spec fn is_step(stage: Stage, before: Skater, after: Skater) -> Bool {
+  solid = stage.solid_at(before.ahead(stage))
+    else return after.place == before.ahead(stage) and identical(after.velocity, before.velocity)
+
+  bounced = Skater { ..before, velocity: before.velocity_off(solid) }
+  identical(after.velocity, bounced.velocity)
+    and after.place
+      == if has_room(stage, bounced.ahead(stage)) { bounced.ahead(stage) } else { before.place }
+}
+
+pub spec fn Skater.steered(self, stage: Stage, steering: Vector) -> Skater {
+  Skater { ..self, velocity: @steered_velocity(stage, steering) }
+}
+
+pub spec fn Skater.impact_ahead(self, stage: Stage) -> Impact? {
+  solid = try stage.solid_at(@ahead(stage))
+  Impact { solid, speed: @speed_toward(solid) }
+}
+
+fn Skater.steered_velocity(self, stage: Stage, steering: Vector) -> Vector {
+  wanted = steering * (top_speed / max(steering.length(), 1.0))
+  off_boards(@position(), @velocity.mix(wanted, stage.scene_at(@place).ice.grip * tick_seconds))
+}
+
+// Where her velocity would take her in one tick.
+pub fn Skater.ahead(self, stage: Stage) -> Place { stage.reach(@place, @next_point()) }
 
 fn Skater.next_point(self) -> Point {
   next = @position() + @velocity * tick_seconds
@@ -49,33 +79,42 @@ fn Skater.next_point(self) -> Point {
 }
 
 // This is the only code that moves her. It returns what stopped her, if anything did.
-fn Skater.step_to(edit self, stage: Stage, point: Point) -> Solid? {
-  spec seen = stage.reach(old @place, point)
+fn Skater.step(edit self, stage: Stage) -> Solid? {
+  spec seen = (old self).ahead(stage)
   claim (result is none) == has_room(stage, seen)
   claim @place == if result is none { seen } else { old @place }
   claim if result is some(:obstacle(obstacle)) { obstacle.scene == stage.scene_at(seen) }
 
-  there = stage.reach(@place, point)
+  there = @ahead(stage)
   solid = stage.solid_at(there)
   if solid is none { @place = there }
   solid
 }
 
-fn Skater.bounce_off_boards(edit self) {
-  next = @position() + @velocity * tick_seconds
-  if next.x < margin { _ = @bounce(vec2(1.0, 0.0)) }
-  if next.x > rink.width - margin { _ = @bounce(vec2(-1.0, 0.0)) }
-  if next.y < margin { _ = @bounce(vec2(0.0, 1.0)) }
-  if next.y > rink.depth - margin { _ = @bounce(vec2(0.0, -1.0)) }
+fn Skater.speed_toward(self, solid: Solid) -> F64 { speed_into(@velocity, @away_from(solid)) }
+
+fn Skater.velocity_off(self, solid: Solid) -> Vector { bounce(@velocity, @away_from(solid)) }
+
+fn Skater.away_from(self, solid: Solid) -> Vector {
+  (@position() - middle_of(solid)).normalize_or_zero()
 }
 
-// Turns her away from a surface that faces `outward`, and returns how fast she hit it.
-fn Skater.bounce(edit self, outward: Vector) -> F64 {
-  normal = outward.normalize_or_zero()
-  speed = max(-@velocity.dot(normal), 0.0)
-  @velocity += normal * (speed * (1.0 + bounciness))
-  speed
+fn off_boards(position: Vector, velocity: Vector) -> Vector {
+  next = position + velocity * tick_seconds
+  var turned = velocity
+  if next.x < margin { turned = bounce(turned, vec2(1.0, 0.0)) }
+  if next.x > rink.width - margin { turned = bounce(turned, vec2(-1.0, 0.0)) }
+  if next.y < margin { turned = bounce(turned, vec2(0.0, 1.0)) }
+  if next.y > rink.depth - margin { turned = bounce(turned, vec2(0.0, -1.0)) }
+  turned
 }
+
+// Turns a velocity away from a surface. `outward` is the way that it faces, and has a length of 1.
+fn bounce(velocity: Vector, outward: Vector) -> Vector {
+  velocity + outward * (speed_into(velocity, outward) * (1.0 + bounciness))
+}
+
+fn speed_into(velocity: Vector, outward: Vector) -> F64 { max(-velocity.dot(outward), 0.0) }
 
 fn middle_of(solid: Solid) -> Vector {
   match solid {

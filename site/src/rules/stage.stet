@@ -94,7 +94,13 @@ pub spec fn is_straight_on(stage: Stage, from: Place, to: Place) -> Bool {
 // What she would be touching if she stood there.
 pub fn Stage.solid_at(self, place: Place) -> Solid? {
   claim (result is none) == has_room(self, place)
-  claim if result is some(:obstacle(found)) { found.scene == @scene_at(place) }
+  claim if result is some(:obstacle(found)) {
+    found.scene == @scene_at(place) and @obstacles.has(found) and touches(place.point, found)
+  }
+
+  claim if result is some(:trunk(found)) {
+    @grove.trunks.has(found) and touches_trunk(place.point, found)
+  }
 
   if @grove.trunks.first_where(trunk => touches_trunk(place.point, trunk)) is some(trunk) {
     return Solid.trunk(trunk)
