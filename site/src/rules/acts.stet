@@ -14,7 +14,7 @@ pub table Act | numeral: Str | title: Str         | lesson: Str {
 // Each errand is a scene whose prop she has to fetch, and they must be run in order. The proofs
 // rely on these conditions, which are checked whenever a script is made.
 pub data Script { stage: Stage, entrance: Point, errands: List<Scene> }
-  where stage.is_reversible() and are_distinct(errands)
+  where stage.is_reversible() and stage.has_clear_seams() and are_distinct(errands)
 
 // A scene has only one prop.
 fn are_distinct(errands: [Scene]) -> Bool {

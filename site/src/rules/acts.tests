@@ -75,3 +75,16 @@ test "no obstacle reaches a seam" {
     }
   }
 }
+
+test "a stage's seams aren't clear if she could cross one in a step that touches an obstacle" {
+  (x, y, is_clear) = each(
+    (531, 100, false),
+    (532, 100, true),
+    (429, 100, false),
+    (480, 311, false),
+    (480, 312, true),
+  )
+  var stage = Act.year.script().stage
+  stage.obstacles.push(Obstacle { scene: :summer, spot: point(F64(x), F64(y)) })
+  expect stage.has_clear_seams() == is_clear
+}

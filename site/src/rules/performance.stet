@@ -91,6 +91,11 @@ pub fn Performance.tick(edit self, steering: Vector) -> List<Cue> {
     result.has(:fetched(scene)) == (@basket == old @basket + [scene])
   }
 
+  // Whatever obstacle stops her, and so any that she bumps, is in the scene that she's in.
+  claim if pushed.impact_ahead(@script.stage) is some(hit) and hit.solid is :obstacle(obstacle) {
+    @script.stage.obstacles.has(obstacle) and obstacle.scene == old @scene()
+  }
+
   // Tick by tick she skates a path, to which the theorems in grove.stet apply.
   claim @act == old @act and @script == old @script
   claim is_straight_on(@script.stage, old @skater.place, @skater.place)

@@ -27,8 +27,20 @@ pub fn point(x: F64, y: F64) -> Point {
 pub fn Point.units(self) -> Vector { vec2(F64(@x), F64(@y)) / F64(grains_per_unit) }
 
 pub fn Point.is_within(self, reach: Radius, other: Point) -> Bool {
+  spec grains = reach * grains_per_unit
+  claim if result {
+    (@x - other.x).abs() < grains and (@y - other.y).abs() < grains
+  }
+
+  claim if (@x - other.x).abs() + (@y - other.y).abs() < grains { result }
+
   (across, down) = (@x - other.x, @y - other.y)
   limit = reach * grains_per_unit
+  prove if across.abs() + down.abs() < limit {
+    (across.abs() + down.abs()) * (across.abs() + down.abs()) < limit * limit
+  }
+
+  prove across.abs() * down.abs() >= 0
   across * across + down * down < limit * limit
 }
 

@@ -1,11 +1,13 @@
 // How she glides, and what happens when she runs into something.
 import vectors { vec2 }
 import ./rink { Point, Vector }
-import ./stage { Place, Solid, Stage, has_room, is_straight_on }
+import ./stage {
+  Place, Solid, Stage, has_room, is_a_step_apart, is_straight_on, led_to, longest_step,
+  only_her_scene_stops_her,
+}
 import ./turns { Winding }
 
-// Time moves in ticks of a fixed length, so that she skates alike on every screen. In one tick she
-// covers far less than the width of anything solid.
+// Time moves in ticks of a fixed length, so that she skates alike on every screen.
 pub const tick_seconds = 1.0 / 120.0
 pub const top_speed = 330.0
 
@@ -28,14 +30,19 @@ pub fn Skater.position(self) -> Vector { @place.point.units() }
 
 // Moves her on by one tick. `steering` is the way she wants to go, where a length of 1 is flat out.
 pub fn Skater.glide(edit self, stage: Stage, steering: Vector) -> Impact? {
+  proved require stage.has_clear_seams()
   spec pushed = (old self).steered(stage, steering)
   claim is_step(stage, pushed, self)
   claim identical(result, pushed.impact_ahead(stage))
   claim is_straight_on(stage, old @place, @place)
   claim if has_room(stage, old @place) { has_room(stage, @place) }
+  claim if result is some(hit) and hit.solid is :obstacle(obstacle) {
+    obstacle.scene == led_to(stage, old @place.winding.turns)
+  }
 
   @velocity = @steered_velocity(stage, steering)
   solid = try @step(stage)
+  proof only_her_scene_stops_her(stage, @place, @ahead(stage))
   speed = @speed_toward(solid)
   @velocity = @velocity_off(solid)
 
@@ -74,8 +81,20 @@ fn Skater.steered_velocity(self, stage: Stage, steering: Vector) -> Vector {
 pub fn Skater.ahead(self, stage: Stage) -> Place { stage.reach(@place, @next_point()) }
 
 fn Skater.next_point(self) -> Point {
+  claim is_a_step_apart(@place.point, result)
+
   next = @position() + @velocity * tick_seconds
-  rink.point(next.x.clamp(margin, rink.width - margin), next.y.clamp(margin, rink.depth - margin))
+  aim = rink.point(
+    next.x.clamp(margin, rink.width - margin),
+    next.y.clamp(margin, rink.depth - margin),
+  )
+
+  // Top speed is well under this limit, which lets the proofs hold whatever her velocity is.
+  here = @place.point
+  Point {
+    x: aim.x.clamp(here.x - longest_step, here.x + longest_step),
+    y: aim.y.clamp(here.y - longest_step, here.y + longest_step),
+  }
 }
 
 // This is the only code that moves her. It returns what stopped her, if anything did.

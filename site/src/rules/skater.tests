@@ -77,6 +77,7 @@ test "she stays on the ice, and skates as if other scenes had no obstacles" (
       var twin = copy skater
       expect skater.glide(script.stage, steering) == twin.glide(cleared, steering)
       expect skater == twin
+      expect skater.velocity.length() <= 330.001
       expect 20.0 <= skater.position().x <= 940.0 and 20.0 <= skater.position().y <= 520.0
     }
   }

@@ -8,6 +8,9 @@ pub const skater_radius = 14
 pub const trunk_radius = 24
 pub const obstacle_radius = 32
 
+// In one step she goes at most this many grains across, and this many down.
+pub const longest_step = 5 * rink.grains_per_unit
+
 // Each clockwise turn round the tree leads to the next of these scenes, and the last leads to the
 // first.
 pub data Ring { tree: Tree, scenes: List<Scene> }
@@ -123,4 +126,47 @@ fn touches_trunk(point: Point, trunk: Trunk) -> Bool {
 
 fn touches(point: Point, obstacle: Obstacle) -> Bool {
   point.is_within(skater_radius + obstacle_radius, obstacle.spot)
+}
+
+// An obstacle near a seam could stop her just before she entered its scene.
+pub fn Stage.has_clear_seams(self) -> Bool {
+  @obstacles.all(
+    obstacle => @grove.trunks.all(trunk => is_clear_of_seam(obstacle.spot, trunk.foot))
+  )
+}
+
+fn is_clear_of_seam(spot: Point, foot: Point) -> Bool {
+  clearance = (skater_radius + obstacle_radius) * rink.grains_per_unit + longest_step
+  (spot.x - foot.x).abs() > clearance or spot.y - foot.y > clearance
+}
+
+pub spec fn is_a_step_apart(from: Point, to: Point) -> Bool {
+  (to.x - from.x).abs() <= longest_step and (to.y - from.y).abs() <= longest_step
+}
+
+// An obstacle that refuses a step belongs to the scene that the step began in.
+pub proof fn only_her_scene_stops_her(stage: Stage, from: Place, to: Place) {
+  require stage.has_clear_seams()
+    and is_a_step_apart(from.point, to.point)
+    and is_straight_on(stage, from, to)
+  claim if stage.solid_at(to) is some(:obstacle(obstacle)) {
+    obstacle.scene == led_to(stage, from.winding.turns)
+  }
+
+  if stage.solid_at(to) is some(:obstacle(obstacle)) {
+    prove every trunk in stage.grove.trunks {
+      not grove.is_behind(from.point, to.point, trunk.foot)
+    } by {
+      misses_seam(from.point, to.point, obstacle, trunk.foot)
+    }
+
+    prove stage.grove.turns_between(from.point, to.point).is_empty()
+  }
+}
+
+proof fn misses_seam(from: Point, to: Point, obstacle: Obstacle, foot: Point) {
+  require is_a_step_apart(from, to)
+    and touches(to, obstacle)
+    and is_clear_of_seam(obstacle.spot, foot)
+  claim not grove.is_behind(from, to, foot)
 }
