@@ -18,6 +18,9 @@ pub data Point { x: Across, y: Down }
 
 // The point on the ice that's nearest to these units.
 pub fn point(x: F64, y: F64) -> Point {
+  claim if 0.0 <= x <= 960.0 { (F64(result.x) - x * 100.0).abs() <= 0.51 }
+  claim if 0.0 <= y <= 540.0 { (F64(result.y) - y * 100.0).abs() <= 0.51 }
+
   Point {
     x: (x * grains_per_unit).round().to_int_clamped(0, width * grains_per_unit),
     y: (y * grains_per_unit).round().to_int_clamped(0, depth * grains_per_unit),

@@ -7,6 +7,8 @@ import ./stage {
 }
 import ./turns { Winding }
 
+part proofs/skater
+
 // Time moves in ticks of a fixed length, so that she skates alike on every screen.
 pub const tick_seconds = 1.0 / 120.0
 pub const top_speed = 330.0
@@ -72,9 +74,36 @@ pub spec fn Skater.impact_ahead(self, stage: Stage) -> Impact? {
   Impact { solid, speed: @speed_toward(solid) }
 }
 
+// A held key sends her next step its way, on any ice, unless she's still sliding the other way.
+// This leaves out the four units beside the boards, and speeds that she can't reach.
+pub proof fn keys_move_her(stage: Stage, skater: Skater, keys: Vector) {
+  require is_off_boards(skater.place.point) and keys.x.abs() <= 1.0 and keys.y.abs() <= 1.0
+  require skater.velocity.x.abs() <= 340.0 and skater.velocity.y.abs() <= 340.0
+
+  spec from = skater.place.point
+  spec to = skater.steered(stage, keys).next_point()
+  claim obeys(keys.x, skater.velocity.x, to.x - from.x)
+  claim obeys(keys.y, skater.velocity.y, to.y - from.y)
+
+  pushes(stage, skater, keys)
+  keeps_pace(skater.steered(stage, keys))
+}
+
+spec fn is_off_boards(point: Point) -> Bool {
+  24_00 <= point.x <= 936_00 and 24_00 <= point.y <= 516_00
+}
+
+spec fn obeys(key: F64, speed: F64, moved: Int) -> Bool {
+  (if key == 1.0 and speed >= 0.0 { moved > 0 }) and (if key == -1.0 and speed <= 0.0 { moved < 0 })
+}
+
 fn Skater.steered_velocity(self, stage: Stage, steering: Vector) -> Vector {
-  wanted = steering * (top_speed / max(steering.length(), 1.0))
-  off_boards(@position(), @velocity.mix(wanted, stage.scene_at(@place).ice.grip * tick_seconds))
+  share = stage.scene_at(@place).ice.grip * tick_seconds
+  off_boards(@position(), @velocity.mix(wanted_velocity(steering), share))
+}
+
+fn wanted_velocity(steering: Vector) -> Vector {
+  steering * (top_speed / max(steering.length(), 1.0))
 }
 
 // Where her velocity would take her in one tick.
