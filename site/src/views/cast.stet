@@ -78,10 +78,12 @@ view InScene(scene: Scene, spot: Point, name: Str, children: view()) {
 
 // Where a press on the picture sends her. That's the ice under it, unless it's on the next prop.
 pub fn spot_meant_by(drawn: Vector) -> Vector {
-  if show.errand is some(scene) and show.scenes_in_sight.has(scene) {
+  if show.errand is some(scene) {
     spot = scene.prop_spot().units()
     medal = picture.project(spot) - vec2(0.0, medal_height)
-    if (drawn - medal).length() < medal_radius + 6.0 { return spot }
+    is_showing =
+      sight.spans(show.panes, scene, spot.y).any(span => span.left <= drawn.x <= span.right)
+    if is_showing and (drawn - medal).length() < medal_radius + 6.0 { return spot }
   }
 
   picture.unproject(drawn)

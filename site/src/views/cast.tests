@@ -46,3 +46,13 @@ test "pressing a prop fetches it, though it floats above its spot" {
   skate(tab, [(810, 40)])
   expect tab.texts(css("#props .fetched")) == ["Summer"]
 }
+
+test "pressing where a prop would float, while it's out of sight, sends her to the ice there" {
+  tab = open_theater()
+
+  // From here she sees a sliver of Summer, but not its sun hat.
+  skate(tab, [(380, 410)])
+  expect tab.count(beehives) == 1 and tab.count(css("[data-thing='sun hat']")) == 0
+  skate(tab, [(810, 40)])
+  expect is_near(tab, 810, 40, within: 8.0)
+}
