@@ -56,6 +56,14 @@ test "an obstacle is solid in its own scene alone" {
   expect stage.solid_at(place(beehive, [oak, oak])) is none
 }
 
+test "every scene that she can reach has its own obstacles" {
+  stage = each(Act.all).script().stage
+  for scene in stage.rings.flat_map(ring => ring.scenes) {
+    expect stage.obstacles.filter(it => it.scene == scene).map(it => it.spot)
+      == scene.obstacle_spots()
+  }
+}
+
 test "she can come to 46 units from an obstacle's middle, and 38 from a trunk's" {
   stage = Act.year.script().stage
   expect stage.solid_at(place(point(176, 440), [])) is none

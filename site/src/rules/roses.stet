@@ -5,6 +5,8 @@ pub type RoseCount = Int where 0 <= it <= 3
 pub data Rose { is_won: Bool, reason: Text }
 
 pub fn judge(props: Int, changes: Int, par: Int, bumps: Int) -> List<Rose> {
+  claim result.map(rose => rose.is_won) == [true, changes <= par, bumps == 0]
+
   [
     Rose { is_won: true, reason: "All {props} props" },
     Rose { is_won: changes <= par, reason: "{changes} scene changes, par {par}" },

@@ -93,12 +93,18 @@ pub fn Route.note_prop(edit self) {
 
 // A turn round a bare tree changes nothing, so it isn't one of these.
 pub fn Route.scene_changes(self) -> Int {
+  claim result == range_list(0, @turns.size).count(i => @changes_scene(i))
+
   var changes = 0
   for i in 1..@legs.size {
     if @legs[i].scene != @legs[i - 1].scene { changes += 1 }
   }
 
   changes
+}
+
+spec fn Route.changes_scene(self, turn: Int) -> Bool {
+  @legs.get(turn)?.scene != @legs.get(turn + 1)?.scene
 }
 
 // The end of the route, cut down to at most this many points.

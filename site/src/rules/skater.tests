@@ -2,6 +2,7 @@ import ./acts { Act }
 import ./rink { point }
 import ./scenes { Scene }
 import ./stage { Obstacle }
+import ./turns { Turn }
 
 const right = vec2(1.0, 0.0)
 
@@ -25,6 +26,13 @@ test "she coasts further where the ice has less grip" {
   expect coasting_distance(:spring).is_near(88.9, 1.0)
   expect coasting_distance(:autumn).is_near(162.2, 1.0)
   expect coasting_distance(:winter).is_near(297.2, 1.0)
+}
+
+test "the ice is that of the scene that she has wound her way to" {
+  var skater = Skater { ..Skater(point(100, 500)), velocity: right * top_speed }
+  skater.place.winding = Winding().after([Turn { tree: :oak, way: :counterclockwise }])
+  skate(edit skater, stage_in(:spring, []), vec2(0.0, 0.0), 1200)
+  expect skater.position().x - 100.0 == coasting_distance(:winter)
 }
 
 test "her top speed is 330 units a second, even with two keys held" {

@@ -1,0 +1,19 @@
+import ./acts { Act }
+import ./understudy
+
+test "all through each act, the hint takes her one turn closer to the next prop" {
+  act = each(Act.all)
+  var now = Performance(act)
+  stage = act.script().stage
+  for target in understudy.plan(act) {
+    for _ in 0..30 { _ = now.tick(now.skater.steering_toward(target)) }
+    errand = now.errand() else break
+    turns_left = directions.shortest_way(stage, now.scene(), errand).size
+    expect (hint(now) is none) == (turns_left == 0)
+    turn = hint(now) else continue
+    expect directions.shortest_way(stage, stage.leads(now.scene(), turn), errand).size
+      == turns_left - 1
+  }
+
+  expect now.is_over() and hint(now) is none
+}
