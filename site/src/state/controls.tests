@@ -65,3 +65,13 @@ test "the newest finger steers, even after an older one lifts" {
   wait(4s)
   expect is_near(tab, 500, 450)
 }
+
+test "she goes as far on a fast screen as on a slow one" {
+  set_time_limit(120s)
+  tab = open_theater()
+  tab.set_frame_rate(each(30, 144))
+  wait(200ms)
+  hold(tab, "left", 300ms)
+  wait(1500ms)
+  expect is_near(tab, 201, 280, within: 6.0)
+}

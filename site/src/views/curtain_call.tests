@@ -1,8 +1,20 @@
-import test_tabs { css, role, wait }
+import test_tabs { BrowserTab, css, role, wait }
+import ../art/colors
 import ../audience { attribute, hold, is_near, numbers_in, open_theater }
+import ../rules/scenes { Scene }
 import ../walkthrough { play_first_act, play_last_act }
 
 with test_tabs
+
+// The scene that each of these panels is painted as, going by its sky, and whether it has a prop.
+fn pictures(tab: BrowserTab, first: Int, count: Size) -> List<(Scene, Bool)> {
+  List.filled_by(count, i => {
+    panel = "#strip li:nth-child({first + i})"
+    sky = attribute(tab, "{panel} .fold > svg > rect:first-of-type", "fill")
+    scene = Scene.all.first_where(it => "{colors.of(it).sky}" == sky) else panic("no sky is {sky}")
+    (scene, tab.count(css("{panel} .prize")) == 1)
+  })
+}
 
 test "the ending unfolds every scene that she passed through, with her turns and her track" {
   set_time_limit(180s)
@@ -21,6 +33,10 @@ test "the ending unfolds every scene that she passed through, with her turns and
   (forward, back) = ("Oak clockwise", "Oak counterclockwise")
   expect ways == [forward, back, back, back, forward, forward]
   expect tab.count(css("#strip .prize")) == 4
+  expect pictures(tab, 2, 7) == [
+    (:spring, false), (:summer, true), (:spring, false), (:winter, true), (:autumn, true),
+    (:winter, false), (:spring, true),
+  ]
 
   // Her first track runs from her entrance to the seam.
   track = numbers_in(attribute(tab, "#strip li:nth-child(2) .thread", "d"))
@@ -45,6 +61,10 @@ test "the last act's strip joins on to those before it" {
   expect tab.is_visible("The End")
   expect tab.texts(css("#strip .title small")) == ["Act I", "Act IV"]
   expect tab.count(css("#strip .caption")) == 7 + 15
+  painted = pictures(tab, 10, 15)
+  expect painted.map(it => Text(it.0.title)) == tab.texts(css("#strip .caption b"))[7..]
+  expect painted.filter(it => it.1).map(it => it.0)
+    == [:harbor, :deep, :volcano, :clouds, :autumn, :spring]
 
   expect tab.overflows_horizontally(css("#strip"))
   tab.click("See it end to end")

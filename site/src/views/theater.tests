@@ -117,6 +117,20 @@ fn expect_thing(tab: BrowserTab, eye: Viewpoint, name: Str, scene: Scene, spot: 
   }
 }
 
+// Each trunk stands over its seam, and has a crown in just the scenes that are on its rings.
+fn expect_trees(tab: BrowserTab, script: Script) {
+  for trunk in script.stage.grove.trunks {
+    foot = trunk.foot.units()
+    standing = numbers_in(attribute(tab, "g:has(+ .sign.tree-{trunk.tree.name})", "transform"))
+    expect standing == [foot.x, drawn_y(foot.y).round_to(1)]
+    for scene in Scene.all.filter(it => tab.count(css("[data-canopy={it.name}]")) > 0) {
+      crown = "[data-canopy={scene.name}] [data-crown={trunk.tree.name}][transform='translate({foot.x} 0)']"
+      expect tab.count(css(crown))
+        == script.stage.rings.count(ring => ring.tree == trunk.tree and ring.scenes.has(scene))
+    }
+  }
+}
+
 // She mustn't have fetched anything. Returns how many scenes are in sight.
 fn expect_true_picture(tab: BrowserTab, act: Act, scene: Scene) -> Int {
   expect tab.texts(css("#placard tspan")) == [scene.title]
@@ -124,6 +138,7 @@ fn expect_true_picture(tab: BrowserTab, act: Act, scene: Scene) -> Int {
   eye = Viewpoint { script: act.script(), scene, x, y }
   expect_sheets(tab, eye)
   expect_wipes(tab, eye)
+  expect_trees(tab, eye.script)
   for it in eye.script.stage.obstacles {
     expect_thing(tab, eye, it.scene.obstacle, it.scene, it.spot.units())
   }
