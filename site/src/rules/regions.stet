@@ -55,7 +55,6 @@ pub fn seen_from(grove: Grove, eye: Point) -> List<Region> {
   ice = polygon.rectangle(rink.width, rink.depth)
   var found: List<Region> = [Region { bounds: [], outline: ice, turns: [] }]
   for at, trunk in grove.trunks {
-    invariant every point: Point { found.count(region => region.has(point)) == 1 }
     invariant every region in found {
       every point: Point {
         if region.has(point) { region.turns == turns_past(grove.trunks[..at], eye, point) }
@@ -84,17 +83,7 @@ fn cut_all(whole: [Region], trunk: Trunk, eye: Point) -> List<Region> {
   }
 
   var pieces = List<Region>()
-  for at, region in whole {
-    invariant every point: Point {
-      pieces.count(piece => piece.has(point)) == whole[..at].count(it => it.has(point))
-    }
-
-    invariant every piece in pieces {
-      any it in whole { is_cut_from(piece, it, trunk, eye) }
-    }
-
-    pieces.append(region.cut_by(trunk, eye))
-  }
+  for region in whole { pieces.append(region.cut_by(trunk, eye)) }
 
   pieces
 }

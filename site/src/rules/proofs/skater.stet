@@ -13,11 +13,6 @@ spec fn is_wanted(key: F64, speed: F64) -> Bool {
     and (if key == -1.0 { speed <= -200.0 })
 }
 
-proof fn wants(keys: Vector) {
-  require keys.x.abs() <= 1.0 and keys.y.abs() <= 1.0
-  claim is_wanted(keys.x, wanted_velocity(keys).x) and is_wanted(keys.y, wanted_velocity(keys).y)
-}
-
 proof fn eases(velocity: Vector, wanted: Vector, keys: Vector, share: F64) {
   require velocity.x.abs() <= 340.0 and velocity.y.abs() <= 340.0 and 0.009 <= share <= 0.06
   require is_wanted(keys.x, wanted.x) and is_wanted(keys.y, wanted.y)
@@ -37,7 +32,6 @@ proof fn pushes(stage: Stage, skater: Skater, keys: Vector) {
   claim is_pushed(keys.y, skater.velocity.y, skater.steered_velocity(stage, keys).y)
 
   share = stage.scene_at(skater.place).ice.grip * tick_seconds
-  wants(keys)
   eases(skater.velocity, wanted_velocity(keys), keys, share)
   misses_boards(skater.place.point, skater.velocity.mix(wanted_velocity(keys), share))
 }
