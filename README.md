@@ -3,7 +3,7 @@
 A skating game in a toy theater, made of HTML and SVG. The scenery changes behind the trees. Circle the oak clockwise and spring wipes into summer along the bark, and circle back to undo it. There are four acts and twelve scenes, each with its own obstacles and its own ice. Fetch an act's props in order, and her route unfolds as one long paper strip.
 
     stet run --watch    # serves it on port 8080, and needs Node 22.15 or later
-    stet test           # the page tests need Chromium, and take a minute or two
+    stet test           # the page tests need Chromium, and take about three minutes
     stet prove
 
 It's written in Stet, whose pages are experimental. It has only been tried in Chromium.
@@ -13,7 +13,9 @@ It's written in Stet, whose pages are experimental. It has only been tried in Ch
 - Drag or click on the ice to lead her, or hold the arrow keys or WASD.
 - The playbill's map shows where each tree leads. A tree is bare in a scene that it doesn't lead out of.
 - **H** turns hints on and off, **M** does that for the music box that her circles crank, and **R** starts the act over.
+- She picks up the next prop from under 42 units away. The ice is 960 units wide.
 - Finishing an act wins a rose. There's another for making par, which is the fewest scene changes that will do, and another for not bumping an obstacle. Brushing one is free, and so are the trunks and the hints.
+- A touch is a bump if she's moving toward the obstacle at 60 units a second or more, where her top speed is 330. She then wobbles for two thirds of a second, during which another doesn't count.
 - The acts can be played in any order. The last one's strip also has the others that you've finished since opening the page. Only the roses and the music setting are kept between visits.
 
 ## The rules that it keeps
@@ -22,20 +24,30 @@ Each tree has a seam, which runs from its foot to the backdrop, hidden behind it
 
 | Rule | Proved | Only tested |
 |-|-|-|
-| The scene follows exactly from the ordered list of turns | However she's steered, her scene is where the list of all her turns leads, once the canceled ones are left out | That one circle makes one turn, and which scene each turn leads to |
-| Retracing a path undoes it | Any path, followed by the same points in reverse, restores her uncanceled turns, and so her scene | That the page shows it undone |
-| What's visible past a trunk is what she'll meet there | Any path to a spot ends in the scene that the straight line to it does, as long as no trunk passes between her and the spot on the way | That each spot is drawn in its straight line's scene |
-| Obstacles in other scenes never touch her | A step is refused exactly when it would end against a trunk, or against an obstacle of the scene that it ends in. She's never inside either | Measuring the distances, that no obstacle reaches a seam, and that she glides just the same with the other scenes' obstacles taken away |
-| Props are fetched in order | What she has fetched is always the start of the act's list, and she was in each prop's scene when she got it | How close she has to be, and that every act can be finished at par with no bump |
-| The ending shows the whole route | An act's strip has a panel for each recorded leg, in order, with the turn that ended it | Each leg's scene and track, joining the acts, and drawing the panels |
+| The scene follows exactly from the ordered list of turns | However she's steered, her scene is where the list of all her turns leads, with or without the canceled ones | That one circle makes one turn, and which scene each turn leads to |
+| Retracing a path undoes it | Each tick is a straight step. Any path of those, followed by the same points in reverse, restores her uncanceled turns, and so her scene | That the page shows it undone |
+| What's visible past a trunk is what she'll meet there | Any path to a spot ends in the scene that the straight line to it does, as long as no trunk passes between her and the spot on the way. Each spot is in exactly one region of the ice. A region has one pane unless its outline is empty, and the pane has the straight line's scene for every spot in that region | That a region's outline, which is in floats, matches its exact bounds. Drawing the ice, backdrop, trees, cut edges, obstacles and props from those outlines, past one, two and three trunks |
+| Obstacles in other scenes never touch her | On each tick she goes where her velocity takes her exactly when that isn't against a trunk, or an obstacle of the scene there. If it is, she bounces and tries once more by the same rule. An obstacle that she bounces off is in the scene that she's already in. She's never inside a trunk or an obstacle of her scene | How large she, the trunks and the obstacles are, and that she glides just the same with the other scenes' obstacles taken away |
+| She can be steered | On any ice, a held key aims her next step its way, unless she's sliding the other way, is within four units of the boards, or is going faster than 340 | That she never passes 330. The rest of her velocity, which is grip, coasting and bouncing. Reading the keys and the pointer |
+| Props are fetched in order | A tick fetches the next prop exactly when it leaves her in that prop's scene and within reach, and it fetches no other. What she has fetched is always the start of the act's list | That her reach is round, since its claims only put it between a diamond and a square. That every act can be finished at par with no bump |
+| A bump costs a rose, and a brush is free | A tick counts a bump exactly when she bounces off an obstacle at 60 or more and has stopped wobbling. That rose is won exactly when there are no bumps, and par's exactly when the scene changes are at most par | Measuring her speed toward the obstacle, working out par, and the page passing those counts to the judge |
+| The ending shows the whole route | The route gains each turn that she makes, and the strip has a panel for each leg, in order, with the turn that ended it. Each leg has the scene that the turns before it lead to, and each prop is on just the leg where she fetched it. A track only gains points that she's at, each begins where the last ended, and the newest ends within eight units of her. The last act's strip joins the finished acts in order | Keeping an act once it's finished, and drawing the panels |
 
-The gliding, the controls, the map, the hints, par, the roses and saving are only tested. No test listens to the sound.
+The proofs stop at rules/, so all that's in state/ and views/ is only tested. So are the hints. No test listens to the sound, and the tests read the SVG's shapes and not its pixels. A proof says nothing of a call that panics, and nothing proves that none does.
+
+The proofs rely on a few things about an act, which are checked at run time whenever one is set up. The tests set up all four.
+
+- Its trunks stand in order from left to right.
+- Each turn's opposite leads back, from every scene.
+- No obstacle is so near a seam that a step across could touch it.
+- No prop is on its list twice.
+- Her entrance isn't blocked.
 
 ## The code
 
 It's all in site/src.
 
-- rules/ has the game, with no vars or views. Begin with turns.stet and grove.stet, which have the idea and its two theorems. Positions there are whole numbers, so the side of a trunk that she passed is never a matter of rounding.
+- rules/ has the game, with no vars or views. Begin with turns.stet and grove.stet, which have the idea and its two theorems. Then read the claims of `Performance.tick` and `sight.panes`, which are what the page calls. Positions there are whole numbers, so the side of a trunk that she passed is never a matter of rounding.
 - state/ has the running performance, the controls, the sound and what's saved.
 - views/ draws it, with the paper cutouts in art/.
 
