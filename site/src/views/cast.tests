@@ -1,5 +1,5 @@
-import test_tabs { css }
-import ../audience { attribute, is_near, numbers_in, open_theater, skate }
+import test_tabs { css, wait }
+import ../audience { attribute, is_near, numbers_in, open_theater, skate, theater }
 
 with test_tabs
 
@@ -55,4 +55,24 @@ test "pressing where a prop would float, while it's out of sight, sends her to t
   expect tab.count(beehives) == 1 and tab.count(css("[data-thing='sun hat']")) == 0
   skate(tab, [(810, 40)])
   expect is_near(tab, 810, 40, within: 8.0)
+}
+
+test "pressing a prop fetches it, though only its edge shows past the trunk" {
+  tab = open_theater()
+
+  // From here the wipe cuts the sun hat at x = 796, short of its middle.
+  skate(tab, [(315, 338), (787, 50)])
+  wait(2s)
+  expect tab.texts(css("#props .fetched")) == ["Summer"]
+}
+
+test "pressing the backdrop sends her to the ice at its foot, in the scene that it shows" {
+  tab = open_theater()
+
+  // From here the backdrop shows Summer as far as x = 740, and then Spring.
+  skate(tab, [(380, 360)])
+  tab.point_at(theater, 850, 150)
+  tab.pointer_down()
+  wait(4s)
+  expect tab.texts(css("#placard tspan")) == ["Spring"] and is_near(tab, 850, 20, within: 8.0)
 }
