@@ -10,7 +10,7 @@ import ../art/trees
 import ../rules/grove { Trunk }
 import ../rules/rink { Point, Vector }
 import ../rules/scenes { Scene }
-import ../rules/sight
+import ../rules/sight { Pane }
 import ../rules/stage { Obstacle }
 import ../state/show
 import ./picture
@@ -77,12 +77,12 @@ view InScene(scene: Scene, spot: Point, name: Str, children: view()) {
 }
 
 // Where a press on the picture sends her. That's the ice under it, unless it's on the next prop.
-pub fn spot_meant_by(drawn: Vector) -> Vector {
-  if show.errand is some(scene) {
+pub fn spot_meant_by(drawn: Vector, panes: [Pane], errand: Scene?) -> Vector {
+  if errand is some(scene) {
     spot = scene.prop_spot().units()
     medal = picture.project(spot) - vec2(0.0, medal_height)
     is_showing =
-      sight.spans(show.panes, scene, spot.y).any(span => span.left <= drawn.x <= span.right)
+      sight.spans(panes, scene, spot.y).any(span => span.left <= drawn.x <= span.right)
     if is_showing and (drawn - medal).length() < medal_radius + 6.0 { return spot }
   }
 

@@ -16,7 +16,8 @@ const bottom = 65.0
 const full_width: F64 = picture.width + 2.0 * side
 
 fn on_ice(event: PointerEvent) -> Vector {
-  cast.spot_meant_by(vec2(event.x, event.y) * (full_width / event.width) - vec2(side, top))
+  drawn = vec2(event.x, event.y) * (full_width / event.width) - vec2(side, top)
+  cast.spot_meant_by(drawn, show.panes, show.errand)
 }
 
 pub view Theater() {

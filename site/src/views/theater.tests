@@ -3,8 +3,11 @@ import test_tabs { BrowserTab, css }
 import ../art/colors
 import ../audience { attribute, drawn_y, is_near, numbers_in, open_theater, position, skate }
 import ../rules/acts { Act, Script }
+import ../rules/rink { point }
 import ../rules/scenes { Scene }
-import ../rules/turns { Turn }
+import ../rules/sight { Pane }
+import ../rules/stage { Place }
+import ../rules/turns { Turn, Winding }
 
 with test_tabs
 
@@ -190,4 +193,53 @@ test "what's drawn past three trunks is what she'd meet, from either end and fro
 
   // From the last stop she sees the Desert, the Moon, the Fair, the Deep and Spring.
   expect tour(:finale, stops) == 5
+}
+
+// Places all over the ice, in an act's first scene.
+fn viewpoints(act: Act) -> List<Viewpoint> {
+  script = act.script()
+  var found = List<Viewpoint>()
+  for x in 33..940 by 70 {
+    for y in 27..520 by 40 {
+      found.push(Viewpoint { script, scene: script.stage.opening, x: F64(x), y: F64(y) })
+    }
+  }
+
+  found
+}
+
+fn Viewpoint.panes(self) -> List<Pane> {
+  sight.panes(@script.stage, Place { point: point(@x, @y), winding: Winding() })
+}
+
+test "from anywhere, a press on the ice or the backdrop aims her into the scene that it shows" {
+  for eye in viewpoints(each(Act.all)) {
+    panes = eye.panes()
+    for x in 5..960 by 95 {
+      for y in 5..635 by 70 {
+        shown = eye.surely_meets(F64(x), max((F64(y) - 300.0) / 0.62, 0.0)) else continue
+        goal = cast.spot_meant_by(vec2(F64(x), F64(y)), panes, none)
+        expect eye.meets(goal.x, goal.y) == shown
+      }
+    }
+  }
+}
+
+test "from anywhere, a press on any part of a prop that shows aims her where she can fetch it" {
+  var presses_on_cut_props = 0
+  for eye in viewpoints(each(Act.all)) {
+    panes = eye.panes()
+    for errand in eye.script.errands {
+      spot = errand.prop_spot().units()
+      for across in -30..=30 by 10 {
+        x = spot.x + F64(across)
+        if eye.surely_meets(x, spot.y) != errand { continue }
+        goal = cast.spot_meant_by(vec2(x, drawn_y(spot.y) - 38.0), panes, errand)
+        expect eye.meets(goal.x, goal.y) == errand and (goal - spot).length() < 36.0
+        if eye.meets(spot.x, spot.y) != errand { presses_on_cut_props += 1 }
+      }
+    }
+  }
+
+  expect presses_on_cut_props > 0
 }
