@@ -22,6 +22,9 @@ const half_width = 45.0
 const medal_height = 38.0
 const medal_radius = 30.0
 
+// A press this near the card's middle is on it. That's less than her reach.
+const medal_touch_radius = 36.0
+
 type Figure = skater | trunk(Trunk) | obstacle(Obstacle) | prop(Scene)
 
 live figures = show.script.stage.grove.trunks.map(trunk => Figure.trunk(trunk))
@@ -76,17 +79,22 @@ view InScene(scene: Scene, spot: Point, name: Str, children: view()) {
   </g>
 }
 
-// Where a press on the picture sends her. That's the ice under it, unless it's on the next prop.
+// Where a press on the picture sends her, which is always in the scene that's drawn there. The next
+// prop means the middle of as much of it as shows, and the backdrop means the ice at its foot.
 pub fn spot_meant_by(drawn: Vector, panes: [Pane], errand: Scene?) -> Vector {
   if errand is some(scene) {
     spot = scene.prop_spot().units()
     medal = picture.project(spot) - vec2(0.0, medal_height)
-    is_showing =
-      sight.spans(panes, scene, spot.y).any(span => span.left <= drawn.x <= span.right)
-    if is_showing and (drawn - medal).length() < medal_radius + 6.0 { return spot }
+    pressed = sight.spans(panes, scene, spot.y)
+      .filter_map(span => span.near(spot.x, medal_touch_radius))
+      .first_where(span => span.left <= drawn.x <= span.right)
+    if pressed is some(part) and (drawn - medal).length() < medal_touch_radius {
+      return vec2((part.left + part.right) / 2.0, spot.y)
+    }
   }
 
-  picture.unproject(drawn)
+  under = picture.unproject(drawn)
+  rink.point(under.x, under.y).units()
 }
 
 view Prop(scene: Scene) {

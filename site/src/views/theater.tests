@@ -6,7 +6,7 @@ import ../rules/acts { Act, Script }
 import ../rules/rink { point }
 import ../rules/scenes { Scene }
 import ../rules/sight { Pane }
-import ../rules/stage { Place }
+import ../rules/stage { Place, Stage }
 import ../rules/turns { Turn, Winding }
 
 with test_tabs
@@ -195,13 +195,15 @@ test "what's drawn past three trunks is what she'd meet, from either end and fro
   expect tour(:finale, stops) == 5
 }
 
-// Places all over the ice, in an act's first scene.
+// Places all over the ice, in each of an act's scenes.
 fn viewpoints(act: Act) -> List<Viewpoint> {
   script = act.script()
   var found = List<Viewpoint>()
-  for x in 33..940 by 70 {
-    for y in 27..520 by 40 {
-      found.push(Viewpoint { script, scene: script.stage.opening, x: F64(x), y: F64(y) })
+  for scene in Scene.all.filter(it => script.stage.rings.any(ring => ring.scenes.has(it))) {
+    for x in 33..940 by 70 {
+      for y in 27..520 by 40 {
+        found.push(Viewpoint { script, scene, x: F64(x), y: F64(y) })
+      }
     }
   }
 
@@ -209,7 +211,8 @@ fn viewpoints(act: Act) -> List<Viewpoint> {
 }
 
 fn Viewpoint.panes(self) -> List<Pane> {
-  sight.panes(@script.stage, Place { point: point(@x, @y), winding: Winding() })
+  stage = Stage { ..@script.stage, opening: @scene }
+  sight.panes(stage, Place { point: point(@x, @y), winding: Winding() })
 }
 
 test "from anywhere, a press on the ice or the backdrop aims her into the scene that it shows" {
