@@ -1,5 +1,5 @@
-import test_tabs { wait }
-import ../audience { drawn_y, hold, is_near, open_theater, position, press_ice, theater }
+import test_tabs { css, wait }
+import ../audience { drawn_y, hold, is_near, open_theater, position, press_ice, skate, theater }
 
 with test_tabs
 
@@ -46,6 +46,17 @@ test "a click sends her there, and a key takes over from it" {
   tab.press("left")
   wait(3s)
   expect position(tab).0 < 450.0
+}
+
+test "a click sends her there on glassy ice too, from right across the stage" {
+  set_time_limit(120s)
+  tab = open_theater()
+  skate(tab, [(580, 350), (580, 170), (380, 170), (60, 340)])
+  expect tab.texts(css("#placard")) == ["Winter · glassy ice"]
+  press_ice(tab, 760, 340)
+  tab.pointer_up()
+  wait(8s)
+  expect is_near(tab, 760, 340, within: 25.0) and tab.count(css(".target")) == 0
 }
 
 test "a touch that's interrupted stops steering her" {
