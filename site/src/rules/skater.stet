@@ -19,6 +19,9 @@ const margin = 20.0
 // The share of her speed toward something that she bounces back with.
 const bounciness = 0.45
 
+// She has arrived at a target when she's this close to it.
+const near_enough = 12.0
+
 pub data Skater { place: Place, velocity: Vector }
 
 // `speed` is how fast she was moving toward it.
@@ -175,4 +178,9 @@ fn middle_of(solid: Solid) -> Vector {
 // as she arrives.
 pub fn Skater.steering_toward(self, target: Vector) -> Vector {
   (target - (@position() + @velocity * 0.2)) / 50.0
+}
+
+// Whether she can stop steering toward a target.
+pub fn Skater.has_arrived(self, target: Vector) -> Bool {
+  (target - @position()).length() < near_enough
 }

@@ -4,8 +4,7 @@ import vectors { vec2 }
 import ../rules/rink { Vector }
 import ../rules/skater { Skater }
 
-// Once the pointer is let go, she stops steering when she's this close, or after this long.
-const near_enough = 12.0
+// Once the pointer is let go, she stops steering when she has arrived, or after this long.
 const patience: Duration = 4s
 
 // Keys are known by their place on the keyboard, which Shift and the layout don't change.
@@ -59,7 +58,7 @@ pub fn release_all() {
 
 pub fn steer(skater: Skater) -> Vector {
   goal = @target else return along_keys()
-  if @held_pointer is none and (goal - skater.position()).length() < near_enough { drop_target() }
+  if @held_pointer is none and skater.has_arrived(goal) { drop_target() }
   skater.steering_toward(goal)
 }
 

@@ -1,5 +1,11 @@
 import test_tabs { css, wait }
 import ../audience { drawn_y, hold, is_near, open_theater, position, press_ice, skate, theater }
+import ../rules/acts { Act }
+import ../rules/grove { Grove }
+import ../rules/rink { point }
+import ../rules/scenes { Scene }
+import ../rules/skater { tick_seconds }
+import ../rules/stage { Stage }
 
 with test_tabs
 
@@ -57,6 +63,32 @@ test "a click sends her there on glassy ice too, from right across the stage" {
   tab.pointer_up()
   wait(8s)
   expect is_near(tab, 760, 340, within: 25.0) and tab.count(css(".target")) == 0
+}
+
+test "on any ice, from any start, she gets to a click before she gives up, and stays there" {
+  open_ice = Stage {
+    grove: Grove { trunks: [] },
+    opening: each(Scene.all),
+    rings: [],
+    obstacles: [],
+  }
+
+  spots = [point(20, 20), point(940, 520), point(300, 400), point(400, 390), point(760, 60)]
+  for start in spots {
+    for goal in spots.map(spot => spot.units()) {
+      for velocity in [vec2(0.0, 0.0), vec2(330.0, 0.0), vec2(-230.0, -230.0)] {
+        var skater = Skater { ..Skater(start), velocity }, seconds = 0.0
+        while not skater.has_arrived(goal) {
+          _ = skater.glide(open_ice, skater.steering_toward(goal))
+          seconds += tick_seconds
+          expect seconds * 1000.0 < F64(patience.ms())
+        }
+
+        for _ in 0..600 { _ = skater.glide(open_ice, vec2(0.0, 0.0)) }
+        expect (skater.position() - goal).length() < 25.0
+      }
+    }
+  }
 }
 
 test "a touch that's interrupted stops steering her" {
