@@ -5,7 +5,7 @@ import ../rules/rink { Vector }
 import ../rules/skater { Skater }
 
 // Once the pointer is let go, she stops steering when she has arrived, or after this long.
-const patience: Duration = 4s
+const patience: Duration = 8s
 
 // Keys are known by their place on the keyboard, which Shift and the layout don't change.
 var held_keys: List<Text> = []
