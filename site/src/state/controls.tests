@@ -118,3 +118,39 @@ test "she goes as far on a fast screen as on a slow one" {
   wait(1500ms)
   expect is_near(tab, 201, 280, within: 6.0)
 }
+
+test "a held key goes on steering her after a click" {
+  tab = open_theater()
+  tab.key_down("down")
+  press_ice(tab, 300, 100)
+  tab.pointer_up()
+  wait(1s)
+  expect position(tab).1 > 450.0
+}
+
+test "a drag goes on leading her after a second finger has brushed the stage" {
+  tab = open_theater()
+  tab.finger_down(theater, 300, drawn_y(400))
+  tab.finger_down(theater, 320, drawn_y(420), finger: 2)
+  tab.finger_up(finger: 2)
+  tab.finger_move(theater, 600, drawn_y(450))
+  wait(4s)
+  expect is_near(tab, 600, 450)
+}
+
+test "a drag goes on leading her after a key has been tapped" {
+  tab = open_theater()
+  press_ice(tab, 300, 400)
+  tab.press("left")
+  tab.point_at(theater, 600, drawn_y(450))
+  wait(4s)
+  expect is_near(tab, 600, 450)
+}
+
+test "two keys for one direction count as one" {
+  tab = open_theater()
+  for key in ["left", "a", "down"] { tab.key_down(key) }
+  wait(600ms)
+  (x, y) = position(tab)
+  expect x < 250.0 and (300.0 - x).is_near(y - 280.0, 1.0)
+}
