@@ -57,14 +57,17 @@ pub fn release_all() {
 }
 
 pub fn steer(skater: Skater) -> Vector {
-  goal = @target else return along_keys()
+  goal = @target else return along(@held_keys)
   if @held_pointer is none and skater.has_arrived(goal) { drop_target() }
   skater.steering_toward(goal)
 }
 
-fn along_keys() -> Vector {
+fn along(keys: [Text]) -> Vector {
+  // This is what `keys_move_her` requires.
+  claim result.x.abs() <= 1.0 and result.y.abs() <= 1.0
+
   var total: Vector = vec2(0.0, 0.0)
-  for direction in @held_keys.filter_map(code => direction_of(code)) { total += direction }
+  for direction in keys.filter_map(code => direction_of(code)) { total += direction }
   total
 }
 

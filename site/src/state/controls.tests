@@ -1,4 +1,4 @@
-import test_tabs { css, wait }
+import test_tabs { BrowserTab, css, wait }
 import ../audience { drawn_y, hold, is_near, open_theater, position, press_ice, skate, theater }
 import ../rules/acts { Act }
 import ../rules/grove { Grove }
@@ -153,4 +153,39 @@ test "two keys for one direction count as one" {
   wait(600ms)
   (x, y) = position(tab)
   expect x < 250.0 and (300.0 - x).is_near(y - 280.0, 1.0)
+}
+
+type Input = key | mouse | finger
+
+// The one that's kept leads her down the stage, and the other leads her up it.
+fn Input.press(self, tab: BrowserTab, is_kept: Bool) {
+  y = if is_kept { 500.0 } else { 100.0 }
+  match self {
+    :key => tab.key_down(if is_kept { "down" } else { "up" })
+    :mouse => press_ice(tab, 300, y)
+    :finger => tab.finger_down(theater, 300, drawn_y(y), finger: if is_kept { 1 } else { 2 })
+  }
+}
+
+fn Input.let_go_of_other(self, tab: BrowserTab) {
+  match self {
+    :key => tab.key_up("up")
+    :mouse => tab.pointer_up()
+    :finger => tab.finger_up(finger: 2)
+  }
+}
+
+test "whichever input is still held steers her, whatever other has come and gone" {
+  set_time_limit(180s)
+  (kept, other, is_kept_first) = (each(Input.all), each(Input.all), each(true, false))
+
+  // There's only one mouse.
+  if kept == :mouse and other == :mouse { return }
+  tab = open_theater()
+  if is_kept_first { kept.press(tab, true) }
+  other.press(tab, false)
+  if not is_kept_first { kept.press(tab, true) }
+  other.let_go_of_other(tab)
+  wait(1s)
+  expect position(tab).1 > 450.0
 }
