@@ -1,5 +1,5 @@
-// What the player is asking for. She follows the keys while any are held, and otherwise skates to
-// where the stage was last pressed.
+// What the player is asking for. She follows the keys while any are held, and otherwise the newest
+// pointer that's still down. If a pointer was the last thing let go, she skates on to its spot.
 import vectors { vec2 }
 import ../rules/rink { Vector }
 import ../rules/skater { Skater }
@@ -7,16 +7,23 @@ import ../rules/skater { Skater }
 // Once the pointer is let go, she stops steering when she has arrived, or after this long.
 const patience: Duration = 8s
 
+type Direction = left | right | up | down
+data Pointer { id: Int, spot: Vector }
+
 // Keys are known by their place on the keyboard, which Shift and the layout don't change.
 var held_keys: List<Text> = []
-var held_pointer: Int? = none
-pub var target: Vector? = none
 
-table direction_of(code: Str) -> Vector? {
-  "ArrowLeft" or "KeyA"  => vec2(-1.0, 0.0)
-  "ArrowRight" or "KeyD" => vec2(1.0, 0.0)
-  "ArrowUp" or "KeyW"    => vec2(0.0, -1.0)
-  "ArrowDown" or "KeyS"  => vec2(0.0, 1.0)
+// These are in the order that they were pressed.
+var held_pointers: List<Pointer> = []
+var clicked: Vector? = none
+
+pub live target = if @held_pointers.last() is some(newest) { some(newest.spot) } else { @clicked }
+
+table direction_of(code: Str) -> Direction? {
+  "ArrowLeft" or "KeyA"  => :left
+  "ArrowRight" or "KeyD" => :right
+  "ArrowUp" or "KeyW"    => :up
+  "ArrowDown" or "KeyS"  => :down
   else                   => none
 }
 
@@ -27,57 +34,61 @@ pub fn press_key(event: KeyEvent) -> Bool {
   if direction_of(event.code) is none or event.ctrl or event.meta or event.alt { return false }
   event.prevent_default()
   if not @held_keys.has(event.code) { @held_keys.push(event.code) }
-  drop_target()
+  @clicked = none
   true
 }
 
 pub fn release_key(event: KeyEvent) { @held_keys.retain(code => code != event.code) }
 
-pub fn press_pointer(id: Int, at: Vector) {
-  @held_pointer = id
-  @target = at
+pub fn press_pointer(id: Int, spot: Vector) {
+  // A mouse's last release may have gone to a context menu.
+  forget_pointer(id)
+  @held_pointers.push(Pointer { id, spot })
+  @clicked = none
 }
 
-pub fn move_pointer(id: Int, at: Vector) {
-  if @held_pointer == id { @target = at }
+pub fn move_pointer(id: Int, spot: Vector) {
+  at = @held_pointers.find_where(pointer => pointer.id == id) else return
+  @held_pointers[at].spot = spot
 }
 
 pub fn release_pointer(id: Int) {
-  if @held_pointer == id { @held_pointer = none }
+  if @held_keys.is_empty() and @held_pointers is [only] and only.id == id { @clicked = only.spot }
+  forget_pointer(id)
 }
 
-pub fn drop_target() {
-  @held_pointer = none
-  @target = none
-}
+pub fn forget_pointer(id: Int) { @held_pointers.retain(pointer => pointer.id != id) }
 
 pub fn release_all() {
   @held_keys = []
-  drop_target()
+  @held_pointers = []
+  @clicked = none
 }
 
 pub fn steer(skater: Skater) -> Vector {
-  goal = @target else return along(@held_keys)
-  if @held_pointer is none and skater.has_arrived(goal) { drop_target() }
-  skater.steering_toward(goal)
+  if @clicked is some(spot) and skater.has_arrived(spot) { @clicked = none }
+  if @held_keys.is_empty() and @target is some(goal) { return skater.steering_toward(goal) }
+  along(@held_keys)
 }
 
 fn along(keys: [Text]) -> Vector {
   // This is what `keys_move_her` requires.
   claim result.x.abs() <= 1.0 and result.y.abs() <= 1.0
 
-  var total: Vector = vec2(0.0, 0.0)
-  for direction in keys.filter_map(code => direction_of(code)) { total += direction }
-  total
+  held = keys.filter_map(code => direction_of(code))
+  vec2(
+    F64(Int(held.has(:right)) - Int(held.has(:left))),
+    F64(Int(held.has(:down)) - Int(held.has(:up))),
+  )
 }
 
-// A target may be somewhere that she can't get to, such as inside a trunk.
+// A click may be somewhere that she can't get to, such as inside a trunk.
 task give_up {
-  run while @target is not none and @held_pointer is none
-  restart on @target
+  run while @clicked is not none
+  restart on @clicked
 
   await sleep(patience)
-  drop_target()
+  @clicked = none
 }
 
 // A key that's let go in another window is never reported.

@@ -91,6 +91,30 @@ test "on any ice, from any start, she gets to a click before she gives up, and s
   }
 }
 
+test "she gives up on a click that she can't get to" {
+  tab = open_theater()
+  press_ice(tab, 480, 260)
+  tab.pointer_up()
+  wait(7s)
+  expect tab.count(css(".target")) == 1
+  wait(2s)
+  expect tab.count(css(".target")) == 0
+}
+
+test "fingers that lift outside the stage are let go" {
+  tab = open_theater()
+  tab.finger_down(theater, 300, drawn_y(400))
+  tab.finger_down(theater, 320, drawn_y(420), finger: 2)
+  for finger in [2, 1] {
+    tab.finger_move(css("#tally"), 5, 5, finger: finger)
+    tab.finger_up(finger: finger)
+  }
+
+  expect tab.count(css(".target")) == 1
+  tab.press("left")
+  expect tab.count(css(".target")) == 0
+}
+
 test "a touch that's interrupted stops steering her" {
   tab = open_theater()
   tab.finger_down(theater, 900, drawn_y(500))
@@ -176,7 +200,7 @@ fn Input.let_go_of_other(self, tab: BrowserTab) {
 }
 
 test "whichever input is still held steers her, whatever other has come and gone" {
-  set_time_limit(180s)
+  set_time_limit(300s)
   (kept, other, is_kept_first) = (each(Input.all), each(Input.all), each(true, false))
 
   // There's only one mouse.

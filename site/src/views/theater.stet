@@ -30,7 +30,7 @@ pub view Theater() {
       on.pointerdown={if event.button == 0 { controls.press_pointer(event.id, on_ice(event)) }}
       on.pointermove={controls.move_pointer(event.id, on_ice(event))}
       on.pointerup={controls.release_pointer(event.id)}
-      on.pointercancel={controls.drop_target()}
+      on.pointercancel={controls.forget_pointer(event.id)}
     >
       <scenery.Sheets/>
       if show.hint is some(turn) { <HintArrow turn={turn}/> }
