@@ -70,3 +70,12 @@ test "the last act's strip joins on to those before it" {
   tab.click("See it end to end")
   expect not tab.overflows_horizontally(css("#strip"))
 }
+
+test "the strip can be seen end to end on a phone that's on its side" {
+  set_time_limit(180s)
+  tab = open_theater()
+  play_first_act(tab)
+  tab.resize(667, 375)
+  tab.click("See it end to end")
+  expect not tab.overflows_horizontally(css("#strip"))
+}
