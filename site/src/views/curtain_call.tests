@@ -71,11 +71,19 @@ test "the last act's strip joins on to those before it" {
   expect not tab.overflows_horizontally(css("#strip"))
 }
 
-test "the strip can be seen end to end on a phone that's on its side" {
+test "the ending's buttons keep their size in any window, and work on a phone that's on its side" {
   set_time_limit(180s)
   tab = open_theater()
   play_first_act(tab)
-  tab.resize(667, 375)
+  for (width, height) in [
+    (1920, 1080), (1366, 650), (1280, 560), (390, 664), (320, 640), (667, 375),
+  ] {
+    tab.resize(width, height)
+    heights = tab.bounding_boxes(css(".curtain-call button")).map(box => box.height)
+    expect heights.size == 4 and heights.all(it => it >= 24.0)
+    expect not tab.overflows_horizontally(css(".curtain-call"))
+  }
+
   tab.click("See it end to end")
   expect not tab.overflows_horizontally(css("#strip"))
 }
