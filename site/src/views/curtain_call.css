@@ -1,6 +1,7 @@
 .curtain-call {
   display: grid;
   grid-template-columns: minmax(0, 1fr);
+  grid-auto-rows: max-content;
   align-content: safe center;
   gap: 1rem;
   width: 100vw;
