@@ -1,3 +1,4 @@
+import random
 import ./acts { Act }
 import ./rink { point }
 import ./scenes { Scene }
@@ -87,6 +88,44 @@ test "she stays on the ice, and skates as if other scenes had no obstacles" (
       expect skater == twin
       expect skater.velocity.length() <= 330.001
       expect 20.0 <= skater.position().x <= 940.0 and 20.0 <= skater.position().y <= 520.0
+    }
+  }
+}
+
+// The theorem about retracing needs the very same points, which no player can hit.
+test "a way back that strays up to 30 units from the way out still undoes it" {
+  script = each(Act.all).script()
+  var rng = random.new(each(0..20))
+  var skater = Skater(script.entrance), path: List<Vector> = [skater.position()]
+  for _ in 0..30 {
+    goal = vec2(rng.float() * 960.0, rng.float() * 540.0)
+    for _ in 0..100 {
+      _ = skater.glide(script.stage, skater.steering_toward(goal))
+      path.push(skater.position())
+    }
+  }
+
+  var place = skater.place
+  for spot in path.reversed() {
+    stray = spot + vec2(rng.float() - 0.5, rng.float() - 0.5) * 42.0
+    place = script.stage.reach(place, point(stray.x, stray.y))
+  }
+
+  expect script.stage.reach(place, script.entrance).winding.turns == []
+}
+
+// `keys_move_her` leaves out the four units beside the boards.
+test "beside the boards, a key moves her along them or away from them, on any ice" {
+  stage = stage_in(each(Scene.all), [])
+  for x in [20.0, 20.01, 23.99, 100.0, 936.01, 940.0] {
+    for y in [20.0, 20.01, 23.99, 400.0, 516.01, 520.0] {
+      for key in [right, right * -1.0, vec2(0.0, 1.0), vec2(0.0, -1.0)] {
+        beyond = vec2(x, y) + key
+        if not (20.0 <= beyond.x <= 940.0 and 20.0 <= beyond.y <= 520.0) { continue }
+        var skater = Skater(point(x, y))
+        skate(edit skater, stage, key, 1)
+        expect (skater.position() - point(x, y).units()).dot(key) > 0.0
+      }
     }
   }
 }
