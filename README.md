@@ -3,14 +3,25 @@
 A skating game in a toy theater, made of HTML and SVG. The scenery changes behind the trees. Circle the oak clockwise and spring wipes into summer along the bark, and circle back to undo it. There are four acts and twelve scenes, each with its own obstacles and its own ice. Fetch an act's props in order, and her route unfolds as one long paper strip.
 
     stet run --watch    # serves it on port 8080, and needs Node 22.15 or later
-    stet test           # the page tests need Chromium, and take about three minutes
+    stet test           # the page tests need Chromium, and take about five minutes
     stet prove
 
 It's written in Stet, whose pages are experimental. It has only been tried in Chromium.
 
+## Open questions for the owner
+
+The spec is silent on these.
+
+- **Should her routes be kept?** A reload loses the act that's under way and every finished route, without asking. An act's strip can't be opened again once she has left the act, except within the last act's, and finishing an act again replaces its route. They could be saved, and opened from the playbill.
+- **Should she find her way to a press?** She heads straight for it and slides round what's in the way. One trunk can then push her to the other side of the next, into a different scene from the one that was pressed. In Act IV, that's under one random press in a hundred. She could plan a way round instead.
+- **Should she brake early on slippery ice?** She overshoots a press there and comes back, so a press close to a seam can cost two scene changes. Braking by the ice's grip would stop that, and make the ice feel less slippery.
+- **Should the choice of hints last?** Each change of act resets it, to on in Act I and off in the others.
+- **Should a shortcut win over steering?** WASD goes by the keys' places and wins, so on a Colemak keyboard R steers her, and only the button starts over.
+
 ## How to play
 
-- Drag or click on the ice to lead her, or hold the arrow keys or WASD.
+- Drag or click on the ice to lead her, or hold the arrow keys or WASD. A press on the backdrop means the ice at its foot, and a press on the next prop means that prop.
+- Held keys come first, and then the newest finger or button that's still down. After a click, she steers until she has settled there, or for eight seconds.
 - The playbill's map shows where each tree leads. A tree is bare in a scene that it doesn't lead out of.
 - **H** turns hints on and off, **M** does that for the music box that her circles crank, and **R** starts the act over.
 - She picks up the next prop from under 42 units away. The ice is 960 units wide.
@@ -25,15 +36,15 @@ Each tree has a seam, which runs from its foot to the backdrop, hidden behind it
 | Rule | Proved | Only tested |
 |-|-|-|
 | The scene follows exactly from the ordered list of turns | However she's steered, her scene is where the list of all her turns leads, with or without the canceled ones | That one circle makes one turn, and which scene each turn leads to |
-| Retracing a path undoes it | Each tick is a straight step. Any path of those, followed by the same points in reverse, restores her uncanceled turns, and so her scene | That the page shows it undone |
-| What's visible past a trunk is what she'll meet there | Any path to a spot ends in the scene that the straight line to it does, as long as no trunk passes between her and the spot on the way. Each spot is in exactly one region of the ice. A region has one pane unless its outline is empty, and the pane has the straight line's scene for every spot in that region | That a region's outline, which is in floats, matches its exact bounds. Drawing the ice, backdrop, trees, cut edges, obstacles and props from those outlines, past one, two and three trunks |
-| Obstacles in other scenes never touch her | On each tick she goes where her velocity takes her exactly when that isn't against a trunk, or an obstacle of the scene there. If it is, she bounces and tries once more by the same rule. An obstacle that she bounces off is in the scene that she's already in. She's never inside a trunk or an obstacle of her scene | How large she, the trunks and the obstacles are, and that she glides just the same with the other scenes' obstacles taken away |
-| She can be steered | On any ice, a held key aims her next step its way, unless she's sliding the other way, is within four units of the boards, or is going faster than 340 | That she never passes 330. The rest of her velocity, which is grip, coasting and bouncing. Reading the keys and the pointer |
+| Retracing a path undoes it | Each tick is a straight step. Any path of those, followed by the same points in reverse, restores her uncanceled turns, and so her scene | That a way back which strays up to 30 units from those points undoes it too, and that the page shows it undone |
+| What's visible past a trunk is what she'll meet there | Any path to a spot ends in the scene that the straight line to it does, as long as no trunk passes between her and the spot on the way. Each spot is in exactly one region of the ice. A region has one pane unless its outline is empty, and the pane has the straight line's scene for every spot in that region | That a region's outline, which is in floats, matches its exact bounds. Drawing the ice, backdrop, trees, cut edges, obstacles and props from those outlines, past one, two and three trunks. That a press aims her into the scene that's drawn there |
+| Obstacles in other scenes never touch her | On each tick she goes where her velocity takes her exactly when that isn't against a trunk, or an obstacle of the scene there. If it is, she bounces and tries once more by the same rule. An obstacle that she bounces off is in the scene that she's already in. She's never inside a trunk or an obstacle of her scene | How far a velocity takes her in a tick, and that she stays within the boards. How large she, the trunks and the obstacles are, and that she glides just the same with the other scenes' obstacles taken away |
+| She can be steered | On any ice, a held key aims her next step its way, unless the opposite key is held too, or she's sliding the other way, is within four units of the boards, or is going faster than 340 | That she never passes 330, and that the keys work beside the boards. The rest of her velocity, which is grip, coasting and bouncing. Which way each key points, which input steers when several are held, and that she stops at a click |
 | Props are fetched in order | A tick fetches the next prop exactly when it leaves her in that prop's scene and within reach, and it fetches no other. What she has fetched is always the start of the act's list | That her reach is round, since its claims only put it between a diamond and a square. That every act can be finished at par with no bump |
 | A bump costs a rose, and a brush is free | A tick counts a bump exactly when she bounces off an obstacle at 60 or more and has stopped wobbling. That rose is won exactly when there are no bumps, and par's exactly when the scene changes are at most par | Measuring her speed toward the obstacle, working out par, and the page passing those counts to the judge |
 | The ending shows the whole route | The route gains each turn that she makes, and the strip has a panel for each leg, in order, with the turn that ended it. Each leg has the scene that the turns before it lead to, and each prop is on just the leg where she fetched it. A track only gains points that she's at, each begins where the last ended, and the newest ends within eight units of her. The last act's strip joins the finished acts in order | Keeping an act once it's finished, and drawing the panels |
 
-The proofs stop at rules/, so all that's in state/ and views/ is only tested. So are the hints. No test listens to the sound, and the tests read the SVG's shapes and not its pixels. A proof says nothing of a call that panics, and nothing proves that none does.
+The proofs stop at rules/, apart from a claim that the keys never ask for more than 1 each way. The rest of state/ and views/ is only tested. So are the hints. No test listens to the sound, and the tests read the SVG's shapes and not its pixels. A proof says nothing of a call that panics, and nothing proves that none does.
 
 The proofs rely on a few things about an act, which are checked at run time whenever one is set up. The tests set up all four.
 
