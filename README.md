@@ -8,26 +8,31 @@ A skating game in a toy theater, made of HTML and SVG. The scenery changes behin
 
 It's written in Stet, whose pages are experimental. It has only been tried in Chromium.
 
-## Open questions for the owner
-
-The spec is silent on these.
-
-- **Should her routes be kept?** A reload loses the act that's under way and every finished route, without asking. An act's strip can't be opened again once she has left the act, except within the last act's, and finishing an act again replaces its route. They could be saved, and opened from the playbill.
-- **Should she find her way to a press?** She heads straight for it and slides round what's in the way. One trunk can then push her to the other side of the next, into a different scene from the one that was pressed. In Act IV, that's under one random press in a hundred. She could plan a way round instead.
-- **Should she brake early on slippery ice?** She overshoots a press there and comes back, so a press close to a seam can cost two scene changes. Braking by the ice's grip would stop that, and make the ice feel less slippery.
-- **Should the choice of hints last?** Each change of act resets it, to on in Act I and off in the others.
-- **Should a shortcut win over steering?** WASD goes by the keys' places and wins, so on a Colemak keyboard R steers her, and only the button starts over.
-
 ## How to play
 
 - Drag or click on the ice to lead her, or hold the arrow keys or WASD. A press on the backdrop means the ice at its foot, and a press on the next prop means that prop.
 - Held keys come first, and then the newest finger or button that's still down. After a click, she steers until she has settled there, or for eight seconds.
+- A click that gets her to its spot leaves her in the scene that was drawn there as the pointer was let go. She passes each tree on the side that the straight line did, and goes back round one if she's knocked to its other side. She doesn't avoid obstacles, which may bump or stop her.
+- On slippery ice she overshoots a press and comes back, so one that's close to a seam can cost two scene changes.
 - The playbill's map shows where each tree leads. A tree is bare in a scene that it doesn't lead out of.
-- **H** turns hints on and off, **M** does that for the music box that her circles crank, and **R** starts the act over.
+- **H** turns hints on and off, **M** does that for the music box that her circles crank, and **R** starts the act over. Steering wins over a shortcut. WASD goes by the keys' places, so on a Colemak keyboard R steers her, and only the button starts over.
+- Hints are on in Act I and off in the others, until the player turns them on or off. That choice lasts through acts and visits.
 - She picks up the next prop from under 42 units away. The ice is 960 units wide.
 - Finishing an act wins a rose. There's another for making par, which is the fewest scene changes that will do, and another for not bumping an obstacle. Brushing one is free, and so are the trunks and the hints.
 - A touch is a bump if she's moving toward the obstacle at 60 units a second or more, where her top speed is 330. She then wobbles for two thirds of a second, during which another doesn't count.
-- The acts can be played in any order. The last one's strip also has the others that you've finished since opening the page. Only the roses and the music setting are kept between visits.
+- The acts can be played in any order. The last one's strip also has the others that you've finished, on this visit or an earlier one.
+
+## The strip
+
+- It has a panel for each stay in a scene, with all of her track there, any prop that she fetched, and each turn that she made, in order. A turn round a bare tree doesn't start a panel.
+- Within an act, a dotted line joins the end of her track in each panel to its start in the next.
+- End to end, it winds back and forth in rows. The panels are as large as fit, and at least 80 pixels wide. If they can't all fit, it scrolls down.
+- The playbill opens any finished act's strip, with that run's roses and counts. She waits meanwhile, and closing it resumes the act under way, unchanged.
+
+## What's kept between visits
+
+- Each act's most roses and its latest finished route are kept, and so are the choices of music and hints. The act under way isn't.
+- A saved route that's unreadable, or breaks the game's rules, is left out. If there's no room to save one, the ending still shows it, and says that it wasn't kept. Neither costs any roses.
 
 ## The rules that it keeps
 
