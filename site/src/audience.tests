@@ -1,5 +1,5 @@
 // What the page tests do and see, in terms of places on the ice.
-import test_tabs { BrowserTab, css, wait }
+import test_tabs { BrowserTab, becomes_true, css, wait }
 
 pub const theater = css("#theater")
 
@@ -17,6 +17,24 @@ pub fn skate(tab: BrowserTab, path: [(F64, F64)]) {
     wait(3s)
     tab.pointer_up()
   }
+}
+
+// Clicks each place in turn, and lets her settle there.
+pub fn click_through(tab: BrowserTab, path: [(F64, F64)]) {
+  for (x, y) in path {
+    press_ice(tab, x, y)
+    tab.pointer_up()
+    expect becomes_true(9s, () => tab.count(css(".target")) == 0)
+    wait(2s)
+  }
+}
+
+// The names of the turns that are listed in an element, in order.
+pub fn turns_in(tab: BrowserTab, list: Str) -> List<Text> {
+  List.filled_by(
+    tab.count(css("{list} .turn")),
+    i => attribute(tab, "{list} > :nth-child({i + 1}) .turn", "aria-label"),
+  )
 }
 
 pub fn open_theater() -> BrowserTab {

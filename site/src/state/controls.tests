@@ -1,5 +1,8 @@
 import test_tabs { BrowserTab, css, wait }
-import ../audience { drawn_y, hold, is_near, open_theater, position, press_ice, skate, theater }
+import ../audience {
+  click_through, drawn_y, hold, is_near, open_theater, position, press_ice, skate, theater,
+  turns_in,
+}
 import ../rules/acts { Act }
 import ../rules/grove { Grove }
 import ../rules/rink { point }
@@ -63,6 +66,31 @@ test "a click sends her there on glassy ice too, from right across the stage" {
   tab.pointer_up()
   wait(8s)
   expect is_near(tab, 760, 340, within: 25.0) and tab.count(css(".target")) == 0
+}
+
+fn expect_clicks_lead(act: Act, clicks: [(F64, F64)], scene: Scene, turns: [Str]) {
+  tab = open_theater()
+  tab.click("Act {act.numeral}")
+  click_through(tab, clicks)
+  (x, y) = clicks[clicks.size - 1]
+  expect is_near(tab, x, y, within: 25.0)
+  expect tab.texts(css("#placard tspan")) == [scene.title]
+  expect turns_in(tab, "#winding") == turns.map(turn => Text(turn))
+}
+
+test "a click past the willow and the birch ends in the Clouds that were drawn there" {
+  set_time_limit(120s)
+  expect_clicks_lead(:voyage, [(100, 280), (800, 240)], :clouds, ["Birch clockwise"])
+}
+
+test "a click past the oak and the birch ends in the Winter that was drawn there" {
+  set_time_limit(120s)
+  expect_clicks_lead(:crossing, [(100, 360), (850, 180)], :winter, ["Birch clockwise"])
+}
+
+test "a click past three trunks ends on the Moon that was drawn there" {
+  set_time_limit(120s)
+  expect_clicks_lead(:finale, [(60, 180), (850, 260)], :moon, ["Birch clockwise", "Oak clockwise"])
 }
 
 test "on any ice, from any start, she gets to a click before she gives up, and stays there" {
