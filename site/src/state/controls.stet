@@ -1,11 +1,10 @@
 // What the player is asking for. She follows the keys while any are held, and otherwise the newest
 // pointer that's still down. If a pointer was the last thing let go, she skates on to its spot.
 import vectors { vec2 }
+import ../rules/click { Click }
 import ../rules/rink { Vector }
 import ../rules/skater { Skater }
-
-// Once the pointer is let go, she stops steering when she has arrived, or after this long.
-const patience: Duration = 8s
+import ../rules/stage { Place, Stage }
 
 type Direction = left | right | up | down
 data Pointer { id: Int, spot: Vector }
@@ -15,9 +14,13 @@ var held_keys: List<Text> = []
 
 // These are in the order that they were pressed.
 var held_pointers: List<Pointer> = []
-var clicked: Vector? = none
+var clicked: Click? = none
 
-pub live target = if @held_pointers.last() is some(newest) { some(newest.spot) } else { @clicked }
+pub live target = if @held_pointers.last() is some(newest) {
+  some(newest.spot)
+} else {
+  @clicked?.goal.point.units()
+}
 
 table direction_of(code: Str) -> Direction? {
   "ArrowLeft" or "KeyA"  => :left
@@ -52,8 +55,11 @@ pub fn move_pointer(id: Int, spot: Vector) {
   @held_pointers[at].spot = spot
 }
 
-pub fn release_pointer(id: Int) {
-  if @held_keys.is_empty() and @held_pointers is [only] and only.id == id { @clicked = only.spot }
+pub fn release_pointer(id: Int, stage: Stage, from: Place) {
+  if @held_keys.is_empty() and @held_pointers is [only] and only.id == id {
+    @clicked = Click(stage, from, rink.point(only.spot.x, only.spot.y))
+  }
+
   forget_pointer(id)
 }
 
@@ -65,8 +71,12 @@ pub fn release_all() {
   @clicked = none
 }
 
-pub fn steer(skater: Skater) -> Vector {
-  if @clicked is some(spot) and skater.has_arrived(spot) { @clicked = none }
+pub fn steer(stage: Stage, skater: Skater) -> Vector {
+  if edit @clicked is some(click) and click.steer(stage, skater) is some(steering) {
+    return steering
+  }
+
+  @clicked = none
   if @held_keys.is_empty() and @target is some(goal) { return skater.steering_toward(goal) }
   along(@held_keys)
 }
@@ -80,15 +90,6 @@ fn along(keys: [Text]) -> Vector {
     F64(Int(held.has(:right)) - Int(held.has(:left))),
     F64(Int(held.has(:down)) - Int(held.has(:up))),
   )
-}
-
-// A click may be somewhere that she can't get to, such as inside a trunk.
-task give_up {
-  run while @clicked is not none
-  restart on @clicked
-
-  await sleep(patience)
-  @clicked = none
 }
 
 // A key that's let go in another window is never reported.

@@ -4,11 +4,7 @@ import ../audience {
   turns_in,
 }
 import ../rules/acts { Act }
-import ../rules/grove { Grove }
-import ../rules/rink { point }
 import ../rules/scenes { Scene }
-import ../rules/skater { tick_seconds }
-import ../rules/stage { Stage }
 
 with test_tabs
 
@@ -91,32 +87,6 @@ test "a click past the oak and the birch ends in the Winter that was drawn there
 test "a click past three trunks ends on the Moon that was drawn there" {
   set_time_limit(120s)
   expect_clicks_lead(:finale, [(60, 180), (850, 260)], :moon, ["Birch clockwise", "Oak clockwise"])
-}
-
-test "on any ice, from any start, she gets to a click before she gives up, and stays there" {
-  open_ice = Stage {
-    grove: Grove { trunks: [] },
-    opening: each(Scene.all),
-    rings: [],
-    obstacles: [],
-  }
-
-  spots = [point(20, 20), point(940, 520), point(300, 400), point(400, 390), point(760, 60)]
-  for start in spots {
-    for goal in spots.map(spot => spot.units()) {
-      for velocity in [vec2(0.0, 0.0), vec2(330.0, 0.0), vec2(-230.0, -230.0)] {
-        var skater = Skater { ..Skater(start), velocity }, seconds = 0.0
-        while not skater.has_arrived(goal) {
-          _ = skater.glide(open_ice, skater.steering_toward(goal))
-          seconds += tick_seconds
-          expect seconds * 1000.0 < F64(patience.ms())
-        }
-
-        for _ in 0..600 { _ = skater.glide(open_ice, vec2(0.0, 0.0)) }
-        expect (skater.position() - goal).length() < 25.0
-      }
-    }
-  }
 }
 
 test "she gives up on a click that she can't get to" {

@@ -95,7 +95,7 @@ task run_clock {
     last_frame = frame
     while seconds_due >= tick_seconds and not @now.is_over() {
       seconds_due -= tick_seconds
-      steering = controls.steer(@now.skater)
+      steering = controls.steer(@now.script.stage, @now.skater)
       for cue in @now.tick(steering) { react_to(cue) }
     }
   }
