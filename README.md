@@ -12,7 +12,7 @@ It's written in Stet, whose pages are experimental. It has only been tried in Ch
 
 - Drag or click on the ice to lead her, or hold the arrow keys or WASD. A press on the backdrop means the ice at its foot, and a press on the next prop means that prop.
 - Held keys come first, and then the newest finger or button that's still down. After a click, she steers until she has settled there, or for eight seconds.
-- A click that gets her to its spot leaves her in the scene that was drawn there as the pointer was let go. She passes each tree on the side that the straight line did, and goes back round one if she's knocked to its other side. She doesn't avoid obstacles, which may bump or stop her.
+- A click that gets her to its spot leaves her in the scene that was drawn there as the pointer was let go. She passes each tree on the side that the straight line did, and goes back round one if she's knocked to its other side. She doesn't avoid obstacles, which may bump or stop her. If giving up at eight seconds could leave her by the spot in another scene, she steers a moment longer.
 - On slippery ice she overshoots a press and comes back, so one that's close to a seam can cost two scene changes.
 - The playbill's map shows where each tree leads. A tree is bare in a scene that it doesn't lead out of.
 - **H** turns hints on and off, **M** does that for the music box that her circles crank, and **R** starts the act over. Steering wins over a shortcut. WASD goes by the keys' places, so on a Colemak keyboard R steers her, and only the button starts over.

@@ -17,6 +17,7 @@ fn Trial.run(self, knocked_at: Int = -1, knock: Vector = vec2(0.0, 0.0)) -> Skat
     if ticks == knocked_at { skater.velocity = knock }
     _ = skater.glide(@stage, steering)
     ticks += 1
+    expect ticks < 11 * 120
   }
 
   while skater.velocity.length() > 0.5 { _ = skater.glide(@stage, vec2(0.0, 0.0)) }
@@ -73,7 +74,7 @@ fn Trial.is_on_open_ice(self) -> Bool {
     and @stage.grove.trunks.all(trunk => not @spot.is_within(38, trunk.foot))
 }
 
-test "with no obstacles, she gets to any click on open ice, by the turns that she saw it past" {
+test "with no obstacles, she gets to each of these clicks on open ice, by the turns that she saw it past" {
   set_time_limit(120s)
   act = each(Act.all)
   var rng = random.new(Int(act))
@@ -98,6 +99,28 @@ test "among obstacles, and knocked aside, she only ends at a click by the turns 
 
   // The rest are inside something, past the boards, or behind an obstacle that stopped her.
   expect arrivals > 350
+}
+
+// A search of 800,000 clicks found each of these to trip up a simpler way of steering.
+test "she gets to a click that's right behind a trunk, or just inside it, or past the boards" {
+  (act, opening, from, spot) = each(
+    (Act.year, Scene.spring, point(452.44, 513.7), point(480, 194.66)),
+    (Act.year, Scene.summer, point(738.22, 417.87), point(479.99, 222.52)),
+    (Act.year, Scene.summer, point(921.79, 510.05), point(474, 223.35)),
+    (Act.finale, Scene.desert, point(255.37, 259.24), point(249, 2.91)),
+  )
+  trial = Trial { stage: Stage { ..act.script().stage, opening }, skater: Skater(from), spot }
+  expect trial.expect_true_end(trial.run())
+}
+
+test "out of patience, she still won't be left across a seam from the spot, but gives up elsewhere" {
+  stage = Act.year.script().stage
+  (x, speed, goes_on) =
+    each((478.0, 0.0, true), (490.0, -20.0, true), (490.0, 20.0, false), (440.0, 0.0, false))
+  start = Skater(point(300, 100)).place
+  var click = Click { ..Click(stage, start, point(485, 100)), ticks_left: 0 }
+  skater = Skater { place: stage.reach(start, point(x, 100)), velocity: vec2(speed, 0.0) }
+  expect (click.steer(stage, skater) is not none) == goes_on
 }
 
 test "on any ice, from any start, she gets to a click before she gives up, and stays there" {

@@ -19,7 +19,7 @@ const margin = 20.0
 // The share of her speed toward something that she bounces back with.
 const bounciness = 0.45
 
-// She has arrived at a target when she's this close to it, and too slow to coast far on any ice.
+// She has settled at a target when she's this close to it, and too slow to coast far on any ice.
 const near_enough = 12.0
 const slow_enough = 12.0
 
@@ -181,7 +181,6 @@ pub fn Skater.steering_toward(self, target: Vector) -> Vector {
   (target - (@position() + @velocity * 0.2)) / 50.0
 }
 
-// Whether she can stop steering toward a target.
-pub fn Skater.has_arrived(self, target: Vector) -> Bool {
+pub fn Skater.has_settled_at(self, target: Vector) -> Bool {
   (target - @position()).length() < near_enough and @velocity.length() < slow_enough
 }

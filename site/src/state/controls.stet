@@ -55,9 +55,13 @@ pub fn move_pointer(id: Int, spot: Vector) {
   @held_pointers[at].spot = spot
 }
 
-pub fn release_pointer(id: Int, stage: Stage, from: Place) {
+// A click goes by what's drawn as it's let go. That can differ from what was pressed, since she may
+// have moved enough to hide a prop, or to uncover one.
+pub fn release_pointer(id: Int, spot: Vector, stage: Stage, from: Place) {
   if @held_keys.is_empty() and @held_pointers is [only] and only.id == id {
-    @clicked = Click(stage, from, rink.point(only.spot.x, only.spot.y))
+    pressed = Click(stage, from, rink.point(only.spot.x, only.spot.y))
+    drawn = Click(stage, from, rink.point(spot.x, spot.y))
+    @clicked = if pressed.goal.winding == drawn.goal.winding { pressed } else { drawn }
   }
 
   forget_pointer(id)

@@ -1,5 +1,5 @@
 import test_tabs { css, wait }
-import ../audience { attribute, is_near, numbers_in, open_theater, skate, theater }
+import ../audience { attribute, is_near, numbers_in, open_theater, press_ice, skate, theater }
 
 with test_tabs
 
@@ -64,6 +64,20 @@ test "pressing a prop fetches it, though only its edge shows past the trunk" {
   skate(tab, [(315, 338), (787, 50)])
   wait(2s)
   expect tab.texts(css("#props .fetched")) == ["Summer"]
+}
+
+test "a click goes by what's drawn as it's let go, though it began on a prop" {
+  tab = open_theater()
+  skate(tab, [(315, 310)])
+
+  // She slides down until the sun hat is wiped away, and Summer's ice is under the pointer.
+  tab.key_down("down")
+  press_ice(tab, 810, 45)
+  wait(300ms)
+  tab.key_up("down")
+  tab.pointer_up()
+  wait(6s)
+  expect tab.texts(css("#placard tspan")) == ["Summer"] and is_near(tab, 810, 45, within: 25.0)
 }
 
 test "pressing the backdrop sends her to the ice at its foot, in the scene that it shows" {
