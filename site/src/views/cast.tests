@@ -30,6 +30,16 @@ test "the wipe cuts through a thing where it crosses the ice that the thing stan
   expect band[0] == 575.0 and (band[0] + band[2]).is_near(620.0, 3.0)
 }
 
+test "the tub of tulips that's cut at the start of Act IV has the wipe's paper edge" {
+  tab = open_theater()
+  tab.click("Act IV")
+
+  // From her entrance, the birch is in line with x = 146.5 on the tub at (150, 60).
+  edge = css("[data-cut='tub of tulips'] .wipe")
+  expect tab.count(edge) == 1
+  expect numbers_in(tab.attribute(edge, "d") else "")[0] == 146.5
+}
+
 test "a prop leaves the ice when it's fetched" {
   tab = open_theater()
   expect tab.count(css("[data-thing='sun hat'] .next")) == 1
