@@ -29,7 +29,12 @@ pub view Theater() {
       aria-label="A paper skater {show.scene.whereabouts}"
       on.pointerdown={if event.button == 0 { controls.press_pointer(event.id, on_ice(event)) }}
       on.pointermove={controls.move_pointer(event.id, on_ice(event))}
-      on.pointerup={controls.release_pointer(event.id, on_ice(event), show.script.stage, show.place)}
+      on.pointerup={controls.release_pointer(
+        event.id,
+        on_ice(event),
+        show.script.stage,
+        show.place,
+      )}
       on.pointercancel={controls.forget_pointer(event.id)}
     >
       <scenery.Sheets/>

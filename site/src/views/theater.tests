@@ -99,7 +99,7 @@ fn expect_sheets(tab: BrowserTab, eye: Viewpoint) {
 
 // Going down the ice, the scene changes just where a cut edge is drawn.
 fn expect_wipes(tab: BrowserTab, eye: Viewpoint) {
-  wipes = shapes_in(attribute(tab, ".wipe", "d"))
+  wipes = shapes_in(attribute(tab, "#theater > .wipe", "d"))
   for x in columns {
     cuts = wipes.flat_map(wipe => wipe.crossings(x)).map(drawn => (drawn - 300.0) / 0.62)
     expect cuts.all(y => eye.surely_meets(x, y) is none)
@@ -118,6 +118,26 @@ fn expect_thing(tab: BrowserTab, eye: Viewpoint, name: Str, scene: Scene, spot: 
     met = eye.surely_meets(x, spot.y) else continue
     expect (name, x, covers(clip, x, drawn_y(spot.y))) == (name, x, met == scene)
   }
+
+  // It has a paper edge just where its scene ends, from top to bottom and kept to its own outline.
+  cut = "[data-cut='{name}']:has(> mask > g[transform='{standing}'])"
+  edges = edges_of(tab, cut, drawn_y(spot.y))
+  expect edges.all(x => eye.surely_meets(x, spot.y) is none)
+  for across in -40..40 by 10 {
+    (left, right) = (spot.x + F64(across), spot.x + F64(across) + 10.0)
+    if covers(clip, left, drawn_y(spot.y)) != covers(clip, right, drawn_y(spot.y)) {
+      expect (name, left, edges.any(x => left <= x <= right)) == (name, left, true)
+    }
+  }
+}
+
+// The x of each upright edge that's drawn on a thing which stands at this height in the picture.
+fn edges_of(tab: BrowserTab, cut: Str, foot: F64) -> List<F64> {
+  if tab.count(css("{cut} .wipe")) == 0 { return [] }
+  expect attribute(tab, "{cut} > [mask]", "mask") == "url(#{attribute(tab, "{cut} > mask", "id")})"
+  lines = numbers_in(attribute(tab, "{cut} > [mask] > .wipe", "d")).chunks(3)
+  expect lines.all(line => line[1] <= foot - 90.0 and foot + 30.0 <= line[2])
+  lines.map(line => line[0])
 }
 
 // Each trunk stands over its seam, and has a crown in just the scenes that are on its rings.
@@ -165,6 +185,14 @@ fn tour(act: Act, stops: [(F64, F64, Scene)]) -> Int {
   }
 
   most
+}
+
+test "an obstacle or a prop has a paper edge wherever a wipe cuts it" {
+  set_time_limit(120s)
+
+  // The wipe cuts a beehive, the sun hat, and then a tub of tulips on its other side.
+  stops: List<(F64, F64, Scene)> = [(380, 410, :spring), (315, 338, :spring), (700, 395, :spring)]
+  expect tour(:year, stops) == 2
 }
 
 test "what's drawn past the willow and the birch is what she'd meet" {
