@@ -17,6 +17,7 @@ It's written in Stet, whose pages are experimental. It has only been tried in Ch
 - The playbill's map shows where each tree leads. A tree is bare in a scene that it doesn't lead out of.
 - **H** turns hints on and off, **M** does that for the music box that her circles crank, and **R** starts the act over. Steering wins over a shortcut. WASD goes by the keys' places, so on a Colemak keyboard R steers her, and only the button starts over.
 - Hints are on in Act I and off in the others, until the player turns them on or off. That choice lasts through acts and visits.
+- Where a wipe cuts an obstacle or a prop, the cut has the wipe's pale paper edge.
 - She picks up the next prop from under 42 units away. The ice is 960 units wide.
 - Finishing an act wins a rose. There's another for making par, which is the fewest scene changes that will do, and another for not bumping an obstacle. Brushing one is free, and so are the trunks and the hints.
 - A touch is a bump if she's moving toward the obstacle at 60 units a second or more, where her top speed is 330. She then wobbles for two thirds of a second, during which another doesn't count.

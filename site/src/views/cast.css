@@ -1,3 +1,5 @@
+mask { mask-type: alpha; }
+
 .medal { opacity: 0.72; }
 .backing { fill: #fffaf0; stroke: var(--faint-ink); stroke-width: 2; stroke-dasharray: 5 5; }
 .tag { fill: var(--faint-ink); }

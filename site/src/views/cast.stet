@@ -14,6 +14,7 @@ import ../rules/sight { Pane }
 import ../rules/stage { Obstacle }
 import ../state/show
 import ./picture
+import ./scenery { PaperEdge }
 
 // No obstacle or prop is drawn further than this from its middle.
 const half_width = 45.0
@@ -65,8 +66,10 @@ pub view Cast() {
 // Stands its children on the ice, and shows just as much of them as stands in their own scene.
 view InScene(scene: Scene, spot: Point, name: Str, children: view()) {
   live at = spot.units()
-  live showing =
-    sight.spans(show.panes, scene, @at.y).filter_map(span => span.near(@at.x, half_width))
+  live spans = sight.spans(show.panes, scene, @at.y)
+  live showing = @spans.filter_map(span => span.near(@at.x, half_width))
+  live cuts =
+    @spans.flat_map(span => [span.left, span.right]).filter(x => (x - @at.x).abs() < half_width)
 
   if @showing.is_empty() { return }
   <g data-thing={name}>
@@ -76,6 +79,19 @@ view InScene(scene: Scene, spot: Point, name: Str, children: view()) {
     <g clip-path="url(#thing-{Int(scene)}-{spot.x}-{spot.y})">
       <g transform={picture.standing_at(@at)}>children()</g>
     </g>
+  </g>
+
+  // The mask keeps an edge to the thing's outline. It's there even with no cut, so that it starts
+  // bobbing when the prop does.
+  <g data-cut={name}>
+    <mask id="outline-{Int(scene)}-{spot.x}-{spot.y}" maskUnits="userSpaceOnUse">
+      <g transform={picture.standing_at(@at)}>children()</g>
+    </mask>
+    if not @cuts.is_empty() {
+      <g mask="url(#outline-{Int(scene)}-{spot.x}-{spot.y})">
+        <PaperEdge path={picture.uprights(@cuts, @at.y)}/>
+      </g>
+    }
   </g>
 }
 

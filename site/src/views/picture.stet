@@ -33,6 +33,13 @@ pub fn wipe(from: Vector, to: Vector) -> Text {
   line_through([from, to]) + if to.y < 0.01 { "V0" } else { "" }
 }
 
+// The cut edges of something that stands at this depth. No obstacle or prop is taller than they
+// are.
+pub fn uprights(cuts: [F64], depth: F64) -> Text {
+  foot = project(vec2(0.0, depth)).y.round()
+  cuts.map(x => "M{x.round_to(1)} {foot - 100.0}V{foot + 40.0}").join("")
+}
+
 // Bands that run down from the top of the picture.
 pub fn columns(spans: [Span], bottom: F64 = height) -> Text {
   spans.map(span => block(span.left, 0, span.right - span.left, bottom)).join("")

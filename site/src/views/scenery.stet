@@ -25,8 +25,12 @@ pub view Sheets() {
       <Weather scene={scene}/>
     </g>
   }
-  <path class="wipe-shadow" d={@wipes}/>
-  <path class="wipe" d={@wipes}/>
+  <PaperEdge path={@wipes}/>
+}
+
+pub view PaperEdge(path: Str) {
+  <path class="wipe-shadow" d={path}/>
+  <path class="wipe" d={path}/>
 }
 
 pub view Sheet(scene: Scene) {

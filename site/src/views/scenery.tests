@@ -24,7 +24,8 @@ test "spring wipes into summer along the bark, and circling backward undoes it" 
   skate(tab, [(380, 360)])
   expect backdrop_of(tab, :summer) == [(480, 740)]
   expect backdrop_of(tab, :spring) == [(0, 480), (740, 960)]
-  expect numbers_in(attribute(tab, "#theater > .wipe", "d")).map(nearest_ten) == [480, 460, 740, 300, 0]
+  expect numbers_in(attribute(tab, "#theater > .wipe", "d")).map(nearest_ten)
+    == [480, 460, 740, 300, 0]
 
   skate(tab, [(380, 160), (580, 160), (580, 360)])
   expect backdrop_of(tab, :summer) == [(0, 220), (480, 960)]
