@@ -1,5 +1,5 @@
 import test_tabs { BrowserTab, css }
-import ../audience { attribute, numbers_in, open_theater, skate }
+import ../audience { attribute, drawn_y, numbers_in, open_theater, skate, theater }
 
 with test_tabs
 
@@ -54,4 +54,22 @@ test "summer's ice is the wedge that she sees behind the trunk, with its own foo
   expect corners == ["480 300", "480 461.2", "960 300", "960 428.1"]
   expect tab.count(css("[data-scene=summer] ellipse")) == 4
   expect tab.count(css("[data-scene=summer] ellipse[transform='translate(620 331)']")) == 1
+}
+
+// The browser finds what's under the pointer by the same clipping that it paints with, so this goes
+// by the style sheets too.
+fn sheets_under(tab: BrowserTab, x: F64, y: F64) -> List<Scene> {
+  tab.point_at(theater, x, y)
+  Scene.all.filter(scene => tab.count(css(".sheet[data-scene={scene.name}]:hover")) == 1)
+}
+
+test "the browser cuts each sheet, so she sees Spring in front of the oak and Summer behind it" {
+  tab = open_theater()
+  expect sheets_under(tab, 300, drawn_y(450)) == [:spring]
+  expect sheets_under(tab, 680, drawn_y(450)) == [:spring]
+  expect sheets_under(tab, 700, drawn_y(150)) == [:summer]
+
+  // These are on the backdrop.
+  expect sheets_under(tab, 200, 250) == [:spring]
+  expect sheets_under(tab, 750, 250) == [:summer]
 }
