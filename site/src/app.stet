@@ -9,6 +9,8 @@ import ./views/curtain_call { CurtainCall }
 import ./views/playbill { Playbill }
 import ./views/theater { Theater }
 
+with music_box.Speaker = music_box.WebAudio {}
+
 type Shortcut = hints | music | start_over
 
 const commands: List<Command<Shortcut>> = [

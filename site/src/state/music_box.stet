@@ -39,14 +39,27 @@ pub fn play_thud() { pluck(-17, loudness: 0.3, seconds: 0.2) }
 fn pluck(note: Int, loudness: F64, delay: F64 = 0.0, seconds: F64 = 0.9) {
   context = @audio else return
   if not @is_on or context.state != :running { return }
-  start = context.current_time + delay
-  frequency = middle_c_hertz * (F64(note) / 12.0).exp2()
-  tone = OscillatorNode(context, frequency: frequency, type: :triangle)
-  volume = GainNode(context)
-  volume.gain.set_value_at_time(loudness, start)
-  volume.gain.exponential_ramp_to_value_at_time(0.001, start + seconds)
-  tone.connect(volume)
-  volume.connect(context.destination)
-  tone.start(start)
-  tone.stop(start + seconds)
+  Speaker.play(middle_c_hertz * (F64(note) / 12.0).exp2(), loudness, delay, seconds)
+}
+
+// Every note goes through this port, so that a test can listen.
+pub port Speaker {
+  play(hertz: F64, loudness: F64, delay: F64, seconds: F64)
+}
+
+pub data WebAudio {}
+
+pub WebAudio is Speaker {
+  fn play(self, hertz: F64, loudness: F64, delay: F64, seconds: F64) {
+    context = music_box.audio else return
+    start = context.current_time + delay
+    tone = OscillatorNode(context, frequency: hertz, type: :triangle)
+    volume = GainNode(context)
+    volume.gain.set_value_at_time(loudness, start)
+    volume.gain.exponential_ramp_to_value_at_time(0.001, start + seconds)
+    tone.connect(volume)
+    volume.connect(context.destination)
+    tone.start(start)
+    tone.stop(start + seconds)
+  }
 }
