@@ -29,3 +29,13 @@ pub fn play_last_act(tab: BrowserTab) {
   skate(tab, round_oak + round_oak + [(180, 380), (120, 190)])
   wait(20s)
 }
+
+// This one goes round two bare trees on the Reef.
+pub fn play_second_act(tab: BrowserTab) {
+  skate(tab, [(320, 370), (180, 370), (180, 170), (600, 160), (780, 160), (850, 190)])
+  skate(tab, [(600, 160), (340, 200), (320, 370), (180, 370), (180, 170), (340, 170), (330, 370)])
+  skate(tab, [(110, 420), (190, 340), (190, 170), (600, 170), (780, 160), (780, 340), (850, 420)])
+  skate(tab, [(630, 340), (630, 170), (780, 200), (780, 340), (620, 340), (370, 80)])
+  skate(tab, [(630, 170), (780, 200), (780, 340), (620, 340), (600, 80)])
+  wait(10s)
+}

@@ -1,4 +1,6 @@
-import ./scenes { Scene }
+import random
+import vectors { vec2 }
+import ./rink { Vector }
 import ./understudy
 
 fn titles(strip: [Panel]) -> List<Act> {
@@ -11,20 +13,60 @@ test "only the last act's strip has the others, and in the play's order" {
   expect titles(ending(:finale, finished)) == [:year, :crossing, :finale]
 }
 
-test "the strip has what a watcher noted of each scene that she passed through" {
-  act = each(Act.all)
-  var show = Performance(act)
-  var noted: List<(Scene, Bool)> = [(show.scene(), false)]
-  for target in understudy.plan(act) {
+// What a watcher notes of a stay in a scene.
+data Note { scene: Scene, has_prop: Bool = false, turns: List<Turn> = [], track: List<Point> }
+
+// She skates toward each target for a while. The watcher goes by her place, and not by her route.
+fn watch(edit show: Performance, targets: [Vector]) -> List<Note> {
+  var notes: List<Note> = [Note { scene: show.scene(), track: [show.skater.place.point] }]
+  for target in targets {
     for _ in 0..30 {
-      before = copy show.skater.place.winding
+      before = copy show.skater.place.point
       cues = show.tick(show.skater.steering_toward(target))
-      if show.skater.place.winding != before { noted.push((show.scene(), false)) }
-      if cues.has(:fetched(show.scene())) { noted[noted.size - 1].1 = true }
+      here = show.skater.place.point
+      notes[notes.size - 1].track.push(here)
+      notes[notes.size - 1].turns.append(show.script.stage.grove.turns_between(before, here))
+      if show.scene() != notes[notes.size - 1].scene {
+        notes.push(Note { scene: show.scene(), track: [here] })
+      }
+
+      if cues.has(:fetched(show.scene())) { notes[notes.size - 1].has_prop = true }
     }
   }
 
-  legs = panels(show).filter_map(panel => if panel is :leg(_, leg, _) { some(leg) } else { none })
-  expect legs.map(leg => (leg.scene, leg.has_prop)) == noted
-  expect legs.filter(leg => leg.has_prop).map(leg => leg.scene) == show.script.errands
+  notes
+}
+
+fn expect_strip_matches(show: Performance, notes: [Note]) {
+  shown = panels(show).filter_map(panel => if panel is :stay(_, it) { some(it) } else { none })
+  expect shown.map(it => (it.scene, it.has_prop(), it.turns))
+    == notes.map(it => (it.scene, it.has_prop, it.turns))
+  expect shown.filter(it => it.has_prop()).map(it => it.scene) == show.basket
+  for i, note in notes {
+    track = shown[i].track()
+    expect track.first() == note.track.first() and track.all(point => note.track.has(point))
+    expect note.track.all(was => track.any(point => point.is_within(8, was)))
+  }
+}
+
+test "the strip has what a watcher noted of each scene that she passed through" {
+  (act, stays_at_par) = each((Act.year, 7), (Act.voyage, 7), (Act.crossing, 10), (Act.finale, 15))
+  var show = Performance(act)
+  notes = watch(edit show, understudy.plan(act))
+  expect_strip_matches(show, notes)
+  expect notes.size == stays_at_par and show.basket == show.script.errands
+}
+
+test "it does when she wanders too, round bare trees and back" {
+  act = each(Act.voyage, Act.finale)
+  var rng = random.new(1), long_stays = 0
+  for _ in 0..5 {
+    var show = Performance(act)
+    targets = List.filled_by(40, _ => vec2(rng.float() * 960.0, rng.float() * 400.0))
+    notes = watch(edit show, targets.flat_map(target => [target; 6]))
+    expect_strip_matches(show, notes)
+    long_stays += notes.count(note => note.turns.size > 1)
+  }
+
+  expect long_stays > 0
 }

@@ -1,8 +1,8 @@
 import test_tabs { BrowserTab, css, role, wait }
 import ../art/colors
-import ../audience { attribute, hold, is_near, numbers_in, open_theater }
+import ../audience { attribute, hold, is_near, numbers_in, open_theater, turns_in }
 import ../rules/scenes { Scene }
-import ../walkthrough { play_first_act, play_last_act }
+import ../walkthrough { play_first_act, play_last_act, play_second_act }
 
 with test_tabs
 
@@ -49,6 +49,39 @@ test "the ending unfolds every scene that she passed through, with her turns and
   expect tab.texts(css("#placard")) == ["Harbor · smooth ice"] and is_near(tab, 480, 280)
   hold(tab, "down", 1s)
   expect not is_near(tab, 480, 280)
+}
+
+test "a panel has a whole stay in a scene, with her turns round bare trees" {
+  set_time_limit(300s)
+  tab = open_theater()
+  tab.click("Act II")
+  play_second_act(tab)
+  expect tab.texts(css("#strip .caption")) == [
+    "Harbor",
+    "Reef, for the seashell",
+    "Deep, for the crown",
+    "Harbor",
+    "Clouds, for the feather",
+    "Moon, for the star",
+    "Harbor, for the anchor",
+  ]
+  (willow, birch) = ("Willow clockwise", "Birch clockwise")
+  expect List.filled_by(7, i => turns_in(tab, "#strip li:nth-child({i + 2}) .turns")) == [
+    [willow],
+    [birch, "Birch counterclockwise", willow],
+    [willow],
+    [birch],
+    [birch],
+    [birch],
+    [],
+  ]
+  expect tab.texts(css("#roses .won")).has("6 scene changes, par 6")
+
+  // On the Reef she goes from the willow's seam to the seashell, and back round the willow.
+  track =
+    numbers_in(attribute(tab, "#strip li:nth-child(3) .thread", "d")).chunks(2).map(at => at[0])
+  expect track[0].is_near(250.0, 3.0) and track[track.size - 1].is_near(250.0, 3.0)
+  expect track.any(x => x > 810.0) and track.any(x => x < 200.0)
 }
 
 test "the last act's strip joins on to those before it" {

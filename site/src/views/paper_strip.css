@@ -2,7 +2,7 @@
   --panel-width: clamp(12rem, min(72vw, 44vh), 26rem);
   display: flex;
   align-items: center;
-  min-height: calc(var(--panel-width) * 0.67 + 6.7rem);
+  min-height: calc(var(--panel-width) * 0.67 + 8rem);
   overflow: auto hidden;
   padding: 1.75rem 0 1.75rem 2rem;
   outline-offset: -3px;
@@ -39,8 +39,8 @@ li:nth-child(even) { transform: skewY(3.5deg); --shade: 14%; }
 .title small { color: var(--faint-ink); font-size: 0.95rem; font-style: normal; }
 
 svg { display: block; width: 100%; }
-p { display: flex; align-items: center; justify-content: space-between; height: 2.5rem; margin: 0; padding: 0 0.5rem 0 0.7rem; font-size: 0.9rem; }
-.caption { line-height: 1; text-align: left; }
+p { margin: 0; padding: 0.3rem 0.6rem 0; font-size: 0.9rem; line-height: 1.3; text-align: left; }
+.turns { display: flex; flex-wrap: wrap; gap: 3px; padding-bottom: 0.5rem; }
 
 .thread, .thread-edge { fill: none; stroke-linecap: round; stroke-linejoin: round; }
 .thread-edge { stroke: #fffaf0; stroke-width: 16; }

@@ -3,9 +3,7 @@ import ../art/paper { Cutout }
 import ../art/obstacles
 import ../art/props
 import ../rules/acts { Act }
-import ../rules/route { Leg }
-import ../rules/strip { Panel }
-import ../rules/turns { Turn }
+import ../rules/strip { Panel, Stay }
 import ./cast { TreeTrunk }
 import ./picture
 import ./playbill { TurnTag }
@@ -46,7 +44,7 @@ pub view PaperStrip(panels: [Panel]) {
             :title(act) => <div class="fold title">
               <small>"Act {act.numeral}"</small>{act.title}
             </div>
-            :leg(act, leg, exit) => <LegPanel act={act} leg={leg} exit={exit}/>
+            :stay(act, stay) => <StayPanel act={act} stay={stay}/>
           }
         </li>
       }
@@ -58,44 +56,45 @@ pub view PaperStrip(panels: [Panel]) {
   </button>
 }
 
-view LegPanel(act: Act, leg: Leg, exit: Turn?) {
+view StayPanel(act: Act, stay: Stay) {
   <div class="fold">
-    <Miniature act={act} leg={leg}/>
-    <p>
-      <span class="caption">
-        <b>{leg.scene.title}</b>
-        if leg.has_prop { ", for the {leg.scene.prop}" }
-      </span>
-      if exit is some(turn) { <TurnTag turn={turn}/> }
+    <Miniature act={act} stay={stay}/>
+    <p class="caption">
+      <b>{stay.scene.title}</b>
+      if stay.has_prop() { ", for the {stay.scene.prop}" }
+    </p>
+    <p class="turns">
+      for i, turn in stay.turns key i { <span><TurnTag turn={turn}/></span> }
     </p>
   </div>
 }
 
-view Miniature(act: Act, leg: Leg) {
+view Miniature(act: Act, stay: Stay) {
   stage = act.script().stage
+  track = picture.track(stay.track())
 
   <svg
     viewBox="0 0 {picture.width} {picture.height}"
     role="img"
-    aria-label="Her track {leg.scene.whereabouts}"
+    aria-label="Her track {stay.scene.whereabouts}"
   >
-    <Sheet scene={leg.scene}/>
-    <path class="thread-edge" d={picture.track(leg.track)}/>
-    <path class="thread" d={picture.track(leg.track)} pathLength="1"/>
-    for spot in leg.scene.obstacle_spots() key spot {
+    <Sheet scene={stay.scene}/>
+    <path class="thread-edge" d={track}/>
+    <path class="thread" d={track} pathLength="1"/>
+    for spot in stay.scene.obstacle_spots() key spot {
       <g transform={picture.standing_at(spot.units())}>
-        <Cutout pieces={obstacles.of(leg.scene)}/>
+        <Cutout pieces={obstacles.of(stay.scene)}/>
       </g>
     }
     for trunk in stage.grove.trunks key trunk.tree { <TreeTrunk trunk={trunk}/> }
-    <Crowns stage={stage} scene={leg.scene}/>
-    if leg.has_prop {
+    <Crowns stage={stage} scene={stay.scene}/>
+    if stay.has_prop() {
       <g
         class="prize"
-        transform="{picture.standing_at(leg.scene.prop_spot().units())} scale(1.7) translate(0 -22)"
+        transform="{picture.standing_at(stay.scene.prop_spot().units())} scale(1.7) translate(0 -22)"
       >
         <circle r="30"/>
-        <Cutout pieces={props.of(leg.scene)}/>
+        <Cutout pieces={props.of(stay.scene)}/>
       </g>
     }
   </svg>
