@@ -1,4 +1,5 @@
 // The performance that's on the stage, and the clock that runs it.
+import storage
 import widgets/dialog
 import ../rules/acts { Act }
 import ../rules/directions
@@ -24,7 +25,6 @@ pub var now = Performance(Act.year)
 
 // How many times an act has been begun. The curtains open afresh for each.
 pub var takes = 0
-pub var wants_hints = true
 pub var is_curtain_call = false
 
 // The prop that she has only just fetched, and is holding aloft.
@@ -32,6 +32,10 @@ pub var trophy: Scene? = none
 
 // The latest finished performance of each act, since the page was opened.
 var finished = Map<Act, Performance>()
+
+// This is none until the player turns hints on or off.
+live hints_choice = storage.slot<Bool?>("hints", none)
+pub live wants_hints = @hints_choice.value else (@act == :year)
 
 // A view that reads one of these is left alone until that part changes.
 pub live act = @now.act
@@ -56,10 +60,9 @@ pub fn open_curtain_call() { @is_curtain_call = true }
 
 pub fn close_curtain_call() { @is_curtain_call = false }
 
-pub fn toggle_hints() { @wants_hints = not @wants_hints }
+pub fn toggle_hints() { @hints_choice.set(not @wants_hints) }
 
 pub fn begin(chosen: Act) {
-  if chosen != @act { @wants_hints = chosen == :year }
   @now = Performance(chosen)
   @takes += 1
   @trophy = none

@@ -35,3 +35,37 @@ test "later acts give hints only when asked" {
   tab.press("h")
   expect tab.count(css("#hint")) == 0
 }
+
+fn has_hints_in(tab: BrowserTab, numeral: Str) -> Bool {
+  tab.click("Act {numeral}")
+  is_drawn = tab.count(css("#hint")) == 1
+  expect tab.attribute("Hints", "aria-pressed") == "{is_drawn}"
+  is_drawn
+}
+
+test "until the player chooses, hints are on in the first act alone" {
+  tab = open_theater()
+  expect ["II", "I", "III", "IV"].map(act => has_hints_in(tab, act)) == [false, true, false, false]
+  tab.reload()
+  expect has_hints_in(tab, "I")
+}
+
+test "the choice of hints lasts through acts and visits" {
+  tab = open_theater()
+  tab.click("Act II")
+  tab.click("Hints")
+  expect has_hints_in(tab, "III")
+  tab.reload()
+  expect has_hints_in(tab, "IV")
+  tab.click("Hints")
+  expect not has_hints_in(tab, "I")
+  tab.reload()
+  expect not has_hints_in(tab, "I")
+}
+
+test "hints can be turned off with no room to save that" {
+  tab = open_theater()
+  tab.set_storage_full(true)
+  tab.click("Hints")
+  expect not has_hints_in(tab, "I")
+}
