@@ -1,9 +1,9 @@
 // One go at an act, from her entrance to the last prop.
 import ./acts { Act, Script }
-import ./rink { Vector }
-import ./route { Route }
+import ./rink { Point, Vector }
+import ./route { Route, longest_stride }
 import ./scenes { Scene }
-import ./skater { Impact, Skater, is_step }
+import ./skater { Impact, Skater, is_step, is_within_boards }
 import ./stage { Place, Stage, has_room, is_straight_on, led_to }
 import ./turns { wound }
 
@@ -51,6 +51,39 @@ pub fn Performance.new(act: Act) -> Performance {
   newcomer = Skater(script.entrance)
   if script.stage.solid_at(newcomer.place) is not none { panic("her entrance is blocked") }
   Performance { act, script, skater: newcomer, route: Route(script.stage.opening, script.entrance) }
+}
+
+// Skates a route's path again, by the same rules for turns and props. This is none unless she could
+// have skated it, from her entrance to the last prop and no further.
+pub fn Performance.retraced(act: Act, path: [Point], bumps: Int) -> Performance? {
+  claim if result is some(done) { done.act == act and done.script == act.script() }
+  claim if result is some(done) {
+    done.basket == done.script.errands and done.bumps == bumps >= 0
+  }
+
+  var again = Performance(act)
+  if path.first() != again.script.entrance or bumps < 0 { return none }
+  for point in path[1..] {
+    if again.is_over() or not again.stride_to(point) { return none }
+    _ = again.pick_up()
+  }
+
+  again.bumps = bumps
+  if again.is_over() { again } else { none }
+}
+
+// Returns false if she couldn't have got there from the point before.
+fn Performance.stride_to(edit self, point: Point) -> Bool {
+  from = @skater.place.point
+  if not from.is_within(longest_stride, point) or not is_within_boards(point) { return false }
+  there = @script.stage.reach(@skater.place, point)
+  if @script.stage.solid_at(there) is not none { return false }
+  @skater.place = there
+  made = @script.stage.grove.turns_between(from, point)
+  proof turns.winds_in_parts([], @route.turns, made)
+  @route.record_step(@script.stage, made, point)
+  proof stage.canceling_keeps_scene(@script.stage, @route.turns)
+  true
 }
 
 pub fn Performance.scene(self) -> Scene { @script.stage.scene_at(@skater.place) }
@@ -165,11 +198,11 @@ fn Performance.pick_up(edit self) -> Bool {
     @route.has_prop_on(i) == ((old @route).has_prop_on(i) or (result and i == @route.turns.size))
   }
 
-  claim every i: Int { @route.track(i) == (old @route).track(i) }
+  claim @route.only_adds(old @route, @skater.place.point)
 
   scene = @errand() else return false
   if @prop_at_hand() != scene { return false }
   @basket.push(scene)
-  @route.note_prop()
+  @route.note_prop(@skater.place.point)
   true
 }

@@ -8,6 +8,9 @@ import ./turns { Turn }
 // A track gains a point each time that she's gone this many units further.
 const track_spacing = 8
 
+// She may take one more step before it does, so its points are less than this far apart.
+pub const longest_stride = 16
+
 // The skating between one turn and the next.
 pub data Leg { scene: Scene, track: List<Point>, has_prop: Bool = false }
 
@@ -81,14 +84,22 @@ fn Route.turn_into(edit self, scene: Scene, turn: Turn, point: Point) {
   @legs.push(Leg { scene, track: [point] })
 }
 
-pub fn Route.note_prop(edit self) {
+// The point where she fetched it goes on the track, so that the track alone says where that was.
+pub fn Route.note_prop(edit self, point: Point) {
   claim every i: Int {
     @has_prop_on(i) == ((old self).has_prop_on(i) or i == @turns.size)
   }
 
-  claim every i: Int { @track(i) == (old self).track(i) }
+  claim @only_adds(old self, point) and @ends_near(point)
 
-  @legs[@turns.size].has_prop = true
+  edit leg = @legs[@turns.size]
+  leg.has_prop = true
+  if leg.track.last() != point { leg.track.push(point) }
+}
+
+// The legs' tracks from end to end, with each point that two of them share just once.
+pub fn Route.path(self) -> List<Point> {
+  @legs[0].track[..1] + @legs.flat_map(leg => leg.track[1..])
 }
 
 // A turn round a bare tree changes nothing, so it isn't one of these.

@@ -151,6 +151,11 @@ fn Skater.away_from(self, solid: Solid) -> Vector {
   (@position() - middle_of(solid)).normalize_or_zero()
 }
 
+pub fn is_within_boards(point: Point) -> Bool {
+  at = point.units()
+  margin <= at.x <= rink.width - margin and margin <= at.y <= rink.depth - margin
+}
+
 fn off_boards(position: Vector, velocity: Vector) -> Vector {
   next = position + velocity * tick_seconds
   var turned = velocity

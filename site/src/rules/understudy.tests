@@ -1,6 +1,7 @@
 // An understudy, who plans a clean run through an act for the tests to skate.
 import ./acts { Act }
 import ./directions
+import ./performance { Performance }
 import ./rink { Point, Vector, point }
 import ./scenes { Scene }
 import ./stage { Place, Stage }
@@ -17,6 +18,18 @@ pub fn plan(act: Act) -> List<Vector> {
   }
 
   places.map(place => place.point.units())
+}
+
+// She stops at the last prop, as she does on the page.
+pub fn perform(act: Act) -> Performance {
+  var show = Performance(act)
+  for target in plan(act) {
+    for _ in 0..30 {
+      if not show.is_over() { _ = show.tick(show.skater.steering_toward(target)) }
+    }
+  }
+
+  show
 }
 
 // A breadth-first search, in which each place is kept with the index of the one before it.
