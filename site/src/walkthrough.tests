@@ -1,6 +1,14 @@
 // Whole acts, skated by hand in the fewest turns. Each `skate` is one errand.
 import test_tabs { BrowserTab, wait }
 import ./audience { skate }
+import ./rules/acts { Act }
+import ./rules/keepsake
+import ./rules/understudy
+
+// Leaves the understudy's run of an act in the browser, as an earlier visit would have.
+pub fn keep_par_run(tab: BrowserTab, act: Act) {
+  tab.store(:local, "route/{act.name}", keepsake.to_text(understudy.perform(act)))
+}
 
 // She goes clockwise for the first prop and the last, and counterclockwise for the others.
 pub fn play_first_act(tab: BrowserTab) {

@@ -1,7 +1,9 @@
-// The most roses that each act has won, which the browser keeps between visits.
+// What the browser keeps of each act between visits: its most roses and its latest finished route.
 import json { Json }
 import storage
 import ../rules/acts { Act }
+import ../rules/keepsake
+import ../rules/performance { Performance }
 import ../rules/roses { RoseCount }
 
 data Scrapbook { roses: Map<Text, RoseCount> = Map() }
@@ -9,8 +11,50 @@ Scrapbook is Json
 
 live saved = storage.slot("scrapbook", Scrapbook {})
 
+// Each route has a key of its own, so that one that's spoiled or too large costs nothing else.
+const route_prefix = "route/"
+
+// The latest finished performance of each act.
+pub var finished = read_routes()
+
+// The acts whose latest there was no room to save. It only lasts for this visit.
+pub var unkept = Set<Act>()
+
+live other_tabs = storage.watch(route_prefix, on.outside_change: read_routes_again())
+
 pub fn best(act: Act) -> RoseCount { @saved.value.roses.get(act.name) else 0 }
 
-pub fn record(act: Act, won: RoseCount) {
-  @saved.change(it => it.roses[act.name] = max(won, it.roses.get(act.name) else 0))
+pub fn record(done: Performance, won: RoseCount) {
+  // The roses go first, with an entry for every act, so no route can take the room that they need.
+  @saved.change(it => {
+    for act in Act.all {
+      it.roses[act.name] = max(if act == done.act { won } else { 0 }, it.roses.get(act.name) else 0)
+    }
+  })
+
+  @finished[done.act] = done
+  if Storage.set(:local, route_prefix + done.act.name, keepsake.to_text(done)) {
+    _ = @unkept.swap_remove(done.act)
+  } else {
+    @unkept.add(done.act)
+  }
+}
+
+fn read_routes() -> Map<Act, Performance> {
+  var found = Map<Act, Performance>()
+  for act in Act.all {
+    text = Storage.get(:local, route_prefix + act.name) else continue
+    found[act] = keepsake.from_text(act, text) else continue
+  }
+
+  found
+}
+
+fn read_routes_again() {
+  var found = read_routes()
+  for act, done in @finished {
+    if @unkept.has(act) { found[act] = done }
+  }
+
+  @finished = found
 }

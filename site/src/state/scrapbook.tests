@@ -15,8 +15,15 @@ test "a bump costs a rose, and the others are still there after a reload" {
   play_first_act(tab)
   expect tab.texts(css("#roses .won")) == ["All 4 props", "6 scene changes, par 6"]
   expect tab.count(css("#roses li")) == 3
+  expect tab.count(css("#unkept")) == 0
   tab.reload()
   expect roses_on_playbill(tab) == [2, 0, 0, 0]
+
+  // With an entry for each act, later roses need no more room.
+  expect tab.stored(:local, "scrapbook")
+    == `{"roses":{"year":2,"voyage":0,"crossing":0,"finale":0}}`
+  kept = keepsake.from_text(:year, tab.stored(:local, "route/year") else "")
+  expect kept?.bumps == 1
 }
 
 test "a worse performance doesn't replace a better one from another tab" {
@@ -36,4 +43,28 @@ test "a scrapbook that can't be read counts as empty" {
   tab.store(:local, "scrapbook", `{"roses":{"year":900}}`)
   tab.reload()
   expect roses_on_playbill(tab) == [0, 0, 0, 0]
+}
+
+test "with no room for a route, the ending shows it and says so, and no roses are lost" {
+  set_time_limit(180s)
+  tab = open_theater()
+  tab.store(:local, "scrapbook", `{"roses":{"year":1,"crossing":3}}`)
+  tab.set_storage_full(true)
+  play_first_act(tab)
+  expect tab.count(css("#strip .caption")) == 7 and tab.count(css("#roses .won")) == 3
+  expect tab.texts(css("#unkept")) == ["There was no room to save this route, so it wasn't kept."]
+  tab.reload()
+  expect roses_on_playbill(tab) == [1, 0, 3, 0]
+}
+
+test "a route that's too large for the room that's left doesn't cost the roses that it won" {
+  set_time_limit(180s)
+  tab = open_theater()
+
+  // Chromium has room for 5,242,880 characters.
+  tab.store(:local, "clutter", "x".repeat(5_242_000))
+  play_first_act(tab)
+  expect tab.count(css("#unkept")) == 1 and tab.stored(:local, "route/year") is none
+  tab.reload()
+  expect roses_on_playbill(tab) == [3, 0, 0, 0]
 }

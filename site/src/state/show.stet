@@ -9,7 +9,7 @@ import ../rules/roses
 import ../rules/scenes { Scene }
 import ../rules/sight
 import ../rules/skater { tick_seconds }
-import ../rules/strip
+import ../rules/strip { Panel }
 import ../rules/tune
 import ./controls
 import ./music_box
@@ -29,9 +29,6 @@ pub var is_curtain_call = false
 
 // The prop that she has only just fetched, and is holding aloft.
 pub var trophy: Scene? = none
-
-// The latest finished performance of each act, since the page was opened.
-var finished = Map<Act, Performance>()
 
 // This is none until the player turns hints on or off.
 live hints_choice = storage.slot<Bool?>("hints", none)
@@ -54,7 +51,13 @@ pub live par = directions.fewest_turns(@script)
 pub live verdict = roses.judge(@script.errands.size, @scene_changes, @par, @now.bumps)
 pub live hint = if @wants_hints { prompter.hint(@now) } else { none }
 pub live prompt = prompter.line(@now, @hint)
-pub live strip_panels = strip.ending(@act, @finished)
+
+// A performance's strip shows that very one, even if another tab has finished the act since.
+pub fn strip_of(done: Performance) -> List<Panel> {
+  var finished = copy scrapbook.finished
+  finished[done.act] = done
+  strip.ending(done.act, finished)
+}
 
 pub fn open_curtain_call() { @is_curtain_call = true }
 
@@ -132,8 +135,7 @@ action hold_aloft(found: Scene) {
 pub action take_a_bow() {
   restart if running
 
-  @finished[@now.act] = @now
-  scrapbook.record(@act, @verdict.count(rose => rose.is_won))
+  scrapbook.record(@now, @verdict.count(rose => rose.is_won))
   controls.release_all()
   await sleep(time_for_curtains)
   open_curtain_call()

@@ -20,9 +20,10 @@
   animation: fade-in 0.6s;
 }
 
-hgroup, .choices { padding: 0 1rem; }
+hgroup, #unkept, .choices { padding: 0 1rem; }
 h2 { color: var(--gold); font-size: clamp(2rem, 8vh, 4rem); font-style: italic; }
 p { color: var(--paper); font-size: 1.1rem; text-wrap: balance; }
+#unkept { margin: 0; font-style: italic; }
 .choices { justify-content: center; }
 button { background: rgb(248 239 217 / 16%); color: var(--paper); outline-color: var(--paper); }
 button:hover { filter: brightness(1.15); }

@@ -1,6 +1,7 @@
 // The end of an act.
 import widgets/dialog
 import ../art/rose { PaperRose }
+import ../state/scrapbook
 import ../state/show
 import ./paper_strip { PaperStrip }
 
@@ -16,7 +17,10 @@ pub view CurtainCall() {
       </h2>
       <p>"It looked like going in circles. Unfolded, it was one long way."</p>
     </hgroup>
-    <PaperStrip panels={show.strip_panels}/>
+    <PaperStrip panels={show.strip_of(show.now)}/>
+    if scrapbook.unkept.has(show.act) {
+      <p id="unkept" role="status">"There was no room to save this route, so it wasn't kept."</p>
+    }
     <ul id="roses">
       for i, award in show.verdict key i {
         <li class.won={award.is_won}>

@@ -1,8 +1,9 @@
 import test_tabs { BrowserTab, css, role, wait }
 import ../art/colors
 import ../audience { attribute, hold, is_near, numbers_in, open_theater, turns_in }
+import ../rules/acts { Act }
 import ../rules/scenes { Scene }
-import ../walkthrough { play_first_act, play_last_act, play_second_act }
+import ../walkthrough { keep_par_run, play_first_act, play_last_act, play_second_act }
 
 with test_tabs
 
@@ -102,6 +103,19 @@ test "the last act's strip joins on to those before it" {
   expect tab.overflows_horizontally(css("#strip"))
   tab.click("See it end to end")
   expect not tab.overflows_horizontally(css("#strip"))
+}
+
+test "the last act's strip has the acts of earlier visits" {
+  set_time_limit(300s)
+  tab = open_theater()
+  for act in [Act.year, :voyage, :crossing] { keep_par_run(tab, act) }
+  tab.reload()
+  tab.click("Act IV")
+  play_last_act(tab)
+  expect tab.texts(css("#strip .title small")) == ["Act I", "Act II", "Act III", "Act IV"]
+  expect tab.count(css("#strip .caption")) == 7 + 7 + 10 + 15
+  expect [1, 9, 17, 28].all(at => tab.count(css("#strip li:nth-child({at}) .title")) == 1)
+  expect tab.count(css("#strip .prize")) == 4 + 5 + 5 + 6
 }
 
 test "the ending's buttons keep their size in any window, and work on a phone that's on its side" {
