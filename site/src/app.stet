@@ -5,7 +5,7 @@ import widgets/tooltips
 import ./state/controls
 import ./state/music_box
 import ./state/show
-import ./views/curtain_call { CurtainCall }
+import ./views/curtain_call { CurtainCall, RecalledStrip }
 import ./views/playbill { Playbill }
 import ./views/theater { Theater }
 
@@ -52,7 +52,11 @@ view Page() {
       <p class="how-to">"Drag on the ice to lead her, or hold the arrow keys."</p>
     </div>
     <Playbill/>
-    if show.is_curtain_call { <CurtainCall/> }
+    if show.recalled is some(done) {
+      <RecalledStrip done={done}/>
+    } else if show.is_curtain_call {
+      <CurtainCall/>
+    }
     <dialog.ConfirmDialog/>
     <tooltips.Tooltips/>
   </main>

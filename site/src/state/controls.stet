@@ -69,9 +69,14 @@ pub fn release_pointer(id: Int, spot: Vector, stage: Stage, from: Place) {
 
 pub fn forget_pointer(id: Int) { @held_pointers.retain(pointer => pointer.id != id) }
 
-pub fn release_all() {
+// A click that's under way is left to go on.
+pub fn release_held() {
   @held_keys = []
   @held_pointers = []
+}
+
+pub fn release_all() {
+  release_held()
   @clicked = none
 }
 

@@ -5,7 +5,7 @@ import ../rules/acts { Act }
 import ../rules/directions
 import ../rules/performance { Cue, Performance }
 import ../rules/prompter
-import ../rules/roses
+import ../rules/roses { Rose }
 import ../rules/scenes { Scene }
 import ../rules/sight
 import ../rules/skater { tick_seconds }
@@ -26,6 +26,9 @@ pub var now = Performance(Act.year)
 // How many times an act has been begun. The curtains open afresh for each.
 pub var takes = 0
 pub var is_curtain_call = false
+
+// The finished performance whose strip has been opened from the playbill.
+pub var recalled: Performance? = none
 
 // The prop that she has only just fetched, and is holding aloft.
 pub var trophy: Scene? = none
@@ -48,9 +51,13 @@ pub live errand = @now.errand()
 pub live errands_left = @now.errands_left()
 pub live scene_changes = @now.route.scene_changes()
 pub live par = directions.fewest_turns(@script)
-pub live verdict = roses.judge(@script.errands.size, @scene_changes, @par, @now.bumps)
 pub live hint = if @wants_hints { prompter.hint(@now) } else { none }
 pub live prompt = prompter.line(@now, @hint)
+
+pub fn verdict_on(done: Performance) -> List<Rose> {
+  fewest = directions.fewest_turns(done.script)
+  roses.judge(done.script.errands.size, done.route.scene_changes(), fewest, done.bumps)
+}
 
 // A performance's strip shows that very one, even if another tab has finished the act since.
 pub fn strip_of(done: Performance) -> List<Panel> {
@@ -62,6 +69,13 @@ pub fn strip_of(done: Performance) -> List<Panel> {
 pub fn open_curtain_call() { @is_curtain_call = true }
 
 pub fn close_curtain_call() { @is_curtain_call = false }
+
+pub fn recall(done: Performance) {
+  controls.release_held()
+  @recalled = done
+}
+
+pub fn close_recalled() { @recalled = none }
 
 pub fn toggle_hints() { @hints_choice.set(not @wants_hints) }
 
@@ -92,7 +106,7 @@ pub action ask_to_begin(chosen: Act) {
 }
 
 task run_clock {
-  run while not @now.is_over() and not ask_to_begin.running
+  run while not @now.is_over() and not ask_to_begin.running and @recalled is none
 
   var last_frame = await Window.next_frame(), seconds_due = 0.0
   loop {
@@ -135,7 +149,7 @@ action hold_aloft(found: Scene) {
 pub action take_a_bow() {
   restart if running
 
-  scrapbook.record(@now, @verdict.count(rose => rose.is_won))
+  scrapbook.record(@now, verdict_on(@now).count(rose => rose.is_won))
   controls.release_all()
   await sleep(time_for_curtains)
   open_curtain_call()

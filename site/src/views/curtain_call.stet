@@ -1,28 +1,54 @@
-// The end of an act.
+// The end of an act, and the same strip when it's opened again from the playbill.
 import widgets/dialog
 import ../art/rose { PaperRose }
+import ../rules/performance { Performance }
 import ../state/scrapbook
 import ../state/show
 import ./paper_strip { PaperStrip }
 
 pub view CurtainCall() {
-  <dialog.Dialog
-    class="curtain-call"
-    aria-label="Curtain call"
+  <Ending
+    done={show.now}
+    label="Curtain call"
+    heading={if show.act.next() is none { "The End" } else { "Brava!" }}
     on.close={show.close_curtain_call()}
   >
+    <button on.click={show.close_curtain_call()}>"Fold it up"</button>
+    <button on.click={show.begin(show.act)}>"Skate it again"</button>
+    if show.act.next() is some(next) {
+      <button class="onward" autofocus on.click={show.begin(next)}>
+        "On to Act {next.numeral}"
+      </button>
+    } else {
+      <button class="onward" autofocus on.click={show.begin(:year)}>"Back to Act I"</button>
+    }
+  </Ending>
+}
+
+pub view RecalledStrip(done: Performance) {
+  <Ending
+    done={done}
+    label="Act {done.act.numeral}'s strip"
+    heading={done.act.title}
+    on.close={show.close_recalled()}
+  >
+    <button class="onward" autofocus on.click={show.close_recalled()}>"Fold it up"</button>
+  </Ending>
+}
+
+// The children are the buttons that it ends with.
+view Ending(done: Performance, label: Str, heading: Str, children: view(), on.close) {
+  <dialog.Dialog class="curtain-call" aria-label={label} on.close={on.close()}>
     <hgroup>
-      <h2>
-        if show.act.next() is none { "The End" } else { "Brava!" }
-      </h2>
+      <h2>{heading}</h2>
       <p>"It looked like going in circles. Unfolded, it was one long way."</p>
     </hgroup>
-    <PaperStrip panels={show.strip_of(show.now)}/>
-    if scrapbook.unkept.has(show.act) {
+    <PaperStrip panels={show.strip_of(done)}/>
+    if scrapbook.unkept.has(done.act) {
       <p id="unkept" role="status">"There was no room to save this route, so it wasn't kept."</p>
     }
     <ul id="roses">
-      for i, award in show.verdict key i {
+      for i, award in show.verdict_on(done) key i {
         <li class.won={award.is_won}>
           <span role="img" aria-label={if award.is_won { "A rose" } else { "No rose" }}>
             <PaperRose/>
@@ -31,16 +57,6 @@ pub view CurtainCall() {
         </li>
       }
     </ul>
-    <div class="row choices">
-      <button on.click={show.close_curtain_call()}>"Fold it up"</button>
-      <button on.click={show.begin(show.act)}>"Skate it again"</button>
-      if show.act.next() is some(next) {
-        <button class="onward" autofocus on.click={show.begin(next)}>
-          "On to Act {next.numeral}"
-        </button>
-      } else {
-        <button class="onward" autofocus on.click={show.begin(:year)}>"Back to Act I"</button>
-      }
-    </div>
+    <div class="row choices">children()</div>
   </dialog.Dialog>
 }

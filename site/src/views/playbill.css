@@ -34,7 +34,9 @@ button:hover { background: #e2ce9c; }
 button[aria-pressed="true"] { background: var(--red); color: white; }
 
 nav { display: flex; gap: 4px; }
-nav button { flex: 1; flex-direction: column; gap: 0; padding: 0.25rem 0; line-height: 1.15; }
+nav div { display: grid; flex: 1; grid-template-rows: 1fr; gap: 2px; }
+nav button { flex-direction: column; gap: 0; padding: 0.25rem 0; line-height: 1.15; }
+nav .strip { flex-direction: row; gap: 3px; min-height: 1.5rem; padding: 0; font-size: 0.8rem; }
 .bouquet { display: flex; }
 
 #props li { position: relative; flex: 0 1 3.4rem; min-width: 0; color: var(--faint-ink); font-size: 0.78rem; }

@@ -17,7 +17,9 @@ const turns_listed = 7
 pub view Playbill() {
   <aside aria-label="Playbill">
     <nav aria-label="Acts">
-      for act in Act.all { <ActButton act={act}/> }
+      for act in Act.all {
+        <div><ActButton act={act}/><StripButton act={act}/></div>
+      }
     </nav>
     <hgroup><h2>{show.act.title}</h2><p>{show.act.lesson}</p></hgroup>
     <section>
@@ -82,6 +84,19 @@ view ActButton(act: Act) {
     <span class="bouquet">
       for _ in 0..@best { <PaperRose/> }
     </span>
+  </button>
+}
+
+view StripButton(act: Act) {
+  done = scrapbook.finished.get(act) else return
+
+  <button
+    class="strip"
+    aria-label="Act {act.numeral}'s strip"
+    data-tip="Unfold her latest route through {act.title}"
+    on.click={show.recall(done)}
+  >
+    <Icon name={icons.map}/>"Strip"
   </button>
 }
 

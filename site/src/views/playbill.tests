@@ -1,5 +1,6 @@
 import test_tabs { BrowserTab, css, role, wait }
-import ../audience { attribute, is_near, numbers_in, open_theater, position, skate }
+import ../audience { attribute, is_near, numbers_in, open_theater, position, press_ice, skate }
+import ../walkthrough { keep_par_run, play_second_act }
 
 with test_tabs
 
@@ -87,4 +88,80 @@ test "a turn round a bare tree is listed, but doesn't count against par" {
   expect tab.texts(css("#winding .turn")) == ["Willow", "Birch"]
   expect tab.texts(css("#placard")) == ["Reef · slick ice"]
   expect tab.texts(css("#tally")) == ["1 scene change, par 6 · 0 bumps"]
+}
+
+// All that the open strip says and draws of her route.
+fn strip_of(tab: BrowserTab) -> (List<Text>, List<Text>, List<Text>) {
+  panels = tab.texts(css("#strip li"))
+  tracks = List.filled_by(
+    tab.count(css("#strip .thread")),
+    i => attribute(tab, "#strip li:nth-child({i + 2}) .thread", "d"),
+  )
+  (panels, tracks, tab.texts(css("#roses li")))
+}
+
+test "a finished act's strip opens as it was on an earlier visit, unless its route is spoiled" {
+  set_time_limit(300s)
+  tab = open_theater()
+  tab.click("Act II")
+  expect tab.count(css("nav .strip")) == 0
+  play_second_act(tab)
+  (ending, roses) = (strip_of(tab), tab.count(css("#roses .won")))
+  expect ending.0.size == 8 and roses >= 2
+
+  tab.reload()
+  skate(tab, to_the_sun_hat)
+  (place, tally) = (position(tab), tab.texts(css("#tally")))
+  expect tab.count(css("nav .strip")) == 1
+  tab.click("Act II's strip")
+  wait(5s)
+  expect strip_of(tab) == ending
+  tab.click("Fold it up")
+  expect is_near(tab, place.0, place.1) and tab.texts(css("#placard tspan")) == ["Summer"]
+  expect tab.texts(css("#props .fetched")) == ["Summer"] and tab.texts(css("#tally")) == tally
+
+  tab.store(:local, "route/voyage", "spoiled", is_heard: false)
+  tab.reload()
+  expect tab.count(css("nav .strip")) == 0
+  expect tab.count(css("[aria-label='Act II'] .rose")) == roses
+}
+
+test "she waits while a strip is open, and then goes on to her click" {
+  set_time_limit(120s)
+  tab = open_theater()
+  keep_par_run(tab, :crossing)
+  press_ice(tab, 700, 480)
+  tab.pointer_up()
+  wait(500ms)
+  tab.click("Act III's strip")
+  before = position(tab)
+  for key in ["left", "r"] { tab.press(key) }
+  wait(10s)
+  expect position(tab) == before and before.0 < 450.0
+  tab.press("escape")
+  wait(3s)
+  expect is_near(tab, 700, 480, within: 25.0)
+}
+
+test "a key that was held as a strip opened isn't stuck once it closes" {
+  tab = open_theater()
+  keep_par_run(tab, :year)
+  tab.key_down("down")
+  tab.click("Act I's strip")
+  tab.key_up("down")
+  tab.click("Fold it up")
+  wait(2s)
+  expect position(tab).1 < 330.0
+}
+
+test "a strip has its own run's roses and counts, and not the act's best" {
+  tab = open_theater()
+  keep_par_run(tab, :year)
+  bumpy = (tab.stored(:local, "route/year") else "").replace(`"bumps":0`, `"bumps":2`)
+  tab.store(:local, "route/year", bumpy)
+  tab.store(:local, "scrapbook", `{"roses":{"year":3}}`)
+  tab.click("Act IV")
+  tab.click("Act I's strip")
+  expect tab.texts(css("#roses .won")) == ["All 4 props", "6 scene changes, par 6"]
+  expect tab.texts(css("#roses li:not(.won)")) == ["2 bumps"]
 }
