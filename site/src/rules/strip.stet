@@ -20,6 +20,8 @@ pub fn Stay.track(self) -> List<Point> { @legs.flat_map(leg => leg.track) }
 
 pub fn Stay.has_prop(self) -> Bool { @legs.any(leg => leg.has_prop) }
 
+pub fn Stay.has_exit(self) -> Bool { @turns.size == @legs.size }
+
 spec fn legs_of(stays: [Stay]) -> [Leg] { stays.flat_map(stay => stay.legs) }
 
 spec fn turns_of(stays: [Stay]) -> [Turn] { stays.flat_map(stay => stay.turns) }

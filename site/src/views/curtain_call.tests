@@ -77,12 +77,50 @@ test "a panel has a whole stay in a scene, with her turns round bare trees" {
     [],
   ]
   expect tab.texts(css("#roses .won")).has("6 scene changes, par 6")
+  expect tab.count(css("li:has(.leaving) + li .arriving")) == 6
 
   // On the Reef she goes from the willow's seam to the seashell, and back round the willow.
   track =
     numbers_in(attribute(tab, "#strip li:nth-child(3) .thread", "d")).chunks(2).map(at => at[0])
   expect track[0].is_near(250.0, 3.0) and track[track.size - 1].is_near(250.0, 3.0)
   expect track.any(x => x > 810.0) and track.any(x => x < 200.0)
+}
+
+// Opens an act's strip from the playbill, after the understudy has finished all four.
+fn recall_par_run(numeral: Str) -> BrowserTab {
+  tab = open_theater()
+  for act in Act.all { keep_par_run(tab, act) }
+  tab.click("Act {numeral}'s strip")
+  tab
+}
+
+// The x and y of the first and the last point of a path in one of the panels.
+fn ends_of(tab: BrowserTab, panel: Int, path: Str) -> (List<F64>, List<F64>) {
+  numbers = numbers_in(attribute(tab, "#strip li:nth-child({panel}) {path}", "d"))
+  (numbers[..2], numbers[numbers.size - 2..])
+}
+
+// The two halves start at her tracks' ends, and meet at these edges of their pictures.
+fn expect_join(tab: BrowserTab, panel: Int, leaves_at: F64, arrives_at: F64) {
+  leaving = ends_of(tab, panel, ".leaving .join")
+  arriving = ends_of(tab, panel + 1, ".arriving .join")
+  expect leaving.0 == ends_of(tab, panel, ".thread").1
+  expect arriving.0 == ends_of(tab, panel + 1, ".thread").0
+  expect leaving.1[0] == leaves_at and arriving.1 == [arrives_at, leaving.1[1]]
+}
+
+test "a line joins her track in each panel to the next, but not from one act to another" {
+  set_time_limit(120s)
+  tab = recall_par_run("II")
+  wait(5s)
+  expect tab.count(css("#strip .leaving")) == 6 and tab.count(css("#strip .arriving")) == 6
+  for panel in 2..=7 { expect_join(tab, panel, 960, 0) }
+
+  tab.click("Fold it up")
+  tab.click("Act IV's strip")
+  wait(15s)
+  expect tab.count(css("#strip .leaving")) == 35 and tab.count(css("#strip .arriving")) == 35
+  expect tab.count(css("li:has(.leaving) + li .arriving")) == 35
 }
 
 test "the last act's strip joins on to those before it" {

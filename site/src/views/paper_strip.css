@@ -45,6 +45,10 @@ p { margin: 0; padding: 0.3rem 0.6rem 0; font-size: 0.9rem; line-height: 1.3; te
 .thread, .thread-edge { fill: none; stroke-linecap: round; stroke-linejoin: round; }
 .thread-edge { stroke: #fffaf0; stroke-width: 16; }
 .thread { stroke: #c2183c; stroke-width: 8; stroke-dasharray: 1; animation: stitch 1.3s ease-in-out; }
+.join, .join-edge { fill: none; stroke-linecap: round; }
+.join-edge { stroke: rgb(255 250 240 / 60%); stroke-width: 16; }
+.join { stroke: var(--ink); stroke-width: 9; stroke-dasharray: 0 18; }
+.knot { r: 11px; fill: var(--ink); stroke: #fffaf0; stroke-width: 4; }
 .prize circle { fill: #fffaf0; stroke: #dd9f1e; stroke-width: 4; }
 
 /* From end to end, the panels share the window, and are too small for their words. */

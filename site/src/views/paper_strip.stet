@@ -3,6 +3,7 @@ import ../art/paper { Cutout }
 import ../art/obstacles
 import ../art/props
 import ../rules/acts { Act }
+import ../rules/rink { Point }
 import ../rules/strip { Panel, Stay }
 import ./cast { TreeTrunk }
 import ./picture
@@ -11,6 +12,9 @@ import ./scenery { Crowns, Sheet }
 
 const time_per_fold: Duration = 520ms
 const longest_unfolding: Duration = 14s
+
+// The lines that join the panels cross each fold at this y in the picture, just above the ice.
+const join_height = 260.0
 
 pub view PaperStrip(panels: [Panel]) {
   var unfolded = 1
@@ -44,7 +48,11 @@ pub view PaperStrip(panels: [Panel]) {
             :title(act) => <div class="fold title">
               <small>"Act {act.numeral}"</small>{act.title}
             </div>
-            :stay(act, stay) => <StayPanel act={act} stay={stay}/>
+            :stay(act, stay) => <StayPanel
+              act={act}
+              stay={stay}
+              is_first={panels[i - 1] is :title(_)}
+            />
           }
         </li>
       }
@@ -56,9 +64,18 @@ pub view PaperStrip(panels: [Panel]) {
   </button>
 }
 
-view StayPanel(act: Act, stay: Stay) {
+view StayPanel(act: Act, stay: Stay, is_first: Bool) {
+  track = stay.track()
+
   <div class="fold">
-    <Miniature act={act} stay={stay}/>
+    <Miniature act={act} stay={stay}>
+      if not is_first and track.first() is some(start) {
+        <Join class="arriving" end={start} fold={0.0}/>
+      }
+      if stay.has_exit() and track.last() is some(end) {
+        <Join class="leaving" end={end} fold={picture.width}/>
+      }
+    </Miniature>
     <p class="caption">
       <b>{stay.scene.title}</b>
       if stay.has_prop() { ", for the {stay.scene.prop}" }
@@ -69,7 +86,20 @@ view StayPanel(act: Act, stay: Stay) {
   </div>
 }
 
-view Miniature(act: Act, stay: Stay) {
+// Half of the line that joins two panels, from an end of her track to the fold at this x. It's
+// dotted and leaves the ice, since she didn't skate it.
+view Join(end: Point, fold: F64, ...g) {
+  at = picture.project(end.units())
+  line = "M{at.x.round_to(1)} {at.y.round_to(1)}Q{((at.x + fold) / 2.0).round()} {join_height} {fold} {join_height}"
+
+  <g ...>
+    <path class="join-edge" d={line}/>
+    <path class="join" d={line}/>
+    <circle class="knot" cx={at.x} cy={at.y}/>
+  </g>
+}
+
+view Miniature(act: Act, stay: Stay, children: view()) {
   stage = act.script().stage
   track = picture.track(stay.track())
 
@@ -97,5 +127,6 @@ view Miniature(act: Act, stay: Stay) {
         <Cutout pieces={props.of(stay.scene)}/>
       </g>
     }
+    children()
   </svg>
 }
