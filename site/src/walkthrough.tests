@@ -1,8 +1,10 @@
 // Whole acts, skated by hand in the fewest turns. Each `skate` is one errand.
 import test_tabs { BrowserTab, wait }
+import vectors { vec2 }
 import ./audience { skate }
 import ./rules/acts { Act }
 import ./rules/keepsake
+import ./rules/performance { Performance }
 import ./rules/understudy
 
 // Leaves the understudy's run of an act in the browser, as an earlier visit would have.
@@ -38,12 +40,31 @@ pub fn play_last_act(tab: BrowserTab) {
   wait(20s)
 }
 
-// This one goes round two bare trees on the Reef.
+// On the Reef, this goes round the bare birch and back.
+const second_act: List<(F64, F64)> = [
+  (320, 370), (180, 370), (180, 170), (600, 160), (780, 160), (850, 190),
+  (600, 160), (340, 200), (320, 370), (180, 370), (180, 170), (340, 170), (330, 370), (110, 420),
+  (190, 340), (190, 170), (600, 170), (780, 160), (780, 340), (850, 420),
+  (630, 340), (630, 170), (780, 200), (780, 340), (620, 340), (370, 80),
+  (630, 170), (780, 200), (780, 340), (620, 340), (600, 80),
+]
+
 pub fn play_second_act(tab: BrowserTab) {
-  skate(tab, [(320, 370), (180, 370), (180, 170), (600, 160), (780, 160), (850, 190)])
-  skate(tab, [(600, 160), (340, 200), (320, 370), (180, 370), (180, 170), (340, 170), (330, 370)])
-  skate(tab, [(110, 420), (190, 340), (190, 170), (600, 170), (780, 160), (780, 340), (850, 420)])
-  skate(tab, [(630, 340), (630, 170), (780, 200), (780, 340), (620, 340), (370, 80)])
-  skate(tab, [(630, 170), (780, 200), (780, 340), (620, 340), (600, 80)])
+  skate(tab, second_act)
   wait(10s)
+}
+
+// Leaves the same run in the browser, with this many more circles round that birch.
+pub fn keep_dizzy_run(tab: BrowserTab, circles: Size) {
+  circle: List<(F64, F64)> = [(780, 160), (780, 340), (630, 340), (630, 160)]
+  var show = Performance(:voyage)
+  for (x, y) in second_act[..4]
+      + List.filled(circles, circle).flat_map(it => it)
+      + second_act[4..] {
+    for _ in 0..360 {
+      if not show.is_over() { _ = show.tick(show.skater.steering_toward(vec2(x, y))) }
+    }
+  }
+
+  tab.store(:local, "route/voyage", keepsake.to_text(show))
 }

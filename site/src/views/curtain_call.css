@@ -33,4 +33,9 @@ button:hover { filter: brightness(1.15); }
 #roses li { display: grid; justify-items: center; margin: 0; --rose-size: clamp(1.5rem, 7vh, 3.5rem); }
 #roses li:not(.won) span { filter: grayscale(1); opacity: 0.3; }
 
+/* From end to end, the strip takes all the height that the rest can spare. */
+.curtain-call:has(:global(.whole)) { grid-template-rows: max-content minmax(12rem, 1fr); gap: 0.6rem; }
+.curtain-call:has(:global(.whole)) h2 { font-size: 2rem; }
+.curtain-call:has(:global(.whole)) #roses li { --rose-size: 1.5rem; }
+
 @keyframes fade-in { from { opacity: 0; } }

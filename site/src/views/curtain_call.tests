@@ -1,9 +1,11 @@
-import test_tabs { BrowserTab, css, role, wait }
+import test_tabs { BoundingBox, BrowserTab, css, role, wait }
 import ../art/colors
 import ../audience { attribute, hold, is_near, numbers_in, open_theater, turns_in }
 import ../rules/acts { Act }
 import ../rules/scenes { Scene }
-import ../walkthrough { keep_par_run, play_first_act, play_last_act, play_second_act }
+import ../walkthrough {
+  keep_dizzy_run, keep_par_run, play_first_act, play_last_act, play_second_act,
+}
 
 with test_tabs
 
@@ -154,6 +156,94 @@ test "the last act's strip has the acts of earlier visits" {
   expect tab.count(css("#strip .caption")) == 7 + 7 + 10 + 15
   expect [1, 9, 17, 28].all(at => tab.count(css("#strip li:nth-child({at}) .title")) == 1)
   expect tab.count(css("#strip .prize")) == 4 + 5 + 5 + 6
+
+  tab.click("See it end to end")
+  expect winding_panels(tab).size == 43 and is_all_in_view(tab)
+  tab.resize(390, 844)
+  expect winding_panels(tab).size == 43 and not is_all_in_view(tab)
+}
+
+fn is_inside(inner: BoundingBox, outer: BoundingBox) -> Bool {
+  inner.x >= outer.x - 0.5
+    and inner.y >= outer.y - 0.5
+    and inner.x + inner.width <= outer.x + outer.width + 0.5
+    and inner.y + inner.height <= outer.y + outer.height + 0.5
+}
+
+fn is_all_in_view(tab: BrowserTab) -> Bool {
+  (box, dialog) = (tab.bounding_box(css("#strip")), tab.bounding_box(css(".curtain-call")))
+  is_inside(box, dialog) and tab.bounding_boxes(css("#strip li")).all(it => is_inside(it, box))
+}
+
+// The panels from end to end, which have to be one readable strip that doesn't scroll sideways.
+fn winding_panels(tab: BrowserTab) -> List<BoundingBox> {
+  wait(1s)
+  for part in ["html", ".curtain-call", "#strip", "#strip .fold", "#strip p", "#strip .turn"] {
+    expect (part, tab.overflows_horizontally(css(part))) == (part, false)
+  }
+
+  panels = tab.bounding_boxes(css("#strip li"))
+  expect panels.all(it => it.width >= 80.0)
+  var onward = 1.0, bends = List<(BoundingBox, F64)>()
+  for i in 1..panels.size {
+    (before, here) = (panels[i - 1], panels[i])
+    if here.y == before.y {
+      expect here.x.is_near(before.x + onward * here.width, 0.1)
+    } else {
+      expect here.x == before.x and here.y > before.y + before.height
+      bends.push((here, onward))
+      onward = -onward
+    }
+
+    // That's the way that its arrowhead points.
+    expect tab.count(css("#strip li.backward:nth-child({i + 1})")) == Int(onward < 0.0)
+  }
+
+  // Paper reaches down to each new row, on the side where the last one ended.
+  expect tab.count(css("#strip .bend.down")) == bends.size
+  for i, (below, side) in bends {
+    paper = tab.bounding_boxes(css("#strip .bend.down"))[i]
+    edge = if side > 0.0 { below.x + below.width } else { below.x - paper.width }
+    expect paper.x.is_near(edge, 0.1) and paper.y + paper.height >= below.y
+  }
+
+  panels
+}
+
+test "end to end, the strip winds through any window, with its titles whole and its lines joined" {
+  set_time_limit(180s)
+  tab = recall_par_run("IV")
+  tab.click("See it end to end")
+  for (width, height, least_width, fits) in [
+    (1920, 1080, 160.0, true), (320, 640, 80.0, false), (667, 375, 80.0, false),
+    (1280, 800, 110.0, true),
+  ] {
+    tab.resize(width, height)
+    expect winding_panels(tab)[0].width >= least_width and is_all_in_view(tab) == fits
+  }
+
+  expect tab.texts(css("#strip .title")) == Act.all.map(act => "Act {act.numeral} {act.title}")
+
+  // There are eleven in a row, so the line goes round the bend from the eleventh to the twelfth.
+  expect_join(tab, 10, 960, 0)
+  expect_join(tab, 11, 960, 960)
+  expect_join(tab, 12, 0, 960)
+}
+
+test "a panel has room for a long list of turns, close up and end to end" {
+  set_time_limit(180s)
+  tab = open_theater()
+  keep_dizzy_run(tab, 14)
+  tab.click("Act II's strip")
+  wait(5s)
+  for button in ["See it end to end", "Look closer"] {
+    reef = tab.bounding_box(css("#strip li:nth-child(3)"))
+    turns = tab.bounding_boxes(css("#strip li:nth-child(3) .turn"))
+    expect turns.size == 17 and turns.all(it => is_inside(it, reef))
+    if button == "Look closer" { expect winding_panels(tab).size == 8 and is_all_in_view(tab) }
+    tab.click(button)
+    wait(1s)
+  }
 }
 
 test "the ending's buttons keep their size in any window, and work on a phone that's on its side" {

@@ -46,19 +46,71 @@ p { margin: 0; padding: 0.3rem 0.6rem 0; font-size: 0.9rem; line-height: 1.3; te
 .thread-edge { stroke: #fffaf0; stroke-width: 16; }
 .thread { stroke: #c2183c; stroke-width: 8; stroke-dasharray: 1; animation: stitch 1.3s ease-in-out; }
 .join, .join-edge { fill: none; stroke-linecap: round; }
-.join-edge { stroke: rgb(255 250 240 / 60%); stroke-width: 16; }
+.join-edge { stroke: rgb(255 250 240 / 75%); stroke-width: 16; }
 .join { stroke: var(--ink); stroke-width: 9; stroke-dasharray: 0 18; }
 .knot { r: 11px; fill: var(--ink); stroke: #fffaf0; stroke-width: 4; }
 .prize circle { fill: #fffaf0; stroke: #dd9f1e; stroke-width: 4; }
 
-/* From end to end, the panels share the window, and are too small for their words. */
-.whole ol, .whole li { flex: 1; min-width: 0; justify-content: center; }
-.whole li { max-width: var(--panel-width); }
-.whole .fold { width: auto; padding: 5% 0; }
-.whole p { display: none; }
-.whole .title { overflow: hidden; font-size: 0; white-space: nowrap; }
+/* From end to end, it winds back and forth. rules/rows.stet counts on these heights. */
+#strip.whole { min-height: 0; overflow: hidden auto; scrollbar-gutter: stable; margin: 0 4px; padding: 0; contain: size; }
+.whole #strip-end { display: none; }
+
+.whole ol {
+  --margin: calc(var(--line) * 0.2);
+  --gap: calc(var(--line) * 0.6);
+  --join-top: calc(var(--margin) + var(--column-width) * 260 / 960);
+  display: grid;
+  grid-template-columns: repeat(var(--columns), var(--column-width));
+  row-gap: var(--gap);
+  margin: auto;
+}
+
+.whole li { position: relative; perspective: none; transform: none; }
+.whole .fold { width: auto; padding: var(--margin) 0; animation: none; }
+.whole .title { padding: 0 6%; font-size: clamp(15px, var(--column-width) * 0.14, 2.5rem); }
+.whole .title small { font-size: 0.8em; }
+.whole p { padding: 0 3px; font-size: calc(var(--line) * 0.78); line-height: var(--line); white-space: nowrap; }
+.whole .turns { display: grid; grid-template-columns: repeat(3, minmax(0, 1fr)); gap: 0 2px; }
+.whole .turns :global(.turn) { justify-content: center; gap: 1px; height: calc(var(--line) - 1px); margin-top: 1px; padding: 0; }
+.tight .caption span, .tight :global(.tree-name) { font-size: 0; line-height: 0; }
+.tight :global(.tree-name)::first-letter { font-size: calc(var(--line) * 0.7); line-height: 1; }
+.tight .thread { stroke-width: 14; }
+.tight .thread-edge, .tight .join-edge { stroke-width: 26; }
+.tight .join { stroke-width: 17; stroke-dasharray: 0 34; }
+
+/* An arrowhead points into each panel. */
+.whole li + li .fold::before {
+  content: "";
+  position: absolute;
+  z-index: 1;
+  top: calc(var(--join-top) - var(--line) / 2);
+  left: 0;
+  width: calc(var(--line) * 0.7);
+  height: var(--line);
+  background: var(--red);
+  clip-path: polygon(0 0, 100% 50%, 0 100%);
+}
+
+.whole li.backward .fold::before { left: auto; right: 0; scale: -1 1; }
+
+/* At the end of a row the paper bends round to the next, and so does a line that joins the two. */
+.whole .bend { position: absolute; top: 0; left: 100%; width: var(--line); height: 100%; background: #dfd0ae; }
+.whole .bend.down { z-index: 1; height: calc(100% + var(--gap) + 1px); border-top-right-radius: var(--line); }
+.whole .bend.up { border-bottom-right-radius: var(--line); }
+.whole .backward .down, .whole :not(.backward) > .up { left: auto; right: 100%; scale: -1 1; }
+
+.whole .down:has(+ .fold .leaving)::after {
+  content: "";
+  position: absolute;
+  inset: calc(var(--join-top) - 1px) 35% calc(-1 * var(--join-top)) 0;
+  border: 2px dotted var(--ink);
+  border-left: 0;
+  border-radius: 0 var(--line) var(--line) 0;
+}
 
 button { justify-self: center; margin-top: -1rem; color: var(--gold); text-decoration: underline; outline-color: var(--paper); }
+
+.whole + button { margin-top: 0; }
 
 @keyframes unfold { from { transform: rotateY(-120deg); } }
 @keyframes stitch { from { stroke-dashoffset: 1; } }

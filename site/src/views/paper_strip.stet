@@ -1,9 +1,11 @@
 // Her route as one long strip of paper, which unfolds a panel at a time like an accordion.
+import browser
 import ../art/paper { Cutout }
 import ../art/obstacles
 import ../art/props
 import ../rules/acts { Act }
 import ../rules/rink { Point }
+import ../rules/rows
 import ../rules/strip { Panel, Stay }
 import ./cast { TreeTrunk }
 import ./picture
@@ -16,12 +18,29 @@ const longest_unfolding: Duration = 14s
 // The lines that join the panels cross each fold at this y in the picture, just above the ice.
 const join_height = 260.0
 
+// A narrower panel than this has room for just the scene's name, and each tree's initial.
+const narrowest_for_words = 200
+
 pub view PaperStrip(panels: [Panel]) {
   var unfolded = 1
   var is_whole = false
 
   // The view follows the newest panel, until the player starts to look around.
   var is_following = true
+
+  // The width and the height inside the strip's box.
+  var room: (Size, Size) = (0, 0)
+  live layout = rows.fit(panels.map(turns_listed), @room.0, @room.1)
+
+  fn measure(box: HTMLElement) {
+    ResizeObserver(_ => @room = (box.client_width, box.client_height)).observe(box)
+  }
+
+  fn toggle_whole() {
+    @is_whole = not @is_whole
+    @is_following = false
+    @unfolded = panels.size
+  }
 
   task unfold {
     while @unfolded < panels.size {
@@ -37,13 +56,31 @@ pub view PaperStrip(panels: [Panel]) {
     role="region"
     aria-label="Her route"
     tabindex="0"
+    on.mount={measure(element)}
     on.wheel={@is_following = false}
     on.pointerdown={@is_following = false}
     on.focus={@is_following = false}
   >
-    <ol>
+    <ol
+      class.tight={@is_whole and @layout.panel_width < narrowest_for_words}
+      style.--columns={@layout.columns}
+      style.--column-width="{@layout.panel_width}px"
+      style.--line="{@layout.line()}px"
+    >
       for i, panel in panels[..min(@unfolded, panels.size)] key i {
-        <li>
+        cell = @layout.cell(i)
+        is_backward = @is_whole and cell.is_backward
+        <li
+          class.backward={is_backward}
+          style.grid-row={cell.row + 1}
+          style.grid-column={cell.column + 1}
+        >
+          if @is_whole and i > 0 and @layout.cell(i - 1).row != cell.row {
+            <div class="bend up"></div>
+          }
+          if @is_whole and i + 1 < panels.size and @layout.cell(i + 1).row != cell.row {
+            <div class="bend down"></div>
+          }
           match panel {
             :title(act) => <div class="fold title">
               <small>"Act {act.numeral}"</small>{act.title}
@@ -52,6 +89,7 @@ pub view PaperStrip(panels: [Panel]) {
               act={act}
               stay={stay}
               is_first={panels[i - 1] is :title(_)}
+              is_backward={is_backward}
             />
           }
         </li>
@@ -59,26 +97,32 @@ pub view PaperStrip(panels: [Panel]) {
     </ol>
     <div id="strip-end"></div>
   </div>
-  <button class="link" on.click={@is_whole = not @is_whole}>
+  <button class="link" on.click={toggle_whole()}>
     if @is_whole { "Look closer" } else { "See it end to end" }
   </button>
 }
 
-view StayPanel(act: Act, stay: Stay, is_first: Bool) {
+fn turns_listed(panel: Panel) -> Size {
+  if panel is :stay(_, stay) { stay.turns.size } else { 0 }
+}
+
+// A backward panel is in a row that runs from right to left.
+view StayPanel(act: Act, stay: Stay, is_first: Bool, is_backward: Bool) {
   track = stay.track()
+  (way_in, way_out) = if is_backward { (picture.width, 0.0) } else { (0.0, picture.width) }
 
   <div class="fold">
     <Miniature act={act} stay={stay}>
       if not is_first and track.first() is some(start) {
-        <Join class="arriving" end={start} fold={0.0}/>
+        <Join class="arriving" end={start} fold={way_in}/>
       }
       if stay.has_exit() and track.last() is some(end) {
-        <Join class="leaving" end={end} fold={picture.width}/>
+        <Join class="leaving" end={end} fold={way_out}/>
       }
     </Miniature>
     <p class="caption">
       <b>{stay.scene.title}</b>
-      if stay.has_prop() { ", for the {stay.scene.prop}" }
+      if stay.has_prop() { <span>", for the {stay.scene.prop}"</span> }
     </p>
     <p class="turns">
       for i, turn in stay.turns key i { <span><TurnTag turn={turn}/></span> }

@@ -133,7 +133,7 @@ pub view TurnTag(turn: Turn) {
     role="img"
     aria-label="{turn.tree.title} {turn.way.name}"
   >
-    {turn.tree.title}
+    <span class="tree-name">{turn.tree.title}</span>
     <Icon name={if turn.way == :clockwise { icons.rotate_cw } else { icons.rotate_ccw }}/>
   </span>
 }
