@@ -1,6 +1,6 @@
 import test_tabs { BrowserTab, css }
 import ../audience { open_theater, skate }
-import ../walkthrough { play_first_act }
+import ../walkthrough { keep_par_run, play_first_act }
 
 with test_tabs
 
@@ -33,6 +33,10 @@ test "a worse performance doesn't replace a better one from another tab" {
   tab.store(:local, "scrapbook", `{"roses":{"year":3,"crossing":1}}`, is_heard: false)
   play_first_act(tab)
   expect tab.texts(css("#roses li:not(.won)")).has("8 scene changes, par 6")
+
+  // Nor does that tab's route replace the one that this ending shows.
+  keep_par_run(tab, :year)
+  expect tab.count(css("#strip .caption")) == 9
   tab.click("Skate it again")
   expect roses_on_playbill(tab) == [3, 0, 1, 0]
   expect tab.texts(css("#tally")) == ["0 scene changes, par 6 · 0 bumps"]
@@ -53,8 +57,13 @@ test "with no room for a route, the ending shows it and says so, and no roses ar
   play_first_act(tab)
   expect tab.count(css("#strip .caption")) == 7 and tab.count(css("#roses .won")) == 3
   expect tab.texts(css("#unkept")) == ["There was no room to save this route, so it wasn't kept."]
+
+  // It lasts for this visit, whatever another tab saves.
+  tab.set_storage_full(false)
+  keep_par_run(tab, :voyage)
+  expect tab.count(css("#unkept")) == 1 and tab.count(css("nav .strip")) == 2
   tab.reload()
-  expect roses_on_playbill(tab) == [1, 0, 3, 0]
+  expect roses_on_playbill(tab) == [1, 0, 3, 0] and tab.count(css("nav .strip")) == 1
 }
 
 test "a route that's too large for the room that's left doesn't cost the roses that it won" {
