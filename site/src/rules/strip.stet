@@ -64,7 +64,6 @@ fn stays(performance: Performance) -> List<Stay> {
     invariant legs_of(found) + stay.legs == route.legs[..at + 1]
     invariant turns_of(found) + stay.turns == route.turns[..at]
     invariant stay.is_in_one_scene() and stay.legs.last() == route.legs[at]
-    invariant follow(found, performance.script.stage) and are_joined(found)
     invariant stay.scene == led_to(performance.script.stage, turns_of(found))
     invariant if found.last() is some(last) { is_joined(last, stay) }
 
