@@ -3,7 +3,7 @@
 A skating game in a toy theater, made of HTML and SVG. The scenery changes behind the trees. Circle the oak clockwise and spring wipes into summer along the bark, and circle back to undo it. There are four acts and twelve scenes, each with its own obstacles and its own ice. Fetch an act's props in order, and her route unfolds as one long paper strip.
 
     stet run --watch    # serves it on port 8080, and needs Node 22.15 or later
-    stet test           # the page tests need Chromium, and take three or four minutes
+    stet test           # the page tests need Chromium, and take five or six minutes
     stet prove
 
 It's written in Stet, whose pages are experimental. It has only been tried in Chromium.
@@ -27,13 +27,15 @@ It's written in Stet, whose pages are experimental. It has only been tried in Ch
 
 - It has a panel for each stay in a scene, with all of her track there, any prop that she fetched, and each turn that she made, in order. A turn round a bare tree doesn't start a panel.
 - Within an act, a dotted line joins the end of her track in each panel to its start in the next.
-- End to end, it winds back and forth in rows. The panels are as large as fit, and at least 80 pixels wide. If they can't all fit, it scrolls down.
-- The playbill opens any finished act's strip, with that run's roses and counts. She waits meanwhile, and closing it resumes the act under way, unchanged.
+- End to end, it winds back and forth in rows. An arrowhead points into each panel. The panels are as large as fit, and at least 80 pixels wide. If they can't all fit, it scrolls down. One that's under 200 pixels wide gives each tree's initial, and shows its prop without naming it.
+- The playbill opens any finished act's strip, with that run's roses and counts. The last act's has the others there too. She waits meanwhile, and closing it resumes the act under way, unchanged.
 
 ## What's kept between visits
 
 - Each act's most roses and its latest finished route are kept, and so are the choices of music and hints. The act under way isn't.
 - A saved route that's unreadable, or breaks the game's rules, is left out. If there's no room to save one, the ending still shows it, and says that it wasn't kept. Neither costs any roses.
+- A route that wasn't kept lasts for the visit, and any earlier one of that act comes back at the next.
+- A route is saved as her path and her count of bumps, and is read back by skating that path again. It has to run from her entrance to the last prop and no further, in strides of under 16 units, within the boards, and clear of the trunks and her scene's obstacles. The count of bumps is taken on trust.
 
 ## The rules that it keeps
 
@@ -43,14 +45,17 @@ Each tree has a seam, which runs from its foot to the backdrop, hidden behind it
 |-|-|-|
 | The scene follows exactly from the ordered list of turns | However she's steered, her scene is where the list of all her turns leads, with or without the canceled ones | That one circle makes one turn, and which scene each turn leads to |
 | Retracing a path undoes it | Each tick is a straight step. Any path of those, followed by the same points in reverse, restores her uncanceled turns, and so her scene | That a way back which strays up to 30 units from those points undoes it too, and that the page shows it undone |
-| What's visible past a trunk is what she'll meet there | Any path to a spot ends in the scene that the straight line to it does, as long as no trunk passes between her and the spot on the way. Each spot is in exactly one region of the ice. A region has one pane unless its outline is empty, and the pane has the straight line's scene for every spot in that region | That a region's outline, which is in floats, matches its exact bounds. Drawing the ice, backdrop, trees, cut edges, obstacles and props from those outlines, past one, two and three trunks. That a press aims her into the scene that's drawn there |
+| What's visible past a trunk is what she'll meet there | Any path to a spot ends in the scene that the straight line to it does, as long as no trunk passes between her and the spot on the way. Each spot is in exactly one region of the ice. A region has one pane unless its outline is empty, and the pane has the straight line's scene for every spot in that region | That a region's outline, which is in floats, matches its exact bounds. Drawing the ice, backdrop, trees, cut edges, obstacles and props from those outlines, past one, two and three trunks. That the browser cuts the sheets by them. That a press aims her into the scene that's drawn there |
+| A click that gets her to its spot leaves her in the scene that was drawn there | A click's goal has the turns and the scene of the straight line to its spot. She only stops steering within 25 units of the spot, or before eight seconds are up, if she has that scene and the same uncanceled turns. That holds because it's checked on every tick | That she gets there, by going round the trunks, even if she's knocked aside. That she doesn't coast over a seam afterward, and that she does give up. That the page makes the click from where she is as the pointer is let go |
 | Obstacles in other scenes never touch her | On each tick she goes where her velocity takes her exactly when that isn't against a trunk, or an obstacle of the scene there. If it is, she bounces and tries once more by the same rule. An obstacle that she bounces off is in the scene that she's already in. She's never inside a trunk or an obstacle of her scene | How far a velocity takes her in a tick, and that she stays within the boards. How large she, the trunks and the obstacles are, and that she glides just the same with the other scenes' obstacles taken away |
 | She can be steered | On any ice, a held key aims her next step its way, unless the opposite key is held too, or she's sliding the other way, is within four units of the boards, or is going faster than 340 | That she never passes 330, and that the keys work beside the boards. The rest of her velocity, which is grip, coasting and bouncing. Which way each key points, which input steers when several are held, and that she stops at a click |
 | Props are fetched in order | A tick fetches the next prop exactly when it leaves her in that prop's scene and within reach, and it fetches no other. What she has fetched is always the start of the act's list | That her reach is round, since its claims only put it between a diamond and a square. That every act can be finished at par with no bump |
 | A bump costs a rose, and a brush is free | A tick counts a bump exactly when she bounces off an obstacle at 60 or more and has stopped wobbling. That rose is won exactly when there are no bumps, and par's exactly when the scene changes are at most par | Measuring her speed toward the obstacle, working out par, and the page passing those counts to the judge |
-| The ending shows the whole route | The route gains each turn that she makes, and the strip has a panel for each leg, in order, with the turn that ended it. Each leg has the scene that the turns before it lead to, and each prop is on just the leg where she fetched it. A track only gains points that she's at, each begins where the last ended, and the newest ends within eight units of her. The last act's strip joins the finished acts in order | Keeping an act once it's finished, and drawing the panels |
+| The ending shows the whole route | The route gains each turn that she makes. Each leg, from one turn to the next, has the scene that the turns before it lead to, and each prop is on just the leg where she fetched it. A track only gains points that she's at, each begins where the last ended, and the newest ends within eight units of her. The panels have every leg and every turn, once and in order, and a new one starts exactly when the scene changes. Each has the scene that the turns before it lead to, and begins where the last ended. The last act's strip joins the finished acts in order | Drawing a panel's track, prop and turns from its legs, and the lines that join the panels |
+| The strip can be read from end to end | Panels are at least 80 pixels wide, and a row is no wider than any box of 110 pixels or more. If a size fits, they get the largest that does. Each is beside the one before it, or right below it where the row turns back | The widths and heights by which a size is said to fit, which the claims share with the code, and that the style sheet keeps to them. That titles show whole |
+| A finished route is kept | A route that's read back is of its own act, and has all of that act's props in order. Its turns, scenes and panels have the claims above. That holds because it's checked on every reading | That a real run is accepted, and reads back just the same. That one which breaks a rule is left out. Saving it, the roses when there's no room, and opening it from the playbill |
 
-The proofs stop at rules/, apart from a claim that the keys never ask for more than 1 each way. The rest of state/ and views/ is only tested. So are the hints. No test listens to the sound, and the tests read the SVG's shapes and not its pixels. A proof says nothing of a call that panics, and nothing proves that none does.
+The proofs stop at rules/, apart from a claim that the keys never ask for more than 1 each way. The rest of state/ and views/ is only tested. So are the hints, and that no note is played with the music off. The tests listen to the notes that the page asks for, and not to the browser's audio. They read the SVG's shapes, and ask Chromium which sheet is at a spot, but don't read its pixels. A proof says nothing of a call that panics, and nothing proves that none does.
 
 The proofs rely on a few things about an act, which are checked at run time whenever one is set up. The tests set up all four.
 
@@ -64,7 +69,7 @@ The proofs rely on a few things about an act, which are checked at run time when
 
 It's all in site/src.
 
-- rules/ has the game, with no vars or views. Begin with turns.stet and grove.stet, which have the idea and its two theorems. Then read the claims of `Performance.tick` and `sight.panes`, which are what the page calls. Positions there are whole numbers, so the side of a trunk that she passed is never a matter of rounding.
+- rules/ has the game, with no vars or views. Begin with turns.stet and grove.stet, which have the idea and its two theorems. Then read the claims of `Performance.tick`, `sight.panes` and `Click.steer`, which are what the page calls. Positions there are whole numbers, so the side of a trunk that she passed is never a matter of rounding.
 - state/ has the running performance, the controls, the sound and what's saved.
 - views/ draws it, with the paper cutouts in art/.
 
@@ -72,4 +77,4 @@ It uses Stet's look, icons, dialog, tooltips and shortcuts. It leaves three part
 
 - widgets/tabs, for the acts, since it takes the arrow keys that she skates by.
 - widgets/toasts, for the prompter, whose line has to stay for as long as it's true.
-- extra/zoomable, for the strip. Its frame starts with the whole picture in view, and the strip has to start close up and grow as it unfolds, which a box that scrolls does by itself.
+- extra/zoomable, for the strip. Its frame starts with the whole picture in view, and the strip has to start close up and grow as it unfolds, which a box that scrolls does by itself. End to end, the strip is laid out afresh for the window, and not scaled.
