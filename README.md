@@ -1,6 +1,6 @@
 # Around the Paper Tree
 
-A skating game in a toy theater, made of HTML and SVG. The scenery changes behind the trees. Circle the oak clockwise and spring wipes into summer along the bark, and circle back to undo it. There are four acts and twelve scenes, each with its own obstacles and its own ice. Fetch an act's props in order, and her route unfolds as one long paper strip.
+A skating game in a toy theater, made of HTML and SVG. The scenery changes behind the trees. Circle the oak clockwise and spring wipes into summer along the bark, and circle back to undo it. There are four acts and twelve scenes, each with its own obstacles and its own ice. Fetch an act's props in order, and her route unfolds as one long paper strip. Then there are 999 encores, whose maps she has to draw herself.
 
     stet run --watch    # serves it on port 8080, and needs Node 22.15 or later
     stet test           # the page tests need Chromium, and take four or five minutes
@@ -23,6 +23,25 @@ It's written in Stet, whose pages are experimental. It has only been tried in Ch
 - A touch is a bump if she's moving toward the obstacle at 60 units a second or more, where her top speed is 330. She then wobbles for two thirds of a second, during which another doesn't count.
 - The acts can be played in any order. The last one's strip also has the others that you've finished, on this visit or an earlier one.
 
+## Encores
+
+Encores 1 to 999 are all open from the start. The number alone decides the trees, where they stand and lead, the opening scene, her entrance and the props' order. What this page says of an act goes for an encore too, except where it names one or the other.
+
+| Encores | Trees | Scenes | Props | Par |
+|-|-|-|-|-|
+| 1 to 5 | 2 | 5 or 6 | 4 | 6 to 9 |
+| 6 to 15 | 3 | 7 to 9 | 5 | 9 to 13 |
+| 16 to 999 | 3 | 10 to 12 | 6 | 14 to 20 |
+
+- Every scene can be reached, and par can't be made without changing scene at every tree. The first prop isn't in the opening scene. No two encores have the same arrows.
+- The map starts with no arrows, and says how many are found. A clockwise turn from A into B inks that tree's arrow from A to B, and a counterclockwise one inks the arrow from B to A. Nothing else inks one, and undoing a turn or starting over rubs none out.
+- An arrow only joins two scenes that are next to each other on the map, across, down or diagonally. No two cross. A tree that swaps two scenes has two arrows there, which share a line, as in Act IV.
+- The playbill's "Encores" button lists those with any ink or roses, and offers the lowest that has no roses. She waits while it's open. Choosing one closes it, even if the player then keeps skating.
+- Its box takes digits alone, with any zeros before them or spaces round them. Anything but 1 to 999 gets "Encores go from 1 to 999."
+- During Encore 37 the address ends in `#encore-37`, and opening that begins it. Any other ending that starts with `#encore` and isn't an encore's begins Act I, with the same message. Changing the address by hand does the same, but asks first if she has fetched anything. The page adds nothing to the browser's history.
+- Act IV's ending also offers the lowest unfinished encore, and an encore's offers the next number. Encore 999's goes back to Act I.
+- An encore's strip has just its own route, and Act IV's has no encores.
+
 ## The strip
 
 - It has a panel for each stay in a scene, with all of her track there, any prop that she fetched, and each turn that she made, in order. A turn round a bare tree doesn't start a panel.
@@ -33,6 +52,9 @@ It's written in Stet, whose pages are experimental. It has only been tried in Ch
 ## What's kept between visits
 
 - Each act's most roses and its latest finished route are kept, and so are the choices of music and hints. The act under way isn't.
+- Every encore's most roses and its ink are kept, and so is the latest route of each of the ten most recently finished. The list of encores opens those strips.
+- When there's no room for roses, ink or a route, encores' routes give way, oldest first. If it wouldn't fit even without them all, they stay. Ink and roses that weren't kept last for the visit.
+- Saved ink that's unreadable is left out, and so is any arrow of it that isn't true. That costs nothing else.
 - A saved route that's unreadable, or breaks the game's rules, is left out. If there's no room to save one, the ending still shows it, and says that it wasn't kept. Neither costs any roses.
 - A route that wasn't kept lasts for the visit, and any earlier one of that act comes back at the next.
 - A route is saved as her path and her count of bumps, and is read back by skating that path again. It has to run from her entrance to the last prop and no further, in strides of under 16 units, within the boards, and clear of the trunks and her scene's obstacles. The count of bumps is taken on trust.
