@@ -106,7 +106,7 @@ fn all_the_world() -> Script {
   }
 }
 
-fn set_stage(opening: Scene, trunks: [Trunk], rings: [Ring]) -> Stage {
+pub fn set_stage(opening: Scene, trunks: [Trunk], rings: [Ring]) -> Stage {
   scenes = Scene.all.filter(scene => rings.any(ring => ring.scenes.has(scene)))
   obstacles = scenes.flat_map(scene => scene.obstacle_spots().map(spot => Obstacle { scene, spot }))
   Stage { grove: Grove { trunks }, opening, rings, obstacles }

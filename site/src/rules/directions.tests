@@ -16,3 +16,18 @@ test "between any two scenes of an act, the way gets there, and no first turn gi
     }
   }
 }
+
+test "a tree is needed if par can't be made without it" {
+  // The oak's rings are joined only by the birch, but the birch alone leads to Winter.
+  var script = Act.crossing.script()
+  expect is_needed(script, :oak) and is_needed(script, :birch)
+  script.errands = [:winter]
+  expect not is_needed(script, :oak) and is_needed(script, :birch)
+
+  // From Spring to the Fair it's three turns by the Moon and the Desert, or by Summer and the Reef.
+  script = Act.finale.script()
+  script.errands = [:fair]
+  expect is_needed(script, :willow) and is_needed(script, :birch) and is_needed(script, :oak)
+  script.errands = [:autumn]
+  expect not is_needed(script, :willow) and not is_needed(script, :birch)
+}
