@@ -30,7 +30,7 @@ fn press_key(event: KeyEvent) {
   match shortcut {
     :hints => show.toggle_hints()
     :music => music_box.toggle()
-    :start_over => show.ask_to_begin(show.act)
+    :start_over => show.ask_to_begin(show.routine)
   }
 }
 

@@ -9,7 +9,7 @@ import ./rules/understudy
 
 // Leaves the understudy's run of an act in the browser, as an earlier visit would have.
 pub fn keep_par_run(tab: BrowserTab, act: Act) {
-  tab.store(:local, "route/{act.name}", keepsake.to_text(understudy.perform(act)))
+  tab.store(:local, "route/{act.name}", keepsake.to_text(understudy.perform(:act(act))))
 }
 
 // She goes clockwise for the first prop and the last, and counterclockwise for the others.
@@ -57,7 +57,7 @@ pub fn play_second_act(tab: BrowserTab) {
 // Leaves the same run in the browser, with this many more circles round that birch.
 pub fn keep_dizzy_run(tab: BrowserTab, circles: Size) {
   circle: List<(F64, F64)> = [(780, 160), (780, 340), (630, 340), (630, 160)]
-  var show = Performance(:voyage)
+  var show = Performance(:act(:voyage))
   for (x, y) in second_act[..4]
       + List.filled(circles, circle).flat_map(it => it)
       + second_act[4..] {

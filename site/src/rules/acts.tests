@@ -1,5 +1,6 @@
 import ./stage { Place, obstacle_radius, skater_radius }
 import ./turns { Turn, Way, Winding }
+import ./understudy
 
 const oak = Turn { tree: :oak, way: :clockwise }
 const birch = Turn { tree: :birch, way: :clockwise }
@@ -31,7 +32,7 @@ test "the order of the turns matters" {
 }
 
 test "the opposite turn leads back from every scene" {
-  stage = each(Act.all).script().stage
+  stage = each(understudy.repertoire).script().stage
   for scene in Scene.all {
     for trunk in stage.grove.trunks {
       for way in Way.all {
@@ -57,7 +58,7 @@ test "an obstacle is solid in its own scene alone" {
 }
 
 test "every scene that she can reach has its own obstacles" {
-  stage = each(Act.all).script().stage
+  stage = each(understudy.repertoire).script().stage
   for scene in stage.rings.flat_map(ring => ring.scenes) {
     expect stage.obstacles.filter(it => it.scene == scene).map(it => it.spot)
       == scene.obstacle_spots()
@@ -74,7 +75,7 @@ test "she can come to 46 units from an obstacle's middle, and 38 from a trunk's"
 
 // Otherwise one could stop her just before she entered its scene.
 test "no obstacle reaches a seam" {
-  stage = each(Act.all).script().stage
+  stage = each(understudy.repertoire).script().stage
   clearance = F64(obstacle_radius + skater_radius) + 10.0
   for obstacle in stage.obstacles {
     for trunk in stage.grove.trunks {

@@ -3,8 +3,10 @@ import vectors { vec2 }
 import ./acts { Act }
 import ./grove { Grove }
 import ./rink { point }
+import ./routines { Routine }
 import ./scenes { Scene }
 import ./skater { top_speed }
+import ./understudy { repertoire }
 
 // One click, on a stage whose opening scene is the one that she's in.
 data Trial { stage: Stage, skater: Skater, spot: Point }
@@ -41,9 +43,9 @@ fn any_velocity(edit rng: random.Rng) -> Vector {
 
 fn between(edit rng: random.Rng, low: F64, high: F64) -> F64 { low + rng.float() * (high - low) }
 
-// She starts with room around her, in any of the act's scenes, and is at rest half of the time.
-fn any_trial(edit rng: random.Rng, act: Act, has_obstacles: Bool) -> Trial {
-  var stage = act.script().stage
+// She starts with room around her, in any of the routine's scenes, and is at rest half of the time.
+fn any_trial(edit rng: random.Rng, routine: Routine, has_obstacles: Bool) -> Trial {
+  var stage = routine.script().stage
   scenes = stage.rings.flat_map(ring => ring.scenes)
   stage.opening = scenes[rng.below(scenes.size)]
   if not has_obstacles { stage.obstacles = [] }
@@ -76,10 +78,10 @@ fn Trial.is_on_open_ice(self) -> Bool {
 
 test "with no obstacles, she gets to each of these clicks on open ice, by the turns that she saw it past" {
   set_time_limit(120s)
-  act = each(Act.all)
-  var rng = random.new(Int(act))
+  at = each(0..repertoire.size)
+  var rng = random.new(at)
   for _ in 0..500 {
-    trial = any_trial(edit rng, act, false)
+    trial = any_trial(edit rng, repertoire[at], false)
     is_there = trial.expect_true_end(trial.run())
     if trial.is_on_open_ice() {
       expect (trial.skater, trial.spot, is_there) == (trial.skater, trial.spot, true)
@@ -89,10 +91,10 @@ test "with no obstacles, she gets to each of these clicks on open ice, by the tu
 
 test "among obstacles, and knocked aside, she only ends at a click by the turns that she saw it past" {
   set_time_limit(120s)
-  act = each(Act.all)
-  var rng = random.new(Int(act)), arrivals = 0
+  at = each(0..repertoire.size)
+  var rng = random.new(at), arrivals = 0
   for _ in 0..500 {
-    trial = any_trial(edit rng, act, true)
+    trial = any_trial(edit rng, repertoire[at], true)
     end = trial.run(knocked_at: rng.below(300), knock: any_velocity(edit rng))
     arrivals += Int(trial.expect_true_end(end))
   }

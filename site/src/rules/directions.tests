@@ -1,7 +1,8 @@
 import ./acts { Act }
+import ./understudy
 
-test "between any two scenes of an act, the way gets there, and no first turn gives a shorter one" {
-  stage = each(Act.all).script().stage
+test "between any two scenes of a routine, the way gets there, and no first turn gives a shorter one" {
+  stage = each(understudy.repertoire).script().stage
   scenes = Scene.all.filter(scene => stage.rings.any(ring => ring.scenes.has(scene)))
   turns = stage.rings.flat_map(ring => Way.all.map(way => Turn { tree: ring.tree, way }))
   for from in scenes {

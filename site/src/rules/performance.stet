@@ -1,7 +1,8 @@
-// One go at an act, from her entrance to the last prop.
-import ./acts { Act, Script }
+// One go at an act or an encore, from her entrance to the last prop.
+import ./acts { Script }
 import ./rink { Point, Vector }
 import ./route { Route, longest_stride }
+import ./routines { Routine }
 import ./scenes { Scene }
 import ./skater { Impact, Skater, is_step, is_within_boards }
 import ./stage { Place, Stage, has_room, is_straight_on, led_to }
@@ -20,7 +21,7 @@ const wobble_ticks = 80
 pub type Cue = fetched(Scene) | bumped
 
 pub type Performance {
-  pub readonly act: Act,
+  pub readonly routine: Routine,
   pub readonly script: Script,
   pub readonly skater: Skater,
   pub readonly route: Route,
@@ -41,27 +42,32 @@ pub type Performance {
   // The route has each prop that she has fetched, once and in order, on a leg of that prop's scene.
   claim @route.props() == @basket
 
-pub fn Performance.new(act: Act) -> Performance {
-  // The page draws the act's script, so she has to skate by the same one.
-  claim result.act == act and result.script == act.script()
+pub fn Performance.new(routine: Routine) -> Performance {
+  // The page draws the routine's script, so she has to skate by the same one.
+  claim result.routine == routine and result.script == routine.script()
   claim result.skater.place.point == result.script.entrance and result.route.turns.is_empty()
   claim result.basket.is_empty() and result.bumps == 0 and result.wobble == 0
 
-  script = act.script()
+  script = routine.script()
   newcomer = Skater(script.entrance)
   if script.stage.solid_at(newcomer.place) is not none { panic("her entrance is blocked") }
-  Performance { act, script, skater: newcomer, route: Route(script.stage.opening, script.entrance) }
+  Performance {
+    routine,
+    script,
+    skater: newcomer,
+    route: Route(script.stage.opening, script.entrance),
+  }
 }
 
 // Skates a route's path again, by the same rules for turns and props. This is none unless she could
 // have skated it, from her entrance to the last prop and no further.
-pub fn Performance.retraced(act: Act, path: [Point], bumps: Int) -> Performance? {
-  claim if result is some(done) { done.act == act and done.script == act.script() }
+pub fn Performance.retraced(routine: Routine, path: [Point], bumps: Int) -> Performance? {
+  claim if result is some(done) { done.routine == routine and done.script == routine.script() }
   claim if result is some(done) {
     done.basket == done.script.errands and done.bumps == bumps >= 0
   }
 
-  var again = Performance(act)
+  var again = Performance(routine)
   if path.first() != again.script.entrance or bumps < 0 { return none }
   for point in path[1..] {
     if again.is_over() or not again.stride_to(point) { return none }
@@ -130,7 +136,7 @@ pub fn Performance.tick(edit self, steering: Vector) -> List<Cue> {
   }
 
   // Tick by tick she skates a path, to which the theorems in grove.stet apply.
-  claim @act == old @act and @script == old @script
+  claim @routine == old @routine and @script == old @script
   claim is_straight_on(@script.stage, old @skater.place, @skater.place)
 
   // A prop is only ever fetched in its own scene, and is never lost.

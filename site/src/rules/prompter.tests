@@ -1,11 +1,10 @@
-import ./acts { Act }
 import ./understudy
 
-test "all through each act, the hint takes her one turn closer to the next prop" {
-  act = each(Act.all)
-  var now = Performance(act)
-  stage = act.script().stage
-  for target in understudy.plan(act) {
+test "all through each act and some encores, the hint takes her one turn closer to the next prop" {
+  routine = each(understudy.repertoire)
+  var now = Performance(routine)
+  stage = routine.script().stage
+  for target in understudy.plan(routine) {
     for _ in 0..30 { _ = now.tick(now.skater.steering_toward(target)) }
     errand = now.errand() else break
     turns_left = directions.shortest_way(stage, now.scene(), errand).size

@@ -1,8 +1,11 @@
 import random
 import vectors { vec2 }
 import ./acts { Act }
+import ./grove { Grove, Trunk }
 import ./rink { point }
+import ./routines { Routine }
 import ./turns { Turn, Winding }
+import ./understudy
 
 fn panes_from(act: Act, x: F64, y: F64) -> List<Pane> {
   panes(act.script().stage, Place { point: point(x, y), winding: Winding() })
@@ -56,11 +59,11 @@ fn expect_panes_match_skating(stage: Stage, place: Place) {
 }
 
 test "the panes cover the ice, and each shows what she'd meet there" (
-  act: Act,
+  routine: Routine,
   eye: Point,
   turns: List<Turn>,
 ) {
-  stage = act.script().stage
+  stage = routine.script().stage
   place = Place { point: eye, winding: Winding().after(turns) }
   if stage.solid_at(place) is none { expect_panes_match_skating(stage, place) }
 }
@@ -70,9 +73,19 @@ test "that holds on a seam, and in line with two trunks" {
   expect_panes_match_skating(Act.finale.script().stage, Place { point: eye, winding: Winding() })
 }
 
+test "and with all three trunks in a row" {
+  var stage = Act.finale.script().stage
+  stage.grove = Grove {
+    trunks: stage.grove.trunks.map(it => Trunk { ..it, foot: point(it.foot.units().x, 220) }),
+  }
+
+  eye = point(each(20.0, 360.0, 600.0, 940.0), each(219.99, 220.0, 220.01))
+  expect_panes_match_skating(stage, Place { point: eye, winding: Winding() })
+}
+
 // Generated points lean toward the corner of the ice, from where little is behind a trunk.
 test "that holds from all over the ice" {
-  stage = each(Act.all).script().stage
+  stage = each(understudy.repertoire).script().stage
   for x in 20..=940 by 115 {
     for y in 20..=520 by 40 {
       place = Place { point: point(F64(x), F64(y)), winding: Winding() }

@@ -1,9 +1,11 @@
 import random
 import ./acts { Act }
 import ./rink { point }
+import ./routines { Routine }
 import ./scenes { Scene }
 import ./stage { Obstacle }
 import ./turns { Turn }
+import ./understudy
 
 const right = vec2(1.0, 0.0)
 
@@ -73,10 +75,10 @@ test "she comes to rest at a target, on any ice" {
 }
 
 test "she stays on the ice, and skates as if other scenes had no obstacles" (
-  act: Act,
+  routine: Routine,
   pushes: List<(i8, i8)>,
 ) {
-  script = act.script()
+  script = routine.script()
   var skater = Skater(script.entrance), cleared = copy script.stage
   for (x, y) in pushes {
     steering = vec2(F64(x), F64(y))
@@ -94,7 +96,7 @@ test "she stays on the ice, and skates as if other scenes had no obstacles" (
 
 // The theorem about retracing needs the very same points, which no player can hit.
 test "a way back that strays up to 30 units from the way out still undoes it" {
-  script = each(Act.all).script()
+  script = each(understudy.repertoire).script()
   var rng = random.new(each(0..20))
   var skater = Skater(script.entrance), path: List<Vector> = [skater.position()]
   for _ in 0..30 {

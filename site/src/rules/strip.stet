@@ -3,6 +3,7 @@ import ./acts { Act }
 import ./performance { Performance }
 import ./rink { Point }
 import ./route { Leg }
+import ./routines { Routine }
 import ./scenes { Scene }
 import ./stage { Stage, led_to }
 import ./turns { Turn }
@@ -12,7 +13,7 @@ import ./turns { Turn }
 // the act ended there.
 pub data Stay { scene: Scene, legs: List<Leg>, turns: List<Turn> }
 
-pub type Panel = title(Act) | stay(act: Act, stay: Stay)
+pub type Panel = title(Routine) | stay(routine: Routine, stay: Stay)
 
 fn Stay.new(first: Leg) -> Stay { Stay { scene: first.scene, legs: [first], turns: [] } }
 
@@ -81,29 +82,30 @@ fn stays(performance: Performance) -> List<Stay> {
 
 fn panels(performance: Performance) -> List<Panel> {
   spec all = stays(performance)
-  claim result.size == all.size + 1 and result[0] == Panel.title(performance.act)
-  claim every i, stay in all { result[i + 1] == Panel.stay(performance.act, stay) }
+  claim result.size == all.size + 1 and result[0] == Panel.title(performance.routine)
+  claim every i, stay in all { result[i + 1] == Panel.stay(performance.routine, stay) }
 
-  [Panel.title(performance.act)] + stays(performance).map(it => Panel.stay(performance.act, it))
+  [Panel.title(performance.routine)]
+    + stays(performance).map(it => Panel.stay(performance.routine, it))
 }
 
-// The strip that ends an act. The last act's has the whole play, or as much as has been finished.
-pub fn ending(act: Act, finished: Map<Act, Performance>) -> List<Panel> {
-  claim if act != :finale { result == part_for(act, finished) }
-  claim if act == :finale {
+// The strip that ends a routine. The last act's has all the acts that have been finished.
+pub fn ending(routine: Routine, finished: Map<Routine, Performance>) -> List<Panel> {
+  claim if routine != :act(:finale) { result == part_for(routine, finished) }
+  claim if routine == :act(:finale) {
     result
-      == part_for(:year, finished)
-        + part_for(:voyage, finished)
-        + part_for(:crossing, finished)
-        + part_for(:finale, finished)
+      == part_for(:act(:year), finished)
+        + part_for(:act(:voyage), finished)
+        + part_for(:act(:crossing), finished)
+        + part_for(:act(:finale), finished)
   }
 
-  if act.next() is not none { return part_for(act, finished) }
-  Act.all.flat_map(it => part_for(it, finished))
+  if routine != :act(:finale) { return part_for(routine, finished) }
+  Act.all.flat_map(act => part_for(:act(act), finished))
 }
 
-fn part_for(act: Act, finished: Map<Act, Performance>) -> List<Panel> {
-  claim if finished.get(act) is some(done) { result == panels(done) } else { result.is_empty() }
+fn part_for(routine: Routine, finished: Map<Routine, Performance>) -> List<Panel> {
+  claim if finished.get(routine) is some(done) { result == panels(done) } else { result.is_empty() }
 
-  panels(finished.get(act) else return [])
+  panels(finished.get(routine) else return [])
 }

@@ -3,14 +3,16 @@ import vectors { vec2 }
 import ./rink { Vector }
 import ./understudy
 
-fn titles(strip: [Panel]) -> List<Act> {
-  strip.filter_map(panel => if panel is :title(act) { some(act) } else { none })
+fn titles(strip: [Panel]) -> List<Routine> {
+  strip.filter_map(panel => if panel is :title(it) { some(it) } else { none })
 }
 
-test "only the last act's strip has the others, and in the play's order" {
-  finished = Map.of([Act.crossing, :finale, :year], act => (act, Performance(act)))
-  expect titles(ending(:crossing, finished)) == [:crossing]
-  expect titles(ending(:finale, finished)) == [:year, :crossing, :finale]
+test "only the last act's strip has the other acts, and in the play's order" {
+  routines: List<Routine> = [:act(:crossing), :encore(999), :act(:finale), :encore(3), :act(:year)]
+  finished = Map.of(routines, it => (it, Performance(it)))
+  expect titles(ending(:act(:crossing), finished)) == [:act(:crossing)]
+  expect titles(ending(:act(:finale), finished)) == [:act(:year), :act(:crossing), :act(:finale)]
+  expect titles(ending(:encore(999), finished)) == [:encore(999)]
 }
 
 // What a watcher notes of a stay in a scene.
@@ -50,18 +52,24 @@ fn expect_strip_matches(show: Performance, notes: [Note]) {
 }
 
 test "the strip has what a watcher noted of each scene that she passed through" {
-  (act, stays_at_par) = each((Act.year, 7), (Act.voyage, 7), (Act.crossing, 10), (Act.finale, 15))
-  var show = Performance(act)
-  notes = watch(edit show, understudy.plan(act))
+  (routine, stays_at_par) = each(
+    (Routine.act(:year), 7),
+    (Routine.act(:voyage), 7),
+    (Routine.act(:crossing), 10),
+    (Routine.act(:finale), 15),
+    (Routine.encore(1), 7),
+  )
+  var show = Performance(routine)
+  notes = watch(edit show, understudy.plan(routine))
   expect_strip_matches(show, notes)
   expect notes.size == stays_at_par and show.basket == show.script.errands
 }
 
 test "it does when she wanders too, round bare trees and back" {
-  act = each(Act.voyage, Act.finale)
+  routine = each(Routine.act(:voyage), Routine.act(:finale), Routine.encore(16))
   var rng = random.new(1), long_stays = 0
   for _ in 0..5 {
-    var show = Performance(act)
+    var show = Performance(routine)
     targets = List.filled_by(40, _ => vec2(rng.float() * 960.0, rng.float() * 400.0))
     notes = watch(edit show, targets.flat_map(target => [target; 6]))
     expect_strip_matches(show, notes)

@@ -1,17 +1,22 @@
-// An understudy, who plans a clean run through an act for the tests to skate.
-import ./acts { Act }
+// An understudy, who plans a clean run through a routine for the tests to skate.
 import ./directions
 import ./performance { Performance }
 import ./rink { Point, Vector, point }
+import ./routines { Routine }
 import ./scenes { Scene }
 import ./stage { Place, Stage }
 import ./turns { Winding }
 
+// The acts and an encore of each size, for tests that would be too slow on all of those.
+pub const repertoire: List<Routine> = [
+  :act(:year), :act(:voyage), :act(:crossing), :act(:finale), :encore(1), :encore(6), :encore(999),
+]
+
 const stride = 20.0
 
 // Points a stride apart, which fetch every prop in the fewest turns and keep clear of everything.
-pub fn plan(act: Act) -> List<Vector> {
-  script = act.script()
+pub fn plan(routine: Routine) -> List<Vector> {
+  script = routine.script()
   var places: List<Place> = [Place { point: script.entrance, winding: Winding() }]
   for errand in script.errands {
     places.append(search(script.stage, places[places.size - 1], errand))
@@ -21,9 +26,9 @@ pub fn plan(act: Act) -> List<Vector> {
 }
 
 // She stops at the last prop, as she does on the page.
-pub fn perform(act: Act) -> Performance {
-  var show = Performance(act)
-  for target in plan(act) {
+pub fn perform(routine: Routine) -> Performance {
+  var show = Performance(routine)
+  for target in plan(routine) {
     for _ in 0..30 {
       if not show.is_over() { _ = show.tick(show.skater.steering_toward(target)) }
     }

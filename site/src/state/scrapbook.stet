@@ -5,6 +5,7 @@ import ../rules/acts { Act }
 import ../rules/keepsake
 import ../rules/performance { Performance }
 import ../rules/roses { RoseCount }
+import ../rules/routines { Routine }
 
 data Scrapbook { roses: Map<Text, RoseCount> = Map() }
 Scrapbook is Json
@@ -18,33 +19,35 @@ const route_prefix = "route/"
 pub var finished = read_routes()
 
 // The acts whose latest there was no room to save. It only lasts for this visit.
-pub var unkept = Set<Act>()
+pub var unkept = Set<Routine>()
 
 live other_tabs = storage.watch(route_prefix, on.outside_change: read_routes_again())
 
 pub fn best(act: Act) -> RoseCount { @saved.value.roses.get(act.name) else 0 }
 
 pub fn record(done: Performance, won: RoseCount) {
+  :act(played) = done.routine else return
+
   // The roses go first, with an entry for every act, so no route can take the room that they need.
   @saved.change(it => {
     for act in Act.all {
-      it.roses[act.name] = max(if act == done.act { won } else { 0 }, it.roses.get(act.name) else 0)
+      it.roses[act.name] = max(if act == played { won } else { 0 }, it.roses.get(act.name) else 0)
     }
   })
 
-  @finished[done.act] = done
-  if Storage.set(:local, route_prefix + done.act.name, keepsake.to_text(done)) {
-    _ = @unkept.swap_remove(done.act)
+  @finished[done.routine] = done
+  if Storage.set(:local, route_prefix + played.name, keepsake.to_text(done)) {
+    _ = @unkept.swap_remove(done.routine)
   } else {
-    @unkept.add(done.act)
+    @unkept.add(done.routine)
   }
 }
 
-fn read_routes() -> Map<Act, Performance> {
-  var found = Map<Act, Performance>()
+fn read_routes() -> Map<Routine, Performance> {
+  var found = Map<Routine, Performance>()
   for act in Act.all {
     text = Storage.get(:local, route_prefix + act.name) else continue
-    found[act] = keepsake.from_text(act, text) else continue
+    found[:act(act)] = keepsake.from_text(:act(act), text) else continue
   }
 
   found
@@ -52,8 +55,8 @@ fn read_routes() -> Map<Act, Performance> {
 
 fn read_routes_again() {
   var found = read_routes()
-  for act, done in @finished {
-    if @unkept.has(act) { found[act] = done }
+  for routine, done in @finished {
+    if @unkept.has(routine) { found[routine] = done }
   }
 
   @finished = found

@@ -22,7 +22,7 @@ test "a bump costs a rose, and the others are still there after a reload" {
   // With an entry for each act, later roses need no more room.
   expect tab.stored(:local, "scrapbook")
     == `{"roses":{"year":2,"voyage":0,"crossing":0,"finale":0}}`
-  kept = keepsake.from_text(:year, tab.stored(:local, "route/year") else "")
+  kept = keepsake.from_text(:act(:year), tab.stored(:local, "route/year") else "")
   expect kept?.bumps == 1
 }
 

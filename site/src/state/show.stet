@@ -1,11 +1,11 @@
 // The performance that's on the stage, and the clock that runs it.
 import storage
 import widgets/dialog
-import ../rules/acts { Act }
 import ../rules/directions
 import ../rules/performance { Cue, Performance }
 import ../rules/prompter
 import ../rules/roses { Rose }
+import ../rules/routines { Routine }
 import ../rules/scenes { Scene }
 import ../rules/sight
 import ../rules/skater { tick_seconds }
@@ -21,9 +21,9 @@ const longest_frame_seconds = 0.1
 const time_aloft: Duration = 1300ms
 const time_for_curtains: Duration = 1800ms
 
-pub var now = Performance(Act.year)
+pub var now = Performance(:act(:year))
 
-// How many times an act has been begun. The curtains open afresh for each.
+// How many times a routine has been begun. The curtains open afresh for each.
 pub var takes = 0
 pub var is_curtain_call = false
 
@@ -35,11 +35,11 @@ pub var trophy: Scene? = none
 
 // This is none until the player turns hints on or off.
 live hints_choice = storage.slot<Bool?>("hints", none)
-pub live wants_hints = @hints_choice.value else (@act == :year)
+pub live wants_hints = @hints_choice.value else (@routine == :act(:year))
 
 // A view that reads one of these is left alone until that part changes.
-pub live act = @now.act
-pub live script = @act.script()
+pub live routine = @now.routine
+pub live script = @routine.script()
 pub live place = @now.skater.place
 pub live scene = @now.scene()
 pub live panes = sight.panes(@script.stage, @place)
@@ -59,11 +59,11 @@ pub fn verdict_on(done: Performance) -> List<Rose> {
   roses.judge(done.script.errands.size, done.route.scene_changes(), fewest, done.bumps)
 }
 
-// A performance's strip shows that very one, even if another tab has finished the act since.
+// A performance's strip shows that very one, even if another tab has finished it again since.
 pub fn strip_of(done: Performance) -> List<Panel> {
   var finished = copy scrapbook.finished
-  finished[done.act] = done
-  strip.ending(done.act, finished)
+  finished[done.routine] = done
+  strip.ending(done.routine, finished)
 }
 
 pub fn open_curtain_call() { @is_curtain_call = true }
@@ -79,7 +79,7 @@ pub fn close_recalled() { @recalled = none }
 
 pub fn toggle_hints() { @hints_choice.set(not @wants_hints) }
 
-pub fn begin(chosen: Act) {
+pub fn begin(chosen: Routine) {
   @now = Performance(chosen)
   @takes += 1
   @trophy = none
@@ -88,14 +88,14 @@ pub fn begin(chosen: Act) {
   controls.release_all()
 }
 
-pub action ask_to_begin(chosen: Act) {
+pub action ask_to_begin(chosen: Routine) {
   skip if running
 
   if not @now.basket.is_empty() and not @now.is_over() {
     controls.release_all()
     agrees = await dialog.confirm(
       "Put the props back?",
-      detail: "Act {chosen.numeral} will start from its beginning.",
+      detail: "{chosen.name()} will start from its beginning.",
       accept: "Put them back",
       decline: "Keep skating",
     )

@@ -1,4 +1,4 @@
-// The end of an act, and the same strip when it's opened again from the playbill.
+// The end of a routine, and the same strip when it's opened again from the playbill.
 import widgets/dialog
 import ../art/rose { PaperRose }
 import ../rules/performance { Performance }
@@ -10,17 +10,15 @@ pub view CurtainCall() {
   <Ending
     done={show.now}
     label="Curtain call"
-    heading={if show.act.next() is none { "The End" } else { "Brava!" }}
+    heading={if show.routine == :act(:finale) { "The End" } else { "Brava!" }}
     on.close={show.close_curtain_call()}
   >
     <button on.click={show.close_curtain_call()}>"Fold it up"</button>
-    <button on.click={show.begin(show.act)}>"Skate it again"</button>
-    if show.act.next() is some(next) {
-      <button class="onward" autofocus on.click={show.begin(next)}>
-        "On to Act {next.numeral}"
-      </button>
+    <button on.click={show.begin(show.routine)}>"Skate it again"</button>
+    if show.routine.next() is some(next) {
+      <button class="onward" autofocus on.click={show.begin(next)}>"On to {next.name()}"</button>
     } else {
-      <button class="onward" autofocus on.click={show.begin(:year)}>"Back to Act I"</button>
+      <button class="onward" autofocus on.click={show.begin(:act(:year))}>"Back to Act I"</button>
     }
   </Ending>
 }
@@ -28,8 +26,8 @@ pub view CurtainCall() {
 pub view RecalledStrip(done: Performance) {
   <Ending
     done={done}
-    label="Act {done.act.numeral}'s strip"
-    heading={done.act.title}
+    label="{done.routine.name()}'s strip"
+    heading={done.routine.title()}
     on.close={show.close_recalled()}
   >
     <button class="onward" autofocus on.click={show.close_recalled()}>"Fold it up"</button>
@@ -44,7 +42,7 @@ view Ending(done: Performance, label: Str, heading: Str, children: view(), on.cl
       <p>"It looked like going in circles. Unfolded, it was one long way."</p>
     </hgroup>
     <PaperStrip panels={show.strip_of(done)}/>
-    if scrapbook.unkept.has(done.act) {
+    if scrapbook.unkept.has(done.routine) {
       <p id="unkept" role="status">"There was no room to save this route, so it wasn't kept."</p>
     }
     <ul id="roses">

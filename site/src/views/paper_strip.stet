@@ -3,9 +3,10 @@ import browser
 import ../art/paper { Cutout }
 import ../art/obstacles
 import ../art/props
-import ../rules/acts { Act }
 import ../rules/rink { Point }
+import ../rules/routines { Routine }
 import ../rules/rows
+import ../rules/stage { Stage }
 import ../rules/strip { Panel, Stay }
 import ./cast { TreeTrunk }
 import ./picture
@@ -31,6 +32,9 @@ pub view PaperStrip(panels: [Panel]) {
   // The width and the height inside the strip's box.
   var room: (Size, Size) = (0, 0)
   live layout = rows.fit(panels.map(turns_listed), @room.0, @room.1)
+
+  // An encore takes too long to make up afresh for each panel.
+  live stages = Map.of(panels.filter_map(titled), routine => (routine, routine.script().stage))
 
   fn measure(box: HTMLElement) {
     ResizeObserver(_ => @room = (box.client_width, box.client_height)).observe(box)
@@ -82,11 +86,14 @@ pub view PaperStrip(panels: [Panel]) {
             <div class="bend down"></div>
           }
           match panel {
-            :title(act) => <div class="fold title">
+            :title(:act(act)) => <div class="fold title">
               <small>"Act {act.numeral}"</small>{act.title}
             </div>
-            :stay(act, stay) => <StayPanel
-              act={act}
+            :title(:encore(encore)) => <div class="fold title">
+              <small>"Encore"</small>"{encore}"
+            </div>
+            :stay(routine, stay) => <StayPanel
+              stage={@stages.get(routine) else panic("{routine.name()} has no title")}
               stay={stay}
               is_first={panels[i - 1] is :title(_)}
               is_backward={is_backward}
@@ -102,17 +109,21 @@ pub view PaperStrip(panels: [Panel]) {
   </button>
 }
 
+fn titled(panel: Panel) -> Routine? {
+  if panel is :title(routine) { routine } else { none }
+}
+
 fn turns_listed(panel: Panel) -> Size {
   if panel is :stay(_, stay) { stay.turns.size } else { 0 }
 }
 
 // A backward panel is in a row that runs from right to left.
-view StayPanel(act: Act, stay: Stay, is_first: Bool, is_backward: Bool) {
+view StayPanel(stage: Stage, stay: Stay, is_first: Bool, is_backward: Bool) {
   track = stay.track()
   (way_in, way_out) = if is_backward { (picture.width, 0.0) } else { (0.0, picture.width) }
 
   <div class="fold">
-    <Miniature act={act} stay={stay}>
+    <Miniature stage={stage} stay={stay}>
       if not is_first and track.first() is some(start) {
         <Join class="arriving" end={start} fold={way_in}/>
       }
@@ -143,8 +154,7 @@ view Join(end: Point, fold: F64, ...g) {
   </g>
 }
 
-view Miniature(act: Act, stay: Stay, children: view()) {
-  stage = act.script().stage
+view Miniature(stage: Stage, stay: Stay, children: view()) {
   track = picture.track(stay.track())
 
   <svg

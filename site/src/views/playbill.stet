@@ -21,7 +21,7 @@ pub view Playbill() {
         <div><ActButton act={act}/><StripButton act={act}/></div>
       }
     </nav>
-    <hgroup><h2>{show.act.title}</h2><p>{show.act.lesson}</p></hgroup>
+    <hgroup><h2>{show.routine.title()}</h2><p>{show.routine.lesson()}</p></hgroup>
     <section>
       <h3>"Props, in order"</h3>
       <ol id="props">
@@ -62,9 +62,9 @@ view Buttons() {
     </button>
     <button
       class="small"
-      data-tip="Begin this act again"
+      data-tip="Begin this {if show.routine is :act(_) { "act" } else { "encore" }} again"
       data-tip-keys="R"
-      on.click={show.ask_to_begin(show.act)}
+      on.click={show.ask_to_begin(show.routine)}
     >
       "Start over"
     </button>
@@ -77,8 +77,8 @@ view ActButton(act: Act) {
   <button
     aria-label="Act {act.numeral}"
     data-tip="{act.title} · {@best} of 3 roses"
-    aria-pressed={act == show.act}
-    on.click={if act != show.act { show.ask_to_begin(act) }}
+    aria-pressed={show.routine == :act(act)}
+    on.click={if show.routine != :act(act) { show.ask_to_begin(:act(act)) }}
   >
     "Act {act.numeral}"
     <span class="bouquet">
@@ -88,7 +88,7 @@ view ActButton(act: Act) {
 }
 
 view StripButton(act: Act) {
-  done = scrapbook.finished.get(act) else return
+  done = scrapbook.finished.get(:act(act)) else return
 
   <button
     class="strip"

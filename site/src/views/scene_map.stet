@@ -1,6 +1,7 @@
-// A map of an act's scenes, with an arrow for each clockwise turn.
+// A map of a routine's scenes, with an arrow for each clockwise turn.
 import vectors { vec2 }
 import ../rules/acts { Act }
+import ../rules/encores
 import ../rules/rink { Vector }
 import ../rules/scenes { Scene }
 import ../rules/turns { Tree, Turn }
@@ -13,7 +14,7 @@ const label_height = 21.0
 const longest_straight_arrow = 180.0
 
 // The scenes in rows and columns, with none for a gap.
-table grid(act: Act) -> List<List<Scene?>> {
+table grid_of(act: Act) -> List<List<Scene?>> {
   :year     => [[none, :spring, none], [:winter, none, :summer], [none, :autumn, none]]
   :voyage   => [[:deep, none, :clouds], [none, :harbor, none], [:reef, none, :moon]]
   :crossing => [[:winter, :clouds, :moon], [:fair, :desert, :volcano]]
@@ -26,8 +27,12 @@ const whole_world: List<List<Scene?>> = [
   [:volcano, :desert, :fair, :deep],
 ]
 
-fn position(act: Act, scene: Scene) -> Vector {
-  rows = grid(act)
+live grid = match show.routine {
+  :act(act) => grid_of(act)
+  :encore(encore) => encores.setting(encore).grid
+}
+
+fn position(rows: [List<Scene?>], scene: Scene) -> Vector {
   for down, row in rows {
     if row.find(scene) is some(across) {
       return vec2(
@@ -37,15 +42,21 @@ fn position(act: Act, scene: Scene) -> Vector {
     }
   }
 
-  panic("{scene.title} isn't on the map of Act {act.numeral}")
+  panic("{scene.title} isn't on the map")
 }
 
 pub view SceneMap() {
-  <svg id="map" viewBox="9 4 302 152" role="group" aria-label="Map of the scenes" key={show.act}>
+  <svg
+    id="map"
+    viewBox="9 4 302 152"
+    role="group"
+    aria-label="Map of the scenes"
+    key={show.routine}
+  >
     for ring in show.script.stage.rings key ring {
       for scene in ring.scenes { <Arrow tree={ring.tree} from={scene}/> }
     }
-    for scene in grid(show.act).flat_map(row => row.filter_map(cell => cell)) {
+    for scene in @grid.flat_map(row => row.filter_map(cell => cell)) {
       <Label scene={scene}/>
     }
   </svg>
@@ -64,7 +75,7 @@ pub view SceneMap() {
 }
 
 view Label(scene: Scene) {
-  at = position(show.act, scene)
+  at = position(@grid, scene)
 
   <g
     class="label"
@@ -85,7 +96,7 @@ view Label(scene: Scene) {
 
 view Arrow(tree: Tree, from: Scene) {
   to = show.script.stage.leads(from, Turn { tree, way: :clockwise })
-  (start, bend, end) = curve(position(show.act, from), position(show.act, to))
+  (start, bend, end) = curve(position(@grid, from), position(@grid, to))
   heading = (end.y - bend.y).atan2(end.x - bend.x).to_degrees()
 
   <g

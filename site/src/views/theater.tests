@@ -3,6 +3,7 @@ import test_tabs { BrowserTab, css }
 import ../art/colors
 import ../audience { attribute, drawn_y, is_near, numbers_in, open_theater, position, skate }
 import ../rules/acts { Act, Script }
+import ../rules/understudy
 import ../rules/rink { point }
 import ../rules/scenes { Scene }
 import ../rules/sight { Pane }
@@ -223,9 +224,8 @@ test "what's drawn past three trunks is what she'd meet, from either end and fro
   expect tour(:finale, stops) == 5
 }
 
-// Places all over the ice, in each of an act's scenes.
-fn viewpoints(act: Act) -> List<Viewpoint> {
-  script = act.script()
+// Places all over the ice, in each of a script's scenes.
+fn viewpoints(script: Script) -> List<Viewpoint> {
   var found = List<Viewpoint>()
   for scene in Scene.all.filter(it => script.stage.rings.any(ring => ring.scenes.has(it))) {
     for x in 33..940 by 70 {
@@ -244,7 +244,7 @@ fn Viewpoint.panes(self) -> List<Pane> {
 }
 
 test "from anywhere, a press on the ice or the backdrop aims her into the scene that it shows" {
-  for eye in viewpoints(each(Act.all)) {
+  for eye in viewpoints(each(understudy.repertoire).script()) {
     panes = eye.panes()
     for x in 5..960 by 95 {
       for y in 5..635 by 70 {
@@ -258,7 +258,7 @@ test "from anywhere, a press on the ice or the backdrop aims her into the scene 
 
 test "from anywhere, a press on any part of a prop that shows aims her where she can fetch it" {
   var presses_on_cut_props = 0
-  for eye in viewpoints(each(Act.all)) {
+  for eye in viewpoints(each(understudy.repertoire).script()) {
     panes = eye.panes()
     for errand in eye.script.errands {
       spot = errand.prop_spot().units()
