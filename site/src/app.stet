@@ -1,6 +1,7 @@
 // Around the Paper Tree: a skating game in a toy theater.
 import widgets/dialog
 import widgets/shortcuts { Command }
+import widgets/toasts
 import widgets/tooltips
 import ./state/controls
 import ./state/music_box
@@ -58,6 +59,7 @@ view Page() {
       <CurtainCall/>
     }
     <dialog.ConfirmDialog/>
+    <toasts.ToastList/>
     <tooltips.Tooltips/>
   </main>
 }

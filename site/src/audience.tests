@@ -37,8 +37,8 @@ pub fn turns_in(tab: BrowserTab, list: Str) -> List<Text> {
   )
 }
 
-pub fn open_theater() -> BrowserTab {
-  tab = test_tabs.open_tab("/")
+pub fn open_theater(address: Str = "/") -> BrowserTab {
+  tab = test_tabs.open_tab(address)
   tab.set_frame_rate(10)
   tab
 }

@@ -1,6 +1,9 @@
 // The performance that's on the stage, and the clock that runs it.
+import router
 import storage
 import widgets/dialog
+import widgets/toasts
+import ../rules/address
 import ../rules/directions
 import ../rules/performance { Cue, Performance }
 import ../rules/prompter
@@ -20,8 +23,9 @@ const longest_frame_seconds = 0.1
 
 const time_aloft: Duration = 1300ms
 const time_for_curtains: Duration = 1800ms
+const time_for_notice: Duration = 15s
 
-pub var now = Performance(:act(:year))
+pub var now = Performance(routine_at(router.fragment()))
 
 // How many times a routine has been begun. The curtains open afresh for each.
 pub var takes = 0
@@ -85,7 +89,9 @@ pub fn begin(chosen: Routine) {
   @trophy = none
   take_a_bow.stop()
   close_curtain_call()
+  close_recalled()
   controls.release_all()
+  update_address()
 }
 
 pub action ask_to_begin(chosen: Routine) {
@@ -99,10 +105,42 @@ pub action ask_to_begin(chosen: Routine) {
       accept: "Put them back",
       decline: "Keep skating",
     )
-    if not agrees { return }
+
+    // The question may have come from a change of address.
+    if not agrees { return update_address() }
   }
 
   begin(chosen)
+}
+
+fn routine_at(fragment: Str) -> Routine {
+  if address.read(fragment) is :encore(encore) { :encore(encore) } else { :act(:year) }
+}
+
+// Whether the address names this encore, or names none during an act.
+fn is_address_of(shown: Routine) -> Bool {
+  request = address.read(router.fragment())
+  if shown is :encore(encore) { request == :encore(encore) } else { request == :nothing }
+}
+
+fn update_address() {
+  if @routine is :encore(encore) {
+    router.replace("#encore-{encore}")
+  } else if not is_address_of(@routine) {
+    router.replace(Href.on_this_site(router.url.cut('#').0) else "/")
+  }
+}
+
+task follow_address {
+  restart on router.fragment()
+
+  // It may only be spelled differently, as #encore-007 is.
+  if is_address_of(@routine) { return update_address() }
+  if address.read(router.fragment()) == :no_such_encore {
+    toasts.show(address.no_such_encore, duration: time_for_notice)
+  }
+
+  ask_to_begin(routine_at(router.fragment()))
 }
 
 task run_clock {
