@@ -6,6 +6,7 @@ import ../rules/keepsake
 import ../rules/performance { Performance }
 import ../rules/roses { RoseCount }
 import ../rules/routines { Routine }
+import ./encore_book
 
 data Scrapbook { roses: Map<Text, RoseCount> = Map() }
 Scrapbook is Json
@@ -26,8 +27,13 @@ live other_tabs = storage.watch(route_prefix, on.outside_change: read_routes_aga
 pub fn best(act: Act) -> RoseCount { @saved.value.roses.get(act.name) else 0 }
 
 pub fn record(done: Performance, won: RoseCount) {
-  :act(played) = done.routine else return
+  match done.routine {
+    :act(act) => record_act(act, done, won)
+    :encore(encore) => encore_book.add_roses(encore, won)
+  }
+}
 
+fn record_act(played: Act, done: Performance, won: RoseCount) {
   // The roses go first, with an entry for every act, so no route can take the room that they need.
   @saved.change(it => {
     for act in Act.all {

@@ -5,6 +5,7 @@ import widgets/dialog
 import widgets/toasts
 import ../rules/address
 import ../rules/directions
+import ../rules/ink
 import ../rules/performance { Cue, Performance }
 import ../rules/prompter
 import ../rules/roses { Rose }
@@ -15,6 +16,7 @@ import ../rules/skater { tick_seconds }
 import ../rules/strip { Panel }
 import ../rules/tune
 import ./controls
+import ./encore_book
 import ./music_box
 import ./scrapbook
 
@@ -153,10 +155,19 @@ task run_clock {
     last_frame = frame
     while seconds_due >= tick_seconds and not @now.is_over() {
       seconds_due -= tick_seconds
-      steering = controls.steer(@now.script.stage, @now.skater)
-      for cue in @now.tick(steering) { react_to(cue) }
+      tick()
     }
   }
+}
+
+fn tick() {
+  turns_before = @now.route.turns.size
+  cues = @now.tick(controls.steer(@now.script.stage, @now.skater))
+  if @now.route.turns.size > turns_before and @now.routine is :encore(encore) {
+    encore_book.add_ink(encore, ink.skated(@now))
+  }
+
+  for cue in cues { react_to(cue) }
 }
 
 task crank_music_box {

@@ -12,6 +12,8 @@ text { fill: var(--ink); font-size: 13px; text-anchor: middle; }
 .tree-willow .shaft { stroke-dasharray: 2 2; }
 .tip { fill: var(--tree); }
 
+#found { margin: 0; font-size: 0.85rem; font-style: italic; }
+
 .legend { display: flex; flex-wrap: wrap; justify-content: center; gap: 0 0.45rem; margin: 0; color: var(--faint-ink); font-size: 0.78rem; }
 .legend span { display: flex; align-items: center; gap: 2px; color: var(--tree); font-weight: bold; }
 .legend svg { width: 20px; }

@@ -1,10 +1,12 @@
-// A map of a routine's scenes, with an arrow for each clockwise turn.
+// A map of a routine's scenes, with an arrow for each clockwise turn. An encore's has just the
+// arrows that she has inked.
 import vectors { vec2 }
 import ../rules/acts { Act }
 import ../rules/encores
+import ../rules/ink { Arrow }
 import ../rules/rink { Vector }
 import ../rules/scenes { Scene }
-import ../rules/turns { Tree, Turn }
+import ../state/encore_book
 import ../state/show
 
 const label_width = 54.0
@@ -32,6 +34,13 @@ live grid = match show.routine {
   :encore(encore) => encores.setting(encore).grid
 }
 
+live all_arrows = ink.every_arrow(show.script.stage)
+
+live arrows = match show.routine {
+  :act(_) => @all_arrows
+  :encore(encore) => ink.shown(show.script.stage, encore_book.inked(encore)).keys()
+}
+
 fn position(rows: [List<Scene?>], scene: Scene) -> Vector {
   for down, row in rows {
     if row.find(scene) is some(across) {
@@ -53,13 +62,14 @@ pub view SceneMap() {
     aria-label="Map of the scenes"
     key={show.routine}
   >
-    for ring in show.script.stage.rings key ring {
-      for scene in ring.scenes { <Arrow tree={ring.tree} from={scene}/> }
-    }
+    for arrow in @arrows key arrow { <MapArrow arrow={arrow}/> }
     for scene in @grid.flat_map(row => row.filter_map(cell => cell)) {
       <Label scene={scene}/>
     }
   </svg>
+  if show.routine is :encore(_) {
+    <p id="found">"{@arrows.size} of {@all_arrows.size} arrows found"</p>
+  }
   <p class="legend">
     "Clockwise round"
     for trunk in show.script.stage.grove.trunks key trunk.tree {
@@ -94,8 +104,8 @@ view Label(scene: Scene) {
   </g>
 }
 
-view Arrow(tree: Tree, from: Scene) {
-  to = show.script.stage.leads(from, Turn { tree, way: :clockwise })
+view MapArrow(arrow: Arrow) {
+  Arrow { tree, from, to } = arrow
   (start, bend, end) = curve(position(@grid, from), position(@grid, to))
   heading = (end.y - bend.y).atan2(end.x - bend.x).to_degrees()
 
