@@ -10,6 +10,7 @@ text { fill: var(--ink); font-size: 13px; text-anchor: middle; }
 .shaft { fill: none; stroke: var(--tree); stroke-width: 2; }
 .tree-birch .shaft { stroke-dasharray: 5 2; }
 .tree-willow .shaft { stroke-dasharray: 2 2; }
+.second .shaft { stroke: none; }
 .tip { fill: var(--tree); }
 
 #found { margin: 0; font-size: 0.85rem; font-style: italic; }

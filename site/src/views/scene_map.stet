@@ -106,11 +106,15 @@ view Label(scene: Scene) {
 
 view MapArrow(arrow: Arrow) {
   Arrow { tree, from, to } = arrow
+
+  // Two arrows that share a line would fill in each other's dashes, so only one draws it.
+  is_second = Int(from) > Int(to) and @arrows.has(Arrow { tree, from: to, to: from })
   (start, bend, end) = curve(position(@grid, from), position(@grid, to))
   heading = (end.y - bend.y).atan2(end.x - bend.x).to_degrees()
 
   <g
     class="arrow tree-{tree.name}"
+    class.second={is_second}
     role="img"
     aria-label="{tree.title}: {from.title} to {to.title}"
   >

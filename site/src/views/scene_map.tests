@@ -1,5 +1,7 @@
 import test_tabs { css, role }
-import ../audience { attribute, numbers_in, open_theater, skate }
+import ../audience { arrows_on_map, attribute, numbers_in, open_theater, skate }
+import ../rules/turns { Tree, Turn }
+import ../walkthrough { keep_par_run }
 
 with test_tabs
 
@@ -31,4 +33,83 @@ test "each act has its own map" {
   }
 
   expect tab.count(role(:img, "Oak: Winter to Moon")) == 1
+}
+
+// Points along an arrow as it's drawn, under five units apart.
+fn course(rows: [List<Scene?>], arrow: Arrow) -> List<Vector> {
+  (start, bend, end) = curve(position(rows, arrow.from), position(rows, arrow.to))
+  steps = ((end - start).length() / 4.0).to_int_clamped(1, 100)
+  List.filled_by(steps + 1, i => {
+    along = F64(i) / F64(steps)
+    start.mix(bend, along).mix(bend.mix(end, along), along)
+  })
+}
+
+fn is_within_label(offset: Vector, margin: Vector) -> Bool {
+  offset.x.abs() < 27.0 + margin.x and offset.y.abs() < 10.5 + margin.y
+}
+
+test "on every encore's full map, names and arrows keep clear of each other" {
+  set_time_limit(180s)
+  for encore in 1..=999 {
+    made = encores.setting(encore)
+    labels = made.grid.flat_map(row => row.filter_map(it => it)).map(it => position(made.grid, it))
+    for i, label in labels {
+      expect 36.0 <= label.x <= 284.0 and 14.5 <= label.y <= 145.5
+      expect not labels[..i].any(other => is_within_label(other - label, vec2(27.0, 10.5)))
+    }
+
+    // A tip reaches three units past its arrow's end, and is nine wide.
+    drawn = ink.every_arrow(made.script.stage).map(it => (it, course(made.grid, it)))
+    for i, (arrow, points) in drawn {
+      expect not points.any(at => labels.any(it => is_within_label(at - it, vec2(3.0, 3.0))))
+      for (other, theirs) in drawn[..i] {
+        if other == (Arrow { tree: arrow.tree, from: arrow.to, to: arrow.from }) { continue }
+        is_clear = points.all(at => theirs.all(it => (at - it).length() > 12.0))
+        expect (encore, is_clear) == (encore, true)
+      }
+    }
+  }
+}
+
+test "of two arrows that share a line, the first to be inked draws it, and then just one does" {
+  tab = open_theater("/#encore-1")
+  tab.store(:local, "encore/1/ink", `{"arrows":[["oak","fair","winter"]]}`)
+  expect (tab.count(css("#map .arrow")), tab.count(css("#map .second"))) == (1, 0)
+  tab.store(:local, "encore/1/ink", `{"arrows":[["oak","fair","winter"],["oak","winter","fair"]]}`)
+  expect (tab.count(css("#map .arrow")), tab.count(css("#map .second"))) == (2, 1)
+}
+
+test "a fully inked map has all of its encore's arrows, and can be read on a laptop and a phone" {
+  set_time_limit(120s)
+  (encore, count) = each((16, 17), (999, 12))
+  stage = encores.setting(encore).script.stage
+  tab = open_theater("/#encore-{encore}")
+
+  // These make the playbill as tall as it gets.
+  for act in Act.all { keep_par_run(tab, act) }
+  tab.store(:local, "scrapbook", `{"roses":{"year":3}}`)
+  tab.store(:local, "encore/{encore}/ink", ink.to_text(Set.of(ink.every_arrow(stage))))
+
+  var expected = List<Text>()
+  for tree in Tree.all {
+    for from in Scene.all {
+      to = stage.leads(from, Turn { tree, way: :clockwise })
+      if to != from { expected.push("{tree.title}: {from.title} to {to.title}") }
+    }
+  }
+
+  expect arrows_on_map(tab) == expected.sorted()
+  expect tab.texts(css("#found")) == ["{count} of {count} arrows found"]
+
+  playbill = tab.bounding_box(css("aside"))
+  expect playbill.y >= 0.0 and playbill.y + playbill.height <= 800.0 - 12.0
+  for (width, height) in [(1280, 800), (390, 844)] {
+    tab.resize(width, height)
+    expect not tab.overflows_horizontally(css("html"))
+    (names, tips) = (tab.bounding_boxes(css("#map text")), tab.bounding_boxes(css("#map .tip")))
+    for i, name in names {
+      expect name.height >= 12.0 and not (names[..i] + tips).any(it => it.overlaps(name))
+    }
+  }
 }
