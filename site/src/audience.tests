@@ -39,10 +39,12 @@ pub fn turns_in(tab: BrowserTab, list: Str) -> List<Text> {
 
 // What a screen reader is told of the map's arrows, in order of their names.
 pub fn arrows_on_map(tab: BrowserTab) -> List<Text> {
-  List.filled_by(
-    tab.count(css("#map .arrow")),
-    i => attribute(tab, "#map .arrow:nth-child({i + 1})", "aria-label"),
-  ).sorted()
+  List
+    .filled_by(
+      tab.count(css("#map .arrow")),
+      i => attribute(tab, "#map .arrow:nth-child({i + 1})", "aria-label"),
+    )
+    .sorted()
 }
 
 pub fn open_theater(address: Str = "/") -> BrowserTab {

@@ -1,8 +1,10 @@
 // Whole acts, skated by hand in the fewest turns. Each `skate` is one errand.
-import test_tabs { BrowserTab, wait }
+import test_tabs { BrowserTab, css, wait }
 import vectors { vec2 }
-import ./audience { skate }
+import ./audience { drawn_y, skate, theater }
 import ./rules/acts { Act }
+import ./rules/encores { Encore }
+import ./rules/ink
 import ./rules/keepsake
 import ./rules/performance { Performance }
 import ./rules/understudy
@@ -10,6 +12,30 @@ import ./rules/understudy
 // Leaves the understudy's run of an act in the browser, as an earlier visit would have.
 pub fn keep_par_run(tab: BrowserTab, act: Act) {
   tab.store(:local, "route/{act.name}", keepsake.to_text(understudy.perform(:act(act))))
+}
+
+// Leaves the understudy's roses, ink and route of each of these encores, finished in this order.
+pub fn keep_encores(tab: BrowserTab, finished: [Encore]) {
+  for i, encore in finished {
+    done = understudy.perform(:encore(encore))
+    tab.store(:local, "encore/{encore}/roses", "3")
+    tab.store(:local, "encore/{encore}/ink", ink.to_text(ink.skated(done)))
+    tab.store(:local, "encore-route/{i + 1}/{encore}", keepsake.to_text(done))
+  }
+}
+
+// Drags her through an encore by the turns that are hinted. If the hints are on, it reads them.
+pub fn play_encore(tab: BrowserTab, encore: Encore) {
+  has_hints = tab.attribute("Hints", "aria-pressed") == "true"
+  for i, lead in understudy.leads(:encore(encore)) {
+    tab.point_at(theater, lead.spot.x, drawn_y(lead.spot.y))
+    if i == 0 { tab.pointer_down() }
+    wait(100ms * lead.tenths)
+    if has_hints { expect tab.texts(css("#prompter")) == [lead.prompt] }
+  }
+
+  tab.pointer_up()
+  wait(15s)
 }
 
 // She goes clockwise for the first prop and the last, and counterclockwise for the others.

@@ -1,8 +1,6 @@
 import random
 import vectors { vec2 }
-import ./acts { Act }
 import ./routines { Routine }
-import ./understudy
 
 const clockwise_circle: List<(F64, F64)> = [(180, 370), (180, 170), (320, 170), (320, 370)]
 

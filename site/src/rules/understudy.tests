@@ -1,6 +1,8 @@
 // An understudy, who plans a clean run through a routine for the tests to skate.
+import ./acts { Script }
 import ./directions
 import ./performance { Performance }
+import ./prompter
 import ./rink { Point, Vector, point }
 import ./routines { Routine }
 import ./scenes { Scene }
@@ -14,15 +16,18 @@ pub const repertoire: List<Routine> = [
 
 const stride = 20.0
 
-// Points a stride apart, which fetch every prop in the fewest turns and keep clear of everything.
+// Points a stride apart, which fetch every prop by the hinted turns and keep clear of everything.
 pub fn plan(routine: Routine) -> List<Vector> {
-  script = routine.script()
+  places_in(routine.script()).map(place => place.point.units())
+}
+
+fn places_in(script: Script) -> List<Place> {
   var places: List<Place> = [Place { point: script.entrance, winding: Winding() }]
   for errand in script.errands {
     places.append(search(script.stage, places[places.size - 1], errand))
   }
 
-  places.map(place => place.point.units())
+  places
 }
 
 // She stops at the last prop, as she does on the page.
@@ -37,19 +42,76 @@ pub fn perform(routine: Routine) -> Performance {
   show
 }
 
+// She's led toward a spot for some tenths of a second, and the prompter then says this.
+pub data Lead { spot: Vector, tenths: Int, prompt: Text }
+
+// The same way with its corners cut, since each move of the pointer is slow in a page test.
+pub fn leads(routine: Routine) -> List<Lead> {
+  var show = Performance(routine), found = List<Lead>(), at = 0
+  places = places_in(show.script)
+  while show.errand() is some(errand) {
+    // She mustn't cut out a prop.
+    before = found.size
+    prop = at
+      + (places[at..].find_where(it => is_at_prop(show.script.stage, it, errand))
+        else panic("the plan passes every prop"))
+    for ahead in reverse min(at + 1, prop)..=min(at + 30, prop) {
+      (after, tenths) = led_to(show, places[ahead]) else continue
+      found.push(Lead {
+        spot: places[ahead].point.units(),
+        tenths,
+        prompt: prompter.line(after, prompter.hint(after)),
+      })
+
+      (show, at) = (after, ahead)
+      break
+    }
+
+    if found.size == before { panic("she can't be led on from {show.skater.position()}") }
+  }
+
+  found
+}
+
+// This is none if she'd come near an obstacle, or make any turn but one that's hinted.
+fn led_to(before: Performance, goal: Place) -> (Performance, Int)? {
+  // She can't be relied on to stop on one side of a seam.
+  feet = before.script.stage.grove.trunks.map(trunk => trunk.foot)
+  if feet.any(foot => (foot.x - goal.point.x).abs() < 20_00 and goal.point.y < foot.y) { return none }
+
+  var show = before
+  allowed = prompter.hint(show).map(it => show.route.turns + [it]) else copy show.route.turns
+  for tenths in 1..=50 {
+    for _ in 0..12 {
+      if show.is_over() { return (show, tenths) }
+      _ = show.tick(show.skater.steering_toward(goal.point.units()))
+      if not is_roomy(show.script.stage, show.skater.place, slack: 10) { return none }
+    }
+
+    if not allowed.starts_with(show.route.turns) { return none }
+    if show.skater.place.point.is_within(12, goal.point) and show.skater.velocity.length() < 60.0 {
+      if show.skater.place.winding != goal.winding { return none }
+      return (show, tenths)
+    }
+  }
+
+  none
+}
+
+fn is_at_prop(stage: Stage, place: Place, errand: Scene) -> Bool {
+  stage.scene_at(place) == errand and place.point.is_within(15, errand.prop_spot())
+}
+
 // A breadth-first search, in which each place is kept with the index of the one before it.
 fn search(stage: Stage, start: Place, errand: Scene) -> List<Place> {
   var queue: List<(Place, Int)> = [(start, 0)], seen = Set<(Point, Scene)>(), at = 0
   loop {
     here = copy queue[at].0
-    scene = stage.scene_at(here)
-    if scene == errand and here.point.is_within(15, errand.prop_spot()) {
-      return trace_back(queue, at)
-    }
+    if is_at_prop(stage, here, errand) { return trace_back(queue, at) }
 
     for there in strides_from(stage, here) {
       beyond = stage.scene_at(there)
-      is_detour = there.winding != here.winding and not is_closer(stage, beyond, scene, errand)
+      is_detour = there.winding != here.winding and not is_hinted(stage, here, there, errand)
       if is_detour or seen.has((there.point, beyond)) or not is_roomy(stage, there) { continue }
       seen.add((there.point, beyond))
       queue.push((there, at))
@@ -70,14 +132,17 @@ fn strides_from(stage: Stage, place: Place) -> List<Place> {
   )
 }
 
-fn is_closer(stage: Stage, scene: Scene, than: Scene, goal: Scene) -> Bool {
-  directions.shortest_way(stage, scene, goal).size < directions.shortest_way(stage, than, goal).size
+fn is_hinted(stage: Stage, here: Place, there: Place, goal: Scene) -> Bool {
+  stage.grove.turns_between(here.point, there.point).first()
+    == directions.shortest_way(stage, stage.scene_at(here), goal).first()
 }
 
-fn is_roomy(stage: Stage, place: Place) -> Bool {
+fn is_roomy(stage: Stage, place: Place, slack: u8 = 0) -> Bool {
   (here, scene) = (place.point.units(), stage.scene_at(place))
   30.0 < here.x < 930.0
     and 30.0 < here.y < 510.0
-    and not stage.grove.trunks.any(trunk => place.point.is_within(55, trunk.foot))
-    and not stage.obstacles.any(it => it.scene == scene and place.point.is_within(70, it.spot))
+    and not stage.grove.trunks.any(trunk => place.point.is_within(55 - Int(slack), trunk.foot))
+    and not stage.obstacles.any(
+      it => it.scene == scene and place.point.is_within(70 - Int(slack), it.spot)
+    )
 }

@@ -4,6 +4,7 @@ import widgets/toasts
 import ../rules/encores { Encore }
 import ../rules/ink { Arrow }
 import ../rules/roses { RoseCount }
+import ./shelf
 
 // An encore's roses and its ink each have a key, so that one that's spoiled costs nothing else.
 const prefix = "encore/"
@@ -37,7 +38,7 @@ fn add(encore: Encore, news: Entry) {
 }
 
 fn save(key: Str, text: Str) {
-  if Storage.set(:local, key, text) or @has_warned { return }
+  if shelf.make_room(() => Storage.set(:local, key, text)) or @has_warned { return }
   @has_warned = true
   toasts.show("There's no room to save new ink or roses, so they only last for this visit.")
 }

@@ -1,4 +1,5 @@
 // What the browser keeps of each act between visits: its most roses and its latest finished route.
+// An encore's are passed on to `encore_book` and `shelf`.
 import json { Json }
 import storage
 import ../rules/acts { Act }
@@ -7,6 +8,7 @@ import ../rules/performance { Performance }
 import ../rules/roses { RoseCount }
 import ../rules/routines { Routine }
 import ./encore_book
+import ./shelf
 
 data Scrapbook { roses: Map<Text, RoseCount> = Map() }
 Scrapbook is Json
@@ -16,10 +18,11 @@ live saved = storage.slot("scrapbook", Scrapbook {})
 // Each route has a key of its own, so that one that's spoiled or too large costs nothing else.
 const route_prefix = "route/"
 
-// The latest finished performance of each act.
+// The latest finished performance of each act, and of any encore that isn't on the shelf for want
+// of room.
 pub var finished = read_routes()
 
-// The acts whose latest there was no room to save. It only lasts for this visit.
+// The routines whose latest there was no room to save. It only lasts for this visit.
 pub var unkept = Set<Routine>()
 
 live other_tabs = storage.watch(route_prefix, on.outside_change: read_routes_again())
@@ -27,26 +30,34 @@ live other_tabs = storage.watch(route_prefix, on.outside_change: read_routes_aga
 pub fn best(act: Act) -> RoseCount { @saved.value.roses.get(act.name) else 0 }
 
 pub fn record(done: Performance, won: RoseCount) {
-  match done.routine {
-    :act(act) => record_act(act, done, won)
-    :encore(encore) => encore_book.add_roses(encore, won)
+  route = keepsake.to_text(done)
+
+  // The roses go first, so that the route can't take the room that they need.
+  is_kept = match done.routine {
+    :act(act) => {
+      _ = shelf.make_room(() => save_roses(act, won))
+      shelf.make_room(() => Storage.set(:local, route_prefix + act.name, route))
+    }
+    :encore(encore) => {
+      encore_book.add_roses(encore, won)
+      shelf.put(encore, route)
+    }
   }
+
+  if is_kept { _ = @unkept.swap_remove(done.routine) } else { @unkept.add(done.routine) }
+  @finished[done.routine] = done
+  @finished.retain((routine, _) => routine is :act(_) or @unkept.has(routine))
 }
 
-fn record_act(played: Act, done: Performance, won: RoseCount) {
-  // The roses go first, with an entry for every act, so no route can take the room that they need.
+// Every act gets an entry, so later roses need no more room. Returns whether they were saved.
+fn save_roses(played: Act, won: RoseCount) -> Bool {
   @saved.change(it => {
     for act in Act.all {
       it.roses[act.name] = max(if act == played { won } else { 0 }, it.roses.get(act.name) else 0)
     }
   })
 
-  @finished[done.routine] = done
-  if Storage.set(:local, route_prefix + played.name, keepsake.to_text(done)) {
-    _ = @unkept.swap_remove(done.routine)
-  } else {
-    @unkept.add(done.routine)
-  }
+  not @saved.has_failed
 }
 
 fn read_routes() -> Map<Routine, Performance> {

@@ -1,6 +1,6 @@
-import test_tabs { BrowserTab, css }
-import ../audience { open_theater, skate }
-import ../walkthrough { keep_par_run, play_first_act }
+import test_tabs { BrowserTab, css, role }
+import ../audience { arrows_on_map, open_theater, skate }
+import ../walkthrough { keep_encores, keep_par_run, play_encore, play_first_act }
 
 with test_tabs
 
@@ -57,6 +57,7 @@ test "with no room for a route, the ending shows it and says so, and no roses ar
   play_first_act(tab)
   expect tab.count(css("#strip .caption")) == 7 and tab.count(css("#roses .won")) == 3
   expect tab.texts(css("#unkept")) == ["There was no room to save this route, so it wasn't kept."]
+  expect tab.count(role(:alert)) == 1
 
   // It lasts for this visit, whatever another tab saves.
   tab.set_storage_full(false)
@@ -76,4 +77,54 @@ test "a route that's too large for the room that's left doesn't cost the roses t
   expect tab.count(css("#unkept")) == 1 and tab.stored(:local, "route/year") is none
   tab.reload()
   expect roses_on_playbill(tab) == [3, 0, 0, 0]
+}
+
+// Fills Chromium's 5,242,880 characters to the last one.
+fn fill_storage(tab: BrowserTab) {
+  used = tab.stored_keys(:local).sum(key => key.size + (tab.stored(:local, key)?.size else 0))
+  tab.store(:local, "clutter", "x".repeat(5_242_880 - used - "clutter".size))
+}
+
+fn encores_with_routes(tab: BrowserTab) -> List<Text> {
+  tab.stored_keys(:local)
+    .filter(key => key.starts_with("encore-route/"))
+    .map(key => Text(key.cut_last('/').1 else ""))
+}
+
+test "encores' routes give way to an act's roses and route, oldest first" {
+  set_time_limit(180s)
+  tab = open_theater()
+  keep_encores(tab, [1, 2, 3])
+  books = ["1/roses", "1/ink", "2/roses", "2/ink", "3/roses", "3/ink"]
+  before = books.map(it => tab.stored(:local, "encore/{it}"))
+  oldest = tab.stored(:local, "encore-route/1/1") else panic("it was just stored")
+  fill_storage(tab)
+  play_first_act(tab)
+  expect tab.count(css("#unkept")) == 0 and tab.count(role(:alert)) == 0
+  tab.reload()
+  expect roses_on_playbill(tab) == [3, 0, 0, 0] and tab.is_visible("Act I's strip")
+  expect books.map(it => tab.stored(:local, "encore/{it}")) == before
+
+  // The oldest leaves room enough, so no more go.
+  expect (tab.stored(:local, "route/year")?.size else 0) + 100 < oldest.size
+  expect encores_with_routes(tab) == ["2", "3"]
+}
+
+test "they give way to ink too" {
+  set_time_limit(120s)
+  tab = open_theater("/#encore-1")
+  keep_encores(tab, [3, 2])
+  fill_storage(tab)
+  skate(tab, [(390, 180), (570, 180)])
+  tab.reload()
+  expect arrows_on_map(tab) == ["Willow: Winter to Summer"] and encores_with_routes(tab) == ["2"]
+}
+
+test "an encore with no room for its route says so, and keeps its roses" {
+  set_time_limit(180s)
+  tab = open_theater("/#encore-1")
+  tab.store(:local, "clutter", "x".repeat(5_242_000))
+  play_encore(tab, 1)
+  expect tab.count(css("#unkept")) == 1 and tab.count(css("#strip .caption")) == 7
+  expect tab.stored(:local, "encore/1/roses") == "3" and encores_with_routes(tab) == []
 }
