@@ -7,6 +7,7 @@ import ./state/controls
 import ./state/music_box
 import ./state/show
 import ./views/curtain_call { CurtainCall, RecalledStrip }
+import ./views/encore_list { EncoreList }
 import ./views/playbill { Playbill }
 import ./views/theater { Theater }
 
@@ -24,6 +25,9 @@ var listener = shortcuts.Listener()
 
 fn press_key(event: KeyEvent) {
   music_box.wake()
+
+  // A dialog keeps its keys to itself, but not if the focus has been lost.
+  if show.is_choosing { return }
 
   // Steering comes first, since on some keyboards one of its keys has a shortcut's letter.
   if controls.press_key(event) or event.repeat { return }
@@ -53,9 +57,10 @@ view Page() {
       <p class="how-to">"Drag on the ice to lead her, or hold the arrow keys."</p>
     </div>
     <Playbill/>
+    if show.is_choosing { <EncoreList/> }
     if show.recalled is some(done) {
       <RecalledStrip done={done}/>
-    } else if show.is_curtain_call {
+    } else if show.is_curtain_call and not show.is_choosing {
       <CurtainCall/>
     }
     <dialog.ConfirmDialog/>

@@ -16,6 +16,8 @@ pub const last = 999
 
 pub type Encore = Int where 1 <= it <= last
 
+pub fn all() -> List<Encore> { List.filled_by(last, i => i + 1) }
+
 // The grid has the scenes in the map's rows and columns, with none for a gap.
 pub data Setting { script: Script, grid: List<List<Scene?>> }
 

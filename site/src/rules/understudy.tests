@@ -77,7 +77,9 @@ pub fn leads(routine: Routine) -> List<Lead> {
 fn led_to(before: Performance, goal: Place) -> (Performance, Int)? {
   // She can't be relied on to stop on one side of a seam.
   feet = before.script.stage.grove.trunks.map(trunk => trunk.foot)
-  if feet.any(foot => (foot.x - goal.point.x).abs() < 20_00 and goal.point.y < foot.y) { return none }
+  if feet.any(foot => (foot.x - goal.point.x).abs() < 20_00 and goal.point.y < foot.y) {
+    return none
+  }
 
   var show = before
   allowed = prompter.hint(show).map(it => show.route.turns + [it]) else copy show.route.turns

@@ -20,6 +20,17 @@ var has_warned = false
 
 live other_tabs = storage.watch(prefix, on.outside_change: @entries = with_saved(@entries))
 
+pub live lowest_unfinished = encores.all().first_where(encore => best(encore) == 0)
+
+// Those with any ink or roses.
+pub fn begun() -> List<Encore> {
+  @entries.keys().filter(encore => best(encore) > 0 or has_ink(encore))
+}
+
+fn has_ink(encore: Encore) -> Bool {
+  not ink.shown(encores.setting(encore).script.stage, inked(encore)).is_empty()
+}
+
 pub fn best(encore: Encore) -> RoseCount { @entries.get(encore)?.roses else 0 }
 
 // Saved ink may have been tampered with, so pass this through `ink.shown`.
@@ -48,7 +59,7 @@ fn Entry.joined(self, other: Entry) -> Entry {
 }
 
 fn with_saved(take known: Map<Encore, Entry>) -> Map<Encore, Entry> {
-  for encore in 1..=encores.last {
+  for encore in encores.all() {
     entry = read(encore).joined(known.get(encore) else Entry {})
     if entry != Entry {} { known[encore] = entry }
   }

@@ -5,6 +5,7 @@ import widgets/dialog
 import widgets/toasts
 import ../rules/address
 import ../rules/directions
+import ../rules/encores { Encore }
 import ../rules/ink
 import ../rules/performance { Cue, Performance }
 import ../rules/prompter
@@ -32,6 +33,9 @@ pub var now = Performance(routine_at(router.fragment()))
 // How many times a routine has been begun. The curtains open afresh for each.
 pub var takes = 0
 pub var is_curtain_call = false
+
+// Whether the list of encores is open.
+pub var is_choosing = false
 
 // The finished performance whose strip has been opened from the playbill.
 pub var recalled: Performance? = none
@@ -83,6 +87,18 @@ pub fn recall(done: Performance) {
 
 pub fn close_recalled() { @recalled = none }
 
+pub fn open_encores() {
+  controls.release_held()
+  @is_choosing = true
+}
+
+pub fn close_encores() { @is_choosing = false }
+
+pub fn choose(encore: Encore) {
+  close_encores()
+  ask_to_begin(:encore(encore))
+}
+
 pub fn toggle_hints() { @hints_choice.set(not @wants_hints) }
 
 pub fn begin(chosen: Routine) {
@@ -92,6 +108,7 @@ pub fn begin(chosen: Routine) {
   take_a_bow.stop()
   close_curtain_call()
   close_recalled()
+  close_encores()
   controls.release_all()
   update_address()
 }
@@ -146,7 +163,10 @@ task follow_address {
 }
 
 task run_clock {
-  run while not @now.is_over() and not ask_to_begin.running and @recalled is none
+  run while not @now.is_over()
+    and not ask_to_begin.running
+    and @recalled is none
+    and not @is_choosing
 
   var last_frame = await Window.next_frame(), seconds_due = 0.0
   loop {

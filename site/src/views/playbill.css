@@ -31,12 +31,13 @@ li { margin: 0; }
 
 button { background: #ebdcb6; color: var(--ink); }
 button:hover { background: #e2ce9c; }
-button[aria-pressed="true"] { background: var(--red); color: white; }
+button[aria-pressed="true"], button.under-way { background: var(--red); color: white; }
 
-nav { display: flex; gap: 4px; }
+nav { display: flex; flex-wrap: wrap; gap: 4px; }
 nav div { display: grid; flex: 1; grid-template-rows: 1fr; gap: 2px; }
 nav button { flex-direction: column; gap: 0; padding: 0.25rem 0; line-height: 1.15; }
 nav .strip { flex-direction: row; gap: 3px; min-height: 1.5rem; padding: 0; font-size: 0.8rem; }
+nav .encores { flex-basis: 100%; min-height: 1.7rem; }
 .bouquet { display: flex; }
 
 #props li { position: relative; flex: 0 1 3.4rem; min-width: 0; color: var(--faint-ink); font-size: 0.78rem; }

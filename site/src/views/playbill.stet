@@ -20,6 +20,15 @@ pub view Playbill() {
       for act in Act.all {
         <div><ActButton act={act}/><StripButton act={act}/></div>
       }
+      <button
+        class="encores"
+        class.under-way={show.routine is :encore(_)}
+        aria-haspopup="dialog"
+        data-tip="New stages, whose maps she draws herself"
+        on.click={show.open_encores()}
+      >
+        "Encores"
+      </button>
     </nav>
     <hgroup><h2>{show.routine.title()}</h2><p>{show.routine.lesson()}</p></hgroup>
     <section>
