@@ -50,15 +50,23 @@ pub fn leads(routine: Routine) -> List<Lead> {
   var show = Performance(routine), found = List<Lead>(), at = 0
   places = places_in(show.script)
   while show.errand() is some(errand) {
-    // She mustn't cut out a prop.
     before = found.size
     prop = at
       + (places[at..].find_where(it => is_at_prop(show.script.stage, it, errand))
         else panic("the plan passes every prop"))
+
+    // She mustn't cut out a prop.
     for ahead in reverse min(at + 1, prop)..=min(at + 30, prop) {
-      (after, tenths) = led_to(show, places[ahead]) else continue
+      goal = if ahead == prop {
+        Place { ..places[ahead], point: errand.prop_spot() }
+      } else {
+        places[ahead]
+      }
+
+      if ahead < prop and is_behind_card(goal.point, errand) { continue }
+      (after, tenths) = led_to(show, goal) else continue
       found.push(Lead {
-        spot: places[ahead].point.units(),
+        spot: goal.point.units(),
         tenths,
         prompt: prompter.line(after, prompter.hint(after)),
       })
@@ -71,6 +79,12 @@ pub fn leads(routine: Routine) -> List<Lead> {
   }
 
   found
+}
+
+// A press there might be on the next prop's card, and so mean the prop.
+fn is_behind_card(spot: Point, errand: Scene) -> Bool {
+  offset = spot.units() - errand.prop_spot().units()
+  offset.x.abs() < 40.0 and -125.0 < offset.y < 0.0
 }
 
 // This is none if she'd come near an obstacle, or make any turn but one that's hinted.

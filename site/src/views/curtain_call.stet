@@ -2,6 +2,7 @@
 import widgets/dialog
 import ../art/rose { PaperRose }
 import ../rules/performance { Performance }
+import ../state/encore_book
 import ../state/scrapbook
 import ../state/show
 import ./paper_strip { PaperStrip }
@@ -19,6 +20,9 @@ pub view CurtainCall() {
       <button class="onward" autofocus on.click={show.begin(next)}>"On to {next.name()}"</button>
     } else {
       <button class="onward" autofocus on.click={show.begin(:act(:year))}>"Back to Act I"</button>
+    }
+    if show.routine == :act(:finale) and encore_book.lowest_unfinished is some(encore) {
+      <button class="onward" on.click={show.begin(:encore(encore))}>"On to Encore {encore}"</button>
     }
   </Ending>
 }

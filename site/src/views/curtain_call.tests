@@ -4,7 +4,8 @@ import ../audience { attribute, hold, is_near, numbers_in, open_theater, turns_i
 import ../rules/acts { Act }
 import ../rules/scenes { Scene }
 import ../walkthrough {
-  keep_dizzy_run, keep_par_run, play_first_act, play_last_act, play_second_act,
+  keep_dizzy_run, keep_encores, keep_par_run, play_encore, play_first_act, play_last_act,
+  play_second_act,
 }
 
 with test_tabs
@@ -132,7 +133,7 @@ test "the last act's strip joins on to those before it" {
   tab.click("Fold it up")
   tab.click("Act IV")
   play_last_act(tab)
-  expect tab.is_visible("The End")
+  expect tab.is_visible("The End") and tab.is_visible("On to Encore 1")
   expect tab.texts(css("#strip .title small")) == ["Act I", "Act IV"]
   expect tab.count(css("#strip .caption")) == 7 + 15
   painted = pictures(tab, 10, 15)
@@ -261,4 +262,54 @@ test "the ending's buttons keep their size in any window, and work on a phone th
 
   tab.click("See it end to end")
   expect not tab.overflows_horizontally(css("#strip"))
+}
+
+test "an encore that's skated by its hints wins three roses, and offers the next" {
+  set_time_limit(300s)
+  (encore, trees, scenes, props, par, onward) = each(
+    (1, 2, 6, 4, 6, "On to Encore 2"),
+    (5, 2, 5, 4, 7, "On to Encore 6"),
+    (6, 3, 9, 5, 10, "On to Encore 7"),
+    (15, 3, 9, 5, 13, "On to Encore 16"),
+    (16, 3, 12, 6, 16, "On to Encore 17"),
+    (999, 3, 10, 6, 14, "Back to Act I"),
+  )
+  tab = open_theater("/#encore-{encore}")
+  tab.click("Hints")
+  expect tab.count(css("#theater .sign")) == trees and tab.count(css("#map .label")) == scenes
+  expect tab.count(css("#props li")) == props
+  play_encore(tab, encore)
+  expect tab.texts(css("#roses .won"))
+    == ["All {props} props", "{par} scene changes, par {par}", "No bumps"]
+  expect tab.texts(css("#strip .title")) == ["Encore {encore}"]
+  expect tab.count(css("#strip .caption")) == par + 1 and tab.count(css("#strip .prize")) == props
+  expect tab.texts(css(".choices button")) == ["Fold it up", "Skate it again", onward]
+  tab.click(onward)
+  expect tab.address() == if encore == 999 { "/" } else { "/#encore-{encore + 1}" }
+}
+
+test "the ten latest encores have strips, and the last act's strip has none of them" {
+  set_time_limit(400s)
+  tab = open_theater("/#encore-1")
+  keep_par_run(tab, :year)
+  keep_encores(tab, List.filled_by(10, i => i + 1))
+  play_encore(tab, 1)
+  tab.visit("/#encore-11")
+  play_encore(tab, 11)
+  tab.reload()
+
+  tab.click("Encores")
+  expect tab.count(css("tbody tr")) == 11 and tab.count(css("tbody .rose")) == 33
+  expect tab.texts(css("tbody td:nth-child(3)")).all(found => not found.starts_with("0 of"))
+  expect List.filled_by(11, i => i + 1).filter(it => not tab.is_visible("Encore {it}'s strip"))
+    == [2]
+  expect tab.is_visible("Begin Encore 12")
+  tab.click("Close")
+  expect tab.is_visible("Act I's strip")
+
+  tab.click("Act IV")
+  play_last_act(tab)
+  expect tab.texts(css("#strip .title small")) == ["Act I", "Act IV"]
+  tab.click("On to Encore 12")
+  expect tab.texts(css("aside h2")) == ["Encore 12"]
 }
