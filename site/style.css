@@ -24,6 +24,9 @@
 
 dialog.confirm { background: var(--paper); }
 
+/* A toast would otherwise take an open dialog's colors. */
+.toast { background: var(--paper); color: var(--ink); }
+
 html { background: var(--night); }
 
 /* The theater is as large as fits the window's height, with room for the prompter below it. */
@@ -45,7 +48,7 @@ html { background: var(--night); }
 }
 
 /* In a low window, the playbill scrolls past the theater. */
-@media (orientation: landscape) and (min-width: 38rem) and (max-height: 44rem) {
+@media (orientation: landscape) and (min-width: 38rem) and (max-height: 47rem) {
   .auditorium { position: sticky; top: 0.75rem; align-self: start; }
 }
 
