@@ -2,7 +2,8 @@
 import test_tabs { BrowserTab, css }
 import ../art/colors
 import ../audience { attribute, drawn_y, is_near, numbers_in, open_theater, position, skate }
-import ../rules/acts { Act, Script }
+import ../rules/acts { Script }
+import ../rules/routines { Routine }
 import ../rules/understudy
 import ../rules/rink { point }
 import ../rules/scenes { Scene }
@@ -156,10 +157,10 @@ fn expect_trees(tab: BrowserTab, script: Script) {
 }
 
 // She mustn't have fetched anything. Returns how many scenes are in sight.
-fn expect_true_picture(tab: BrowserTab, act: Act, scene: Scene) -> Int {
+fn expect_true_picture(tab: BrowserTab, routine: Routine, scene: Scene) -> Int {
   expect tab.texts(css("#placard tspan")) == [scene.title]
   (x, y) = position(tab)
-  eye = Viewpoint { script: act.script(), scene, x, y }
+  eye = Viewpoint { script: routine.script(), scene, x, y }
   expect_sheets(tab, eye)
   expect_wipes(tab, eye)
   expect_trees(tab, eye.script)
@@ -175,14 +176,18 @@ fn expect_true_picture(tab: BrowserTab, act: Act, scene: Scene) -> Int {
 }
 
 // Each stop has the scene that she should be in there. Returns the most scenes seen at once.
-fn tour(act: Act, stops: [(F64, F64, Scene)]) -> Int {
+fn tour(routine: Routine, stops: [(F64, F64, Scene)]) -> Int {
   tab = open_theater()
-  tab.click("Act {act.numeral}")
+  match routine {
+    :act(act) => tab.click("Act {act.numeral}")
+    :encore(encore) => tab.visit("/#encore-{encore}")
+  }
+
   var most = 0
   for (x, y, scene) in stops {
     skate(tab, [(x, y)])
     expect is_near(tab, x, y, within: 25.0)
-    most = max(most, expect_true_picture(tab, act, scene))
+    most = max(most, expect_true_picture(tab, routine, scene))
   }
 
   most
@@ -193,7 +198,7 @@ test "an obstacle or a prop has a paper edge wherever a wipe cuts it" {
 
   // The wipe cuts a beehive, the sun hat, and then a tub of tulips on its other side.
   stops: List<(F64, F64, Scene)> = [(380, 410, :spring), (315, 338, :spring), (700, 395, :spring)]
-  expect tour(:year, stops) == 2
+  expect tour(:act(:year), stops) == 2
 }
 
 test "what's drawn past the willow and the birch is what she'd meet" {
@@ -201,7 +206,7 @@ test "what's drawn past the willow and the birch is what she'd meet" {
   stops: List<(F64, F64, Scene)> = [
     (480, 160, :harbor), (180, 170, :deep), (180, 340, :deep), (800, 320, :deep),
   ]
-  expect tour(:voyage, stops) == 3
+  expect tour(:act(:voyage), stops) == 3
 }
 
 test "what's drawn past two trunks takes their turns in the order that she'd pass them" {
@@ -210,7 +215,7 @@ test "what's drawn past two trunks takes their turns in the order that she'd pas
     (250, 380, :fair), (100, 310, :fair), (120, 220, :fair), (790, 30, :clouds),
     (790, 200, :clouds),
   ]
-  expect tour(:crossing, stops) == 3
+  expect tour(:act(:crossing), stops) == 3
 }
 
 test "what's drawn past three trunks is what she'd meet, from either end and from among them" {
@@ -221,7 +226,13 @@ test "what's drawn past three trunks is what she'd meet, from either end and fro
   ]
 
   // From the last stop she sees the Desert, the Moon, the Fair, the Deep and Spring.
-  expect tour(:finale, stops) == 5
+  expect tour(:act(:finale), stops) == 5
+}
+
+test "what's drawn past an encore's trunks is what she'd meet" {
+  set_time_limit(120s)
+  stops: List<(F64, F64, Scene)> = [(380, 180, :winter), (570, 180, :summer), (190, 190, :fair)]
+  expect tour(:encore(1), stops) == 3
 }
 
 // Places all over the ice, in each of a script's scenes.
