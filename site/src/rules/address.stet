@@ -14,6 +14,9 @@ pub fn read(fragment: Str) -> Request {
 
 pub fn read_number(digits: Str) -> Encore? { Encore.of(try digits.parse_digits(10)) }
 
+// The address that's shown during an encore opens that same one.
+pub proof fn reads_back(encore: Encore) { claim read("encore-{encore}") == :encore(encore) }
+
 test read_number {
   "1"                         => 1
   "007"                       => 7

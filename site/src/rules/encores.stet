@@ -46,6 +46,14 @@ const ring_sizes: List<Size> = [2, 3, 3, 3, 3, 4, 4, 4]
 const ring_tries = 80
 
 pub fn setting(encore: Encore) -> Setting {
+  // These have README.md's numbers and not the table's, so that a slip in the table is refused.
+  spec par = directions.fewest_turns(result.script)
+  spec trees_and_props = (result.script.stage.grove.trunks.size, result.script.errands.size)
+  claim if encore <= 5 { trees_and_props == (2, 4) and 6 <= par <= 9 }
+  claim if 6 <= encore <= 15 { trees_and_props == (3, 5) and 9 <= par <= 13 }
+  claim if 16 <= encore { trees_and_props == (3, 6) and 14 <= par <= 20 }
+  claim result.script.errands.first() != result.script.stage.opening
+
   level = level_of(encore)
   var rng = random.new(encore)
   count = level.scenes.0 + rng.below(level.scenes.1 - level.scenes.0 + 1)
