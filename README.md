@@ -38,7 +38,7 @@ Encores 1 to 999 are all open from the start. The number alone decides the trees
 - An arrow only joins two scenes that are next to each other on the map, across, down or diagonally. No two cross. A tree that swaps two scenes has two arrows there, which share a line, as in Act IV.
 - The playbill's "Encores" button lists those with any ink or roses, and offers the lowest that has no roses. She waits while it's open. Choosing one closes it, even if the player then keeps skating.
 - Its box takes digits alone, with any zeros before them or spaces round them. Anything but 1 to 999 gets "Encores go from 1 to 999."
-- During Encore 37 the address ends in `#encore-37`, and opening that begins it. Any other ending that starts with `#encore` and isn't an encore's begins Act I, with the same message. Changing the address by hand does the same, but asks first if she has fetched anything. The page adds nothing to the browser's history.
+- During Encore 37 the address ends in `#encore-37`, and opening that begins it. An ending that starts with `#encore` but names none from 1 to 999 begins Act I, with the same message. Changing the address by hand does the same, but asks first if she has fetched anything. The page adds nothing to the browser's history.
 - Act IV's ending also offers the lowest unfinished encore, and an encore's offers the next number. Encore 999's goes back to Act I.
 - An encore's strip has just its own route, and Act IV's has no encores.
 
@@ -53,7 +53,7 @@ Encores 1 to 999 are all open from the start. The number alone decides the trees
 
 - Each act's most roses and its latest finished route are kept, and so are the choices of music and hints. The act under way isn't.
 - Every encore's most roses and its ink are kept, and so is the latest route of each of the ten most recently finished. The list of encores opens those strips.
-- When there's no room for roses, ink or a route, encores' routes give way, oldest first. If it wouldn't fit even without them all, they stay. Ink and roses that weren't kept last for the visit.
+- When there's no room for roses, ink or a route, encores' routes give way, oldest first. If it wouldn't fit even without them all, they stay. An encore's ink and roses that weren't kept last for the visit, and the page says so once.
 - Saved ink that's unreadable is left out, and so is any arrow of it that isn't true. That costs nothing else.
 - A saved route that's unreadable, or breaks the game's rules, is left out. If there's no room to save one, the ending still shows it, and says that it wasn't kept. Neither costs any roses.
 - A route that wasn't kept lasts for the visit, and any earlier one of that act comes back at the next.
@@ -61,7 +61,7 @@ Encores 1 to 999 are all open from the start. The number alone decides the trees
 
 ## The rules that it keeps
 
-Each tree has a seam, which runs from its foot to the backdrop, hidden behind its trunk. Crossing a seam is a *turn*, and the opposite turn cancels the latest one. Each spot on the stage shows the scene that she would be in if she skated straight to it.
+Each tree has a seam, which runs from its foot to the backdrop, hidden behind its trunk. Crossing a seam is a *turn*, and the opposite turn cancels the latest one. Each spot on the stage shows the scene that she would be in if she skated straight to it. Every claim about an act is proved for the encores too. A test that tries each act mostly tries Encores 1, 6 and 999 as well.
 
 | Rule | Proved | Only tested |
 |-|-|-|
@@ -71,15 +71,18 @@ Each tree has a seam, which runs from its foot to the backdrop, hidden behind it
 | A click that gets her to its spot leaves her in the scene that was drawn there | A click's goal has the turns and the scene of the straight line to its spot. She only stops steering within 25 units of the spot, or before eight seconds are up, if she has that scene and the same uncanceled turns. That holds because it's checked on every tick | That she gets there, by going round the trunks, even if she's knocked aside. That she doesn't coast over a seam afterward, and that she does give up. That the page makes the click from where she is as the pointer is let go |
 | Obstacles in other scenes never touch her | On each tick she goes where her velocity takes her exactly when that isn't against a trunk, or an obstacle of the scene there. If it is, she bounces and tries once more by the same rule. An obstacle that she bounces off is in the scene that she's already in. She's never inside a trunk or an obstacle of her scene | How far a velocity takes her in a tick, and that she stays within the boards. How large she, the trunks and the obstacles are, and that she glides just the same with the other scenes' obstacles taken away |
 | She can be steered | On any ice, a held key aims her next step its way, unless the opposite key is held too, or she's sliding the other way, is within four units of the boards, or is going faster than 340 | That she never passes 330, and that the keys work beside the boards. The rest of her velocity, which is grip, coasting and bouncing. Which way each key points, which input steers when several are held, and that she stops at a click |
-| Props are fetched in order | A tick fetches the next prop exactly when it leaves her in that prop's scene and within reach, and it fetches no other. What she has fetched is always the start of the act's list | That her reach is round, since its claims only put it between a diamond and a square. That every act can be finished at par with no bump |
+| Props are fetched in order | A tick fetches the next prop exactly when it leaves her in that prop's scene and within reach, and it fetches no other. What she has fetched is always the start of the act's list | That her reach is round, since its claims only put it between a diamond and a square. That every act, and each of the 999 encores, can be finished at par with no bump by following the hints |
 | A bump costs a rose, and a brush is free | A tick counts a bump exactly when she bounces off an obstacle at 60 or more and has stopped wobbling. That rose is won exactly when there are no bumps, and par's exactly when the scene changes are at most par | Measuring her speed toward the obstacle, working out par, and the page passing those counts to the judge |
-| The ending shows the whole route | The route gains each turn that she makes. Each leg, from one turn to the next, has the scene that the turns before it lead to, and each prop is on just the leg where she fetched it. A track only gains points that she's at, each begins where the last ended, and the newest ends within eight units of her. The panels have every leg and every turn, once and in order, and a new one starts exactly when the scene changes. Each has the scene that the turns before it lead to, and begins where the last ended. The last act's strip joins the finished acts in order | Drawing a panel's track, prop and turns from its legs, and the lines that join the panels |
+| The ending shows the whole route | The route gains each turn that she makes. Each leg, from one turn to the next, has the scene that the turns before it lead to, and each prop is on just the leg where she fetched it. A track only gains points that she's at, each begins where the last ended, and the newest ends within eight units of her. The panels have every leg and every turn, once and in order, and a new one starts exactly when the scene changes. Each has the scene that the turns before it lead to, and begins where the last ended. The last act's strip joins the finished acts in order and has no encore, and any other has just its own route | Drawing a panel's track, prop and turns from its legs, and the lines that join the panels |
 | The strip can be read from end to end | Panels are at least 80 pixels wide, and a row is no wider than any box of 110 pixels or more. If a size fits, they get the largest that does. Each is beside the one before it, or right below it where the row turns back | The widths and heights by which a size is said to fit, which the claims share with the code, and that the style sheet keeps to them. That titles show whole |
-| A finished route is kept | A route that's read back is of its own act, and has all of that act's props in order. Its turns, scenes and panels have the claims above. That holds because it's checked on every reading | That a real run is accepted, and reads back just the same. That one which breaks a rule is left out. Saving it, the roses when there's no room, and opening it from the playbill |
+| A finished route is kept | A route that's read back is of its own act, and has all of that act's props in order. Its turns, scenes and panels have the claims above. That holds because it's checked on every reading | That a real run is accepted, and reads back just the same. That one which breaks a rule is left out. Saving it, the roses when there's no room, and opening it from the playbill. Which ten encores' routes are kept, and which give way |
+| An encore is as its row of the table says | It has its row's trees and props. Its par is in the row's range, and its first prop isn't in the opening scene, which both hold because they're checked whenever it's made | On all 999: working out par, its number of scenes, that each can be reached, that par needs every tree, that no two have the same arrows, and that it's the same as when it was first given out |
+| An encore's map shows exactly the arrows that she has skated there, and each is true | A performance inks an arrow exactly when one of its turns changed her scene along it clockwise, or against it counterclockwise, and each of those is true. Of any set of inked arrows, just the true ones are picked to be shown. Ink that's written as text reads back the same | That the page adds each turn's ink to the right encore, keeps it, joins it with another tab's, and draws and counts it. That each of the 999 full maps is readable. That she skated an arrow which is saved and true is taken on trust |
+| An encore can be shared | The text `encore-37` is read as Encore 37, and likewise for each number | That the page writes and follows the address, and that anything else is refused, there and in the box |
 
 The proofs stop at rules/, apart from a claim that the keys never ask for more than 1 each way. The rest of state/ and views/ is only tested. So are the hints, and that no note is played with the music off. The tests listen to the notes that the page asks for, and not to the browser's audio. They read the SVG's shapes, and ask Chromium which sheet is at a spot, but don't read its pixels. A proof says nothing of a call that panics, and nothing proves that none does.
 
-The proofs rely on a few things about an act, which are checked at run time whenever one is set up. The tests set up all four.
+The proofs rely on a few things about an act or an encore, which are checked at run time whenever one is set up. The tests set up all of them.
 
 - Its trunks stand in order from left to right.
 - Each turn's opposite leads back, from every scene.
@@ -92,10 +95,11 @@ The proofs rely on a few things about an act, which are checked at run time when
 It's all in site/src.
 
 - rules/ has the game, with no vars or views. Begin with turns.stet and grove.stet, which have the idea and its two theorems. Then read the claims of `Performance.tick`, `sight.panes` and `Click.steer`, which are what the page calls. Positions there are whole numbers, so the side of a trunk that she passed is never a matter of rounding.
+- A *routine* is an act or an encore. rules/encores.stet makes an encore up from its number, and must go on giving the same ones, or saved ink and routes and shared addresses would no longer fit.
 - state/ has the running performance, the controls, the sound and what's saved.
 - views/ draws it, with the paper cutouts in art/.
 
-It uses Stet's look, icons, dialog, tooltips and shortcuts. It leaves three parts that might have fitted:
+It uses Stet's look, icons, dialog, data table, toasts, tooltips and shortcuts. It leaves three parts that might have fitted:
 
 - widgets/tabs, for the acts, since it takes the arrow keys that she skates by.
 - widgets/toasts, for the prompter, whose line has to stay for as long as it's true.
