@@ -66,7 +66,8 @@ data SavedInk { arrows: List<(Tree, Scene, Scene)> }
 SavedInk is Json { is_saved = true }
 
 pub fn to_text(inked: Set<Arrow>) -> Text {
-  claim from_text(result) is some(again) and every arrow: Arrow { again.has(arrow) == inked.has(arrow) }
+  claim from_text(result) is some(again)
+    and every arrow: Arrow { again.has(arrow) == inked.has(arrow) }
 
   json.encode(SavedInk { arrows: inked.map(it => (it.tree, it.from, it.to)) })
 }
