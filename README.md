@@ -15,13 +15,24 @@ It's written in Stet, whose pages are experimental. It has only been tried in Ch
 - A click that gets her to its spot leaves her in the scene that was drawn there as the pointer was let go. She passes each tree on the side that the straight line did, and goes back round one if she's knocked to its other side. She doesn't avoid obstacles, which may bump or stop her. If giving up at eight seconds could leave her by the spot in another scene, she steers a moment longer.
 - On slippery ice she overshoots a press and comes back, so one that's close to a seam can cost two scene changes.
 - The playbill's map shows where each tree leads. A tree is bare in a scene that it doesn't lead out of.
-- **H** turns hints on and off, **M** does that for the music box that her circles crank, and **R** starts the act over. Steering wins over a shortcut. WASD goes by the keys' places, so on a Colemak keyboard R steers her, and only the button starts over.
+- **H** turns hints on and off, **M** does that for the music box that her circles crank, **B** takes back a scene change, and **R** starts the act over. Steering wins over a shortcut. WASD goes by the keys' places, so on a Colemak keyboard R steers her, and only the button starts over.
 - Hints are on in Act I and off in the others, until the player turns them on or off. That choice lasts through acts and visits.
 - Where a wipe cuts an obstacle or a prop, the cut has the wipe's pale paper edge.
 - She picks up the next prop from under 42 units away. The ice is 960 units wide.
 - Finishing an act wins a rose. There's another for making par, which is the fewest scene changes that will do, and another for not bumping an obstacle. Brushing one is free, and so are the trunks and the hints.
 - A touch is a bump if she's moving toward the obstacle at 60 units a second or more, where her top speed is 330. She then wobbles for two thirds of a second, during which another doesn't count.
 - The acts can be played in any order. The last one's strip also has the others that you've finished, on this visit or an earlier one.
+
+## Taking back
+
+- "Take back", or **B**, takes back her latest scene change and whatever she has skated since, without asking. Each press takes back one more, and holding B down is one press.
+- She's put where she was 60 to 80 units of skating before that change, with the scene and the turns that she had there. If her stay in that scene was shorter, she's put where it began.
+- She stands still there, and isn't wobbling. A click under way is dropped, and so are held keys and fingers.
+- What she took back goes from the ice, and isn't in the strip or in what's saved. Her props, her bumps and any ink stay, and it costs no rose.
+- **It goes no further back than her latest prop.** A scene change from before she fetched that can't be taken back. If she fetched it less than 60 units before the change, she's put where she fetched it.
+- With nothing to take back, or once the run is over, the button is disabled and B does nothing. Nor does B do anything while a strip, a question or the list of encores is open.
+
+**An open question for the owner.** The ticket has a press take back any scene change, keep her props, and drop what she took back from her route. Once she has fetched a prop since that change, those can't all hold beside two of the rules below. The strip has each prop where she fetched it, and a finished route is kept, which it wouldn't be if its path missed a prop. So those rules win, and the button is disabled there. The other way to keep them would be to put the prop back on the ice. Would you prefer that?
 
 ## Encores
 
