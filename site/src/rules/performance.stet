@@ -1,4 +1,5 @@
 // One go at an act or an encore, from her entrance to the last prop.
+import vectors { vec2 }
 import ./acts { Script }
 import ./rink { Point, Vector }
 import ./route { Route, longest_stride }
@@ -6,7 +7,8 @@ import ./routines { Routine }
 import ./scenes { Scene }
 import ./skater { Impact, Skater, is_step, is_within_boards }
 import ./stage { Place, Stage, has_room, is_straight_on, led_to }
-import ./turns { wound }
+import ./trail { Footstep, Trail }
+import ./turns { Winding, wound }
 
 // She picks up a prop from this many units away.
 const arms_length = 42
@@ -29,6 +31,8 @@ pub type Performance {
   pub readonly basket: List<Scene> = [],
   pub readonly bumps: Int = 0,
   wobble: Int = 0,
+  // This starts afresh at each prop, since her route has to go on passing those that she has.
+  trail: Trail,
 }
   // She's never inside a trunk, or inside an obstacle of the scene that she's in.
   claim has_room(@script.stage, @skater.place)
@@ -51,12 +55,14 @@ pub fn Performance.new(routine: Routine) -> Performance {
   script = routine.script()
   newcomer = Skater(script.entrance)
   if script.stage.solid_at(newcomer.place) is not none { panic("her entrance is blocked") }
-  Performance {
-    routine,
-    script,
-    skater: newcomer,
-    route: Route(script.stage.opening, script.entrance),
-  }
+  route = Route(script.stage.opening, script.entrance)
+  trail = Trail(footstep(route, script.entrance))
+  Performance { routine, script, skater: newcomer, route, trail }
+}
+
+// Her footstep at a point, which is where this route has just got to.
+fn footstep(route: Route, point: Point) -> Footstep {
+  Footstep { point, scene: route.legs[route.turns.size].scene, extent: route.extent() }
 }
 
 // Skates a route's path again, by the same rules for turns and props. This is none unless she could
@@ -88,6 +94,9 @@ fn Performance.stride_to(edit self, point: Point) -> Bool {
   made = @script.stage.grove.turns_between(from, point)
   proof turns.winds_in_parts([], @route.turns, made)
   @route.record_step(@script.stage, made, point)
+
+  // A stride isn't one of her steps, so there's no going back along it.
+  @trail = Trail(footstep(@route, point))
   proof stage.canceling_keeps_scene(@script.stage, @route.turns)
   true
 }
@@ -183,6 +192,7 @@ fn Performance.skate(edit self, steering: Vector) -> Impact? {
   made = @script.stage.grove.turns_between(from, @skater.place.point)
   proof turns.winds_in_parts([], @route.turns, made)
   @route.record_step(@script.stage, made, @skater.place.point)
+  @trail.add(footstep(@route, @skater.place.point))
   proof stage.canceling_keeps_scene(@script.stage, @route.turns)
   impact
 }
@@ -210,5 +220,20 @@ fn Performance.pick_up(edit self) -> Bool {
   if @prop_at_hand() != scene { return false }
   @basket.push(scene)
   @route.note_prop(@skater.place.point)
+  @trail = Trail(footstep(@route, @skater.place.point))
   true
+}
+
+pub fn Performance.can_take_back(self) -> Bool { not @is_over() and @trail.has_scene_change() }
+
+// Takes back her latest scene change, and all that she has skated since.
+pub fn Performance.take_back(edit self) {
+  require @can_take_back()
+
+  @trail.take_back()
+  step = @trail.last()
+  @route.cut_back(step.extent)
+  place = Place { point: step.point, winding: Winding().after(@route.turns) }
+  @skater = Skater { place, velocity: vec2(0.0, 0.0) }
+  @wobble = 0
 }

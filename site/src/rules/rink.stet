@@ -47,6 +47,13 @@ pub fn Point.is_within(self, reach: Radius, other: Point) -> Bool {
   across * across + down * down < limit * limit
 }
 
+// The straight distance, rounded down.
+pub fn Point.grains_to(self, other: Point) -> Int {
+  (across, down) = (@x - other.x, @y - other.y)
+  (across * across + down * down).isqrt()
+}
+
+expect point(3.0, 0.0).grains_to(point(0.0, 4.0)) == 500
 expect point(1.234, -5.0) == Point { x: 123, y: 0 }
 expect point(3.0, 3.99).is_within(5, point(0.0, 0.0))
 expect not point(3.0, 4.0).is_within(5, point(0.0, 0.0))

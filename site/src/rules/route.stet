@@ -1,5 +1,5 @@
 // The record of everywhere that she went, from which the paper strip is made. Unlike her winding,
-// it keeps the turns that she later undid.
+// it keeps the turns that she later undid by circling back.
 import ./rink { Point }
 import ./scenes { Scene }
 import ./stage { Stage, led_to }
@@ -13,6 +13,9 @@ pub const longest_stride = 16
 
 // The skating between one turn and the next.
 pub data Leg { scene: Scene, track: List<Point>, has_prop: Bool = false }
+
+// How far a route had got: its number of turns, and of points on the leg after the last of them.
+pub data Extent { turns: Size, points: Size }
 
 // Each turn joins the leg that has its index to the one after.
 pub type Route { pub readonly legs: List<Leg>, pub readonly turns: List<Turn> }
@@ -95,6 +98,17 @@ pub fn Route.note_prop(edit self, point: Point) {
   edit leg = @legs[@turns.size]
   leg.has_prop = true
   if leg.track.last() != point { leg.track.push(point) }
+}
+
+pub fn Route.extent(self) -> Extent {
+  Extent { turns: @turns.size, points: @legs[@turns.size].track.size }
+}
+
+// Drops the turns and the track that it has gained since it had got this far.
+pub fn Route.cut_back(edit self, extent: Extent) {
+  @turns.truncate(extent.turns)
+  @legs.truncate(extent.turns + 1)
+  @legs[extent.turns].track.truncate(extent.points)
 }
 
 // The legs' tracks from end to end, with each point that two of them share just once.
