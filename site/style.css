@@ -48,7 +48,7 @@ html { background: var(--night); }
 }
 
 /* In a low window, the playbill scrolls past the theater. */
-@media (orientation: landscape) and (min-width: 38rem) and (max-height: 47rem) {
+@media (orientation: landscape) and (min-width: 38rem) and (max-height: 49rem) {
   .auditorium { position: sticky; top: 0.75rem; align-self: start; }
 }
 

@@ -13,11 +13,12 @@ import ./views/theater { Theater }
 
 with music_box.Speaker = music_box.WebAudio {}
 
-type Shortcut = hints | music | start_over
+type Shortcut = hints | music | take_back | start_over
 
 const commands: List<Command<Shortcut>> = [
   Command { id: Shortcut.hints, label: "Hints", keys: "h" },
   Command { id: Shortcut.music, label: "Music", keys: "m" },
+  Command { id: Shortcut.take_back, label: "Take back", keys: "b" },
   Command { id: Shortcut.start_over, label: "Start over", keys: "r" },
 ]
 
@@ -35,6 +36,7 @@ fn press_key(event: KeyEvent) {
   match shortcut {
     :hints => show.toggle_hints()
     :music => music_box.toggle()
+    :take_back => show.take_back()
     :start_over => show.ask_to_begin(show.routine)
   }
 }

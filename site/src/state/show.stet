@@ -60,9 +60,13 @@ live pin = tune.pin_at(@script.stage.grove, @place.point)
 pub live errand = @now.errand()
 pub live errands_left = @now.errands_left()
 pub live scene_changes = @now.route.scene_changes()
+pub live can_take_back = @now.can_take_back()
 pub live par = directions.fewest_turns(@script)
 pub live hint = if @wants_hints { prompter.hint(@now) } else { none }
 pub live prompt = prompter.line(@now, @hint)
+
+// She waits while a question, a strip or the list of encores is open.
+live is_waiting = ask_to_begin.running or @recalled is not none or @is_choosing
 
 pub fn verdict_on(done: Performance) -> List<Rose> {
   fewest = directions.fewest_turns(done.script)
@@ -100,6 +104,12 @@ pub fn choose(encore: Encore) {
 }
 
 pub fn toggle_hints() { @hints_choice.set(not @wants_hints) }
+
+pub fn take_back() {
+  if not @can_take_back or @is_waiting { return }
+  @now.take_back()
+  controls.release_all()
+}
 
 pub fn begin(chosen: Routine) {
   @now = Performance(chosen)
@@ -163,10 +173,7 @@ task follow_address {
 }
 
 task run_clock {
-  run while not @now.is_over()
-    and not ask_to_begin.running
-    and @recalled is none
-    and not @is_choosing
+  run while not @now.is_over() and not @is_waiting
 
   var last_frame = await Window.next_frame(), seconds_due = 0.0
   loop {

@@ -30,7 +30,7 @@ ol { display: flex; justify-content: center; gap: 4px; margin: 0; padding: 0; li
 li { margin: 0; }
 
 button { background: #ebdcb6; color: var(--ink); }
-button:hover { background: #e2ce9c; }
+button:hover:where(:enabled) { background: #e2ce9c; }
 button[aria-pressed="true"], button.under-way { background: var(--red); color: white; }
 
 nav { display: flex; flex-wrap: wrap; gap: 4px; }

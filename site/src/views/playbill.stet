@@ -69,6 +69,17 @@ view Buttons() {
     >
       <Icon name={icons.music}/>"Music"
     </button>
+  </div>
+  <div class="row">
+    <button
+      class="small"
+      disabled={not show.can_take_back}
+      data-tip="Undo her latest scene change, unless she has fetched a prop since"
+      data-tip-keys="B"
+      on.click={show.take_back()}
+    >
+      "Take back"
+    </button>
     <button
       class="small"
       data-tip="Begin this {if show.routine is :act(_) { "act" } else { "encore" }} again"

@@ -1,0 +1,224 @@
+// Taking back a scene change, on the page.
+import test_tabs { BrowserTab, css, role, wait }
+import ./audience {
+  arrows_on_map, attribute, drawn_y, hold, is_near, numbers_in, open_theater, position, press_ice,
+  skate, theater, turns_in,
+}
+import ./rules/acts { Act }
+import ./walkthrough { keep_par_run, play_first_act }
+
+with test_tabs
+
+const into_summer: List<(F64, F64)> = [(380, 170), (580, 170)]
+const circle: List<(F64, F64)> = [(380, 170), (580, 170), (580, 350), (380, 350)]
+const to_the_sun_hat: List<(F64, F64)> = [(380, 160), (810, 110)]
+
+// Her scene, and the tally's count of scene changes.
+fn progress(tab: BrowserTab) -> (Text, F64) {
+  (tab.texts(css("#placard tspan")).join(""), numbers_in(tab.texts(css("#tally")).join(""))[0])
+}
+
+fn expect_stands_still(tab: BrowserTab) {
+  before = position(tab)
+  wait(2s)
+  expect position(tab) == before and tab.count(css(".target, .wobbling")) == 0
+}
+
+// The x of each point of the tracks on one scene's ice.
+fn tracks_across(tab: BrowserTab, scene: Str) -> List<F64> {
+  numbers_in(attribute(tab, "[data-scene={scene}] .tracks", "d")).chunks(2).map(at => at[0])
+}
+
+test "B puts her on her track before the turn, and what she took back goes from the ice" {
+  tab = open_theater()
+  expect tab.is_disabled("Take back")
+  entrance = position(tab)
+  tab.press("b")
+  expect position(tab) == entrance and progress(tab) == ("Spring", 0.0)
+
+  // Nor does it drop a click.
+  press_ice(tab, 380, 170)
+  tab.pointer_up()
+  tab.press("b")
+  wait(4s)
+  expect is_near(tab, 380, 170, within: 25.0)
+
+  skate(tab, into_summer)
+  expect not tab.is_disabled("Take back") and tracks_across(tab, "summer").size > 10
+  tab.press("b")
+  expect progress(tab) == ("Spring", 0.0) and is_near(tab, 480 - 70, 170, within: 10.0)
+  expect_stands_still(tab)
+  expect tab.texts(css("#tally")) == ["0 scene changes, par 6 · 0 bumps"]
+  expect turns_in(tab, "#winding") == [] and tab.is_disabled("Take back")
+  expect tracks_across(tab, "summer") == []
+  expect tracks_across(tab, "spring").max() is some(x) and 0.0 <= position(tab).0 - x <= 8.0
+}
+
+test "holding B is one press, and each press takes back one more" {
+  set_time_limit(120s)
+  tab = open_theater()
+  skate(tab, circle + circle + circle)
+  expect progress(tab) == ("Winter", 3.0)
+  tab.key_down("b")
+  for _ in 0..20 {
+    wait(100ms)
+    tab.key_repeat("b")
+  }
+
+  tab.key_up("b")
+  expect progress(tab) == ("Autumn", 2.0)
+  tab.click("Take back")
+  expect progress(tab) == ("Summer", 1.0)
+  tab.click("Take back")
+  expect progress(tab) == ("Spring", 0.0)
+}
+
+test "after a short stay, she's put where it began" {
+  tab = open_theater()
+  skate(tab, [(380, 170), (460, 170), (500, 170), (380, 170)])
+  expect progress(tab) == ("Spring", 2.0)
+  tab.press("b")
+  expect_stands_still(tab)
+  expect progress(tab) == ("Summer", 1.0) and is_near(tab, 480, 170)
+  expect turns_in(tab, "#winding") == ["Oak clockwise"]
+  tab.press("b")
+  expect progress(tab) == ("Spring", 0.0)
+}
+
+test "a turn round a bare tree goes with the scene change before it" {
+  tab = open_theater()
+  tab.click("Act II")
+  skate(tab, [(180, 350), (180, 170), (780, 140)])
+  expect progress(tab) == ("Reef", 1.0) and turns_in(tab, "#winding").size == 2
+  tab.press("b")
+  expect progress(tab) == ("Harbor", 0.0) and turns_in(tab, "#winding") == []
+}
+
+test "her props and her bumps stay, and a click under way is dropped" {
+  set_time_limit(120s)
+  tab = open_theater()
+  skate(tab, to_the_sun_hat + [(580, 350), (380, 350)] + into_summer + [(810, 150)])
+  expect tab.texts(css("#tally")) == ["2 scene changes, par 6 · 1 bump"]
+  press_ice(tab, 560, 500)
+  tab.pointer_up()
+  wait(500ms)
+  expect tab.count(css(".target")) == 1
+  tab.press("b")
+  expect progress(tab).0 == "Summer" and tab.texts(css("#props .fetched")) == ["Summer"]
+  expect tab.texts(css("#tally")) == ["1 scene change, par 6 · 1 bump"]
+  expect_stands_still(tab)
+
+  // The change before that one came before the sun hat.
+  before = position(tab)
+  tab.press("b")
+  expect tab.is_disabled("Take back") and position(tab) == before
+  expect progress(tab) == ("Summer", 1.0) and tab.texts(css("#props .fetched")) == ["Summer"]
+}
+
+test "a held key or finger is dropped" {
+  tab = open_theater()
+  skate(tab, into_summer)
+  is_finger = each(false, true)
+  if is_finger { tab.finger_down(theater, 600, drawn_y(400)) } else { tab.key_down("down") }
+  wait(300ms)
+  tab.press("b")
+  expect_stands_still(tab)
+  if is_finger { tab.finger_up() } else { tab.key_up("down") }
+  expect_stands_still(tab)
+}
+
+// All that the open strip says and draws of her route.
+fn strip_of(tab: BrowserTab) -> (List<Text>, List<Text>) {
+  tracks = List.filled_by(7, i => attribute(tab, "#strip li:nth-child({i + 2}) .thread", "d"))
+  (tab.texts(css("#strip li, #roses .won")), tracks)
+}
+
+test "a run that takes back a wrong turn wins three roses, and is kept without it" {
+  set_time_limit(180s)
+  tab = open_theater()
+  skate(tab, [(380, 350), (580, 350), (580, 170), (380, 170)])
+  expect progress(tab) == ("Winter", 1.0)
+  tab.press("b")
+  skate(tab, [(580, 350), (380, 350)])
+  play_first_act(tab)
+  expect tab.texts(css("#roses .won")) == ["All 4 props", "6 scene changes, par 6", "No bumps"]
+  captions = tab.texts(css("#strip .caption"))
+  expect tab.count(css("#strip .title")) == 1 and captions.size == 7
+  expect captions[..2] == ["Spring", "Summer, for the sun hat"]
+  expect turns_in(tab, "#strip li:nth-child(2) .turns") == ["Oak clockwise"]
+  ending = strip_of(tab)
+
+  tab.click("Fold it up")
+  before = position(tab)
+  tab.press("b")
+  expect tab.is_disabled("Take back") and position(tab) == before
+  expect progress(tab) == ("Spring", 6.0)
+
+  tab.reload()
+  tab.click("Act I's strip")
+  wait(5s)
+  expect strip_of(tab) == ending
+}
+
+test "ink stays, and a b in the list of encores is only a letter" {
+  set_time_limit(120s)
+  tab = open_theater("/#encore-37")
+  skate(tab, [(400, 180), (580, 180)])
+  tab.click("Encores")
+  tab.press_in("Encore number", "b")
+  tab.click("Close")
+  expect progress(tab) == ("Volcano", 1.0)
+  tab.press("b")
+  for _ in 0..2 {
+    expect progress(tab) == ("Autumn", 0.0) and arrows_on_map(tab) == ["Willow: Autumn to Volcano"]
+    expect tab.texts(css("#found")) == ["1 of 15 arrows found"]
+    tab.reload()
+  }
+}
+
+test "B does nothing while a strip, a question or the list of encores is open" {
+  set_time_limit(120s)
+  tab = open_theater()
+  keep_par_run(tab, :voyage)
+  skate(tab, to_the_sun_hat + [(380, 170)])
+  for opener in ["Act II's strip", "Start over", "Encores"] {
+    tab.click(opener)
+    tab.press("b")
+    tab.press("escape")
+    expect progress(tab) == ("Spring", 2.0)
+  }
+
+  tab.press("b")
+  expect progress(tab) == ("Summer", 1.0)
+}
+
+test "the playbill fits a laptop and a phone, where a tap takes back" {
+  set_time_limit(120s)
+  tab = test_tabs.open_blank_tab()
+  tab.add_touch_screen()
+  for act in Act.all { keep_par_run(tab, act) }
+  tab.store(:local, "scrapbook", `{"roses":{"year":3,"voyage":3,"crossing":3,"finale":3}}`)
+  tab.visit("/#encore-37")
+  tab.set_frame_rate(10)
+  tab.resize(1280, 800)
+  playbill = tab.bounding_box(css("aside"))
+  expect tab.bounding_box(css("html")).height == 800.0 and playbill.y + playbill.height <= 800.0
+  for name in ["Hints", "Music", "Take back", "Start over"] {
+    box = tab.bounding_box(name)
+    expect playbill.x <= box.x and box.x + box.width <= playbill.x + playbill.width
+    expect box.y + box.height <= playbill.y + playbill.height
+    expect not tab.overflows_horizontally(name)
+  }
+
+  expect tab.bounding_box("Take back").y == tab.bounding_box("Start over").y
+
+  tab.resize(390, 844)
+  skate(tab, [(400, 180), (580, 180)])
+  expect not tab.overflows_horizontally(css("html")) and progress(tab) == ("Volcano", 1.0)
+  tab.tap("Take back")
+  expect progress(tab) == ("Autumn", 0.0) and is_near(tab, 480 - 70, 180, within: 10.0)
+
+  // The button had the focus as it was disabled, which mustn't swallow the keys.
+  hold(tab, "down", 1s)
+  expect position(tab).1 > 250.0
+}
