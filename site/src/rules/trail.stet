@@ -11,31 +11,33 @@ const run_up = 64 * rink.grains_per_unit
 // Where a tick left her, and how much of her route there was by then.
 pub data Footstep { point: Point, scene: Scene, extent: Extent }
 
-pub type Trail { pub readonly steps: List<Footstep> }
+// A page copies any list that a frame changes, so her stay in this scene has a list of its own.
+pub type Trail { earlier: List<Footstep>, stay: List<Footstep> }
 
-pub fn Trail.new(first: Footstep) -> Trail { Trail { steps: [first] } }
+pub fn Trail.new(first: Footstep) -> Trail { Trail { earlier: [], stay: [first] } }
 
-pub fn Trail.last(self) -> Footstep { @steps[@steps.size - 1] }
+pub fn Trail.last(self) -> Footstep { @stay[@stay.size - 1] }
 
 pub fn Trail.add(edit self, step: Footstep) {
-  if step != @last() { @steps.push(step) }
+  if step.scene != @last().scene {
+    @earlier.append(replace(edit @stay, [step]))
+  } else if step != @last() {
+    @stay.push(step)
+  }
 }
 
-pub fn Trail.has_scene_change(self) -> Bool { @last_before_change() is not none }
-
-// The index of her last step in the scene that she left most recently.
-fn Trail.last_before_change(self) -> Int? {
-  scene = @last().scene
-  @steps.find_last_where(step => step.scene != scene)
-}
+pub fn Trail.has_scene_change(self) -> Bool { not @earlier.is_empty() }
 
 // Ends it a run-up before its latest scene change, or else as early in that stay as it goes.
 pub fn Trail.take_back(edit self) {
-  var at = @last_before_change() else panic("there's no scene change to take back"), skated = 0
-  while skated < run_up and at > 0 and @steps[at - 1].scene == @steps[at].scene {
-    skated += @steps[at - 1].point.grains_to(@steps[at].point)
+  left = @earlier[@earlier.size - 1].scene
+  start = if @earlier.find_last_where(step => step.scene != left) is some(i) { i + 1 } else { 0 }
+  var at = @earlier.size - 1, skated = 0
+  while skated < run_up and at > start {
+    skated += @earlier[at - 1].point.grains_to(@earlier[at].point)
     at -= 1
   }
 
-  @steps.truncate(at + 1)
+  @stay = @earlier[start..at + 1]
+  @earlier.truncate(start)
 }
