@@ -6,8 +6,8 @@ import ./route { Route, longest_stride }
 import ./routines { Routine }
 import ./scenes { Scene }
 import ./skater { Impact, Skater, is_step, is_within_boards }
-import ./stage { Place, Stage, has_room, is_straight_on, led_to }
-import ./trail { Footstep, Trail }
+import ./stage { Place, Stage, has_room, has_room_in, is_straight_on, led_to }
+import ./trail { Footstep, Trail, is_run_up }
 import ./turns { Winding, wound }
 
 // She picks up a prop from this many units away.
@@ -45,12 +45,22 @@ pub type Performance {
   claim @route.follows(@script.stage) and @route.ends_near(@skater.place.point)
   // The route has each prop that she has fetched, once and in order, on a leg of that prop's scene.
   claim @route.props() == @basket
+  // Her trail ends where she is. Her route passed each step of it, and has had no prop since.
+  claim @trail.last() == footstep(@route, @skater.place.point)
+  claim every step in @trail.steps() {
+    @route.once_ended(step.extent, step.scene, step.point)
+      and has_room_in(@script.stage, step.scene, step.point)
+  }
+  claim every leg: Int {
+    if @route.has_prop_on(leg) { leg <= @trail.steps()[0].extent.turns }
+  }
 
 pub fn Performance.new(routine: Routine) -> Performance {
   // The page draws the routine's script, so she has to skate by the same one.
   claim result.routine == routine and result.script == routine.script()
   claim result.skater.place.point == result.script.entrance and result.route.turns.is_empty()
   claim result.basket.is_empty() and result.bumps == 0 and result.wobble == 0
+  claim result.trail.steps() == [result.here()]
 
   script = routine.script()
   newcomer = Skater(script.entrance)
@@ -58,6 +68,10 @@ pub fn Performance.new(routine: Routine) -> Performance {
   route = Route(script.stage.opening, script.entrance)
   trail = Trail(footstep(route, script.entrance))
   Performance { routine, script, skater: newcomer, route, trail }
+}
+
+spec fn Performance.here(self) -> Footstep {
+  Footstep { point: @skater.place.point, scene: @scene(), extent: @route.extent() }
 }
 
 // Her footstep at a point, which is where this route has just got to.
@@ -165,6 +179,16 @@ pub fn Performance.tick(edit self, steering: Vector) -> List<Cue> {
         or (i == @route.turns.size and @basket.size > old @basket.size))
   }
 
+  // Her trail has each spot where a tick has left her since her latest prop, and no other.
+  claim @trail.steps()
+    == if @basket != old @basket {
+      [@here()]
+    } else if @here() == old @here() {
+      old @trail.steps()
+    } else {
+      old @trail.steps() + [@here()]
+    }
+
   impact = @skate(steering)
   var cues = List<Cue>()
   if @count_bump(impact) { cues.push(:bumped) }
@@ -224,15 +248,34 @@ fn Performance.pick_up(edit self) -> Bool {
   true
 }
 
-pub fn Performance.can_take_back(self) -> Bool { not @is_over() and @trail.has_scene_change() }
+pub fn Performance.can_take_back(self) -> Bool {
+  claim result == (not @is_over() and any step in @trail.steps() { step.scene != @scene() })
+
+  not @is_over() and @trail.has_scene_change()
+}
 
 // Takes back her latest scene change, and all that she has skated since.
 pub fn Performance.take_back(edit self) {
   require @can_take_back()
 
+  // She's where she really was, with the scene, the turns and the route that she had there.
+  claim @trail.is_start_of(old @trail) and (old @trail.steps()).has(@here())
+  claim @route.is_start_of(old @route) and is_run_up(old @trail.steps(), @trail.steps().size - 1)
+  claim @skater.velocity.x == 0.0 and @skater.velocity.y == 0.0 and not @is_wobbling()
+
+  // It never takes away a bump or a prop, and it always lowers the count that par is judged by.
+  claim @bumps == old @bumps and @basket == old @basket
+  claim @route.scene_changes() < old @route.scene_changes()
+  claim @routine == old @routine and @script == old @script
+
   @trail.take_back()
   step = @trail.last()
+  prove step == (old @trail.steps())[@trail.steps().size - 1]
   @route.cut_back(step.extent)
+  prove @route.follows(@script.stage)
+  proof stage.canceling_keeps_scene(@script.stage, @route.turns)
+  prove step.scene == led_to(@script.stage, @route.turns)
+  proof route.going_on_counts(@route, old @route)
   place = Place { point: step.point, winding: Winding().after(@route.turns) }
   @skater = Skater { place, velocity: vec2(0.0, 0.0) }
   @wobble = 0

@@ -49,6 +49,9 @@ pub fn Point.is_within(self, reach: Radius, other: Point) -> Bool {
 
 // The straight distance, rounded down.
 pub fn Point.grains_to(self, other: Point) -> Int {
+  spec squared = (@x - other.x) * (@x - other.x) + (@y - other.y) * (@y - other.y)
+  claim result >= 0 and result * result <= squared < (result + 1) * (result + 1)
+
   (across, down) = (@x - other.x, @y - other.y)
   (across * across + down * down).isqrt()
 }

@@ -17,6 +17,10 @@ pub data Leg { scene: Scene, track: List<Point>, has_prop: Bool = false }
 // How far a route had got: its number of turns, and of points on the leg after the last of them.
 pub data Extent { turns: Size, points: Size }
 
+pub spec fn Extent.is_within(self, later: Extent) -> Bool {
+  @turns < later.turns or (@turns == later.turns and @points <= later.points)
+}
+
 // Each turn joins the leg that has its index to the one after.
 pub type Route { pub readonly legs: List<Leg>, pub readonly turns: List<Turn> }
   claim @legs.size == @turns.size + 1
@@ -51,6 +55,23 @@ pub spec fn Route.only_adds(self, earlier: Route, point: Point) -> Bool {
 
 spec fn is_carried_on(before: [Point], after: [Point], point: Point) -> Bool {
   before.size <= after.size and every i, it in after { it == (before.get(i) else point) }
+}
+
+// It once had this extent, and was then in this scene and ended by this point.
+pub spec fn Route.once_ended(self, extent: Extent, scene: Scene, point: Point) -> Bool {
+  extent.turns < @legs.size
+    and @legs[extent.turns].scene == scene
+    and 0 < extent.points <= @track(extent.turns).size
+    and @track(extent.turns)[extent.points - 1].is_within(8, point)
+}
+
+// It's the start of a longer route, with nothing changed.
+pub spec fn Route.is_start_of(self, longer: Route) -> Bool {
+  longer.turns.starts_with(@turns)
+    and longer.legs.starts_with(@legs[..@turns.size])
+    and longer.track(@turns.size).starts_with(@track(@turns.size))
+    and longer.legs[@turns.size].scene == @legs[@turns.size].scene
+    and longer.has_prop_on(@turns.size) == @has_prop_on(@turns.size)
 }
 
 pub fn Route.new(scene: Scene, start: Point) -> Route {
@@ -106,6 +127,16 @@ pub fn Route.extent(self) -> Extent {
 
 // Drops the turns and the track that it has gained since it had got this far.
 pub fn Route.cut_back(edit self, extent: Extent) {
+  proved require extent.turns < @legs.size and 0 < extent.points <= @track(extent.turns).size
+  proved require every leg: Int {
+    if @has_prop_on(leg) { leg <= extent.turns }
+  }
+
+  claim @extent() == extent and @is_start_of(old self) and @props() == old @props()
+
+  prove @legs == @legs[..extent.turns] + [@legs[extent.turns]] + @legs[extent.turns + 1..]
+  prove every leg in @legs[extent.turns + 1..] { not leg.has_prop }
+  prove @legs[extent.turns + 1..].filter(leg => leg.has_prop).is_empty()
   @turns.truncate(extent.turns)
   @legs.truncate(extent.turns + 1)
   @legs[extent.turns].track.truncate(extent.points)
@@ -130,6 +161,32 @@ pub fn Route.scene_changes(self) -> Int {
 
 spec fn Route.changes_scene(self, turn: Int) -> Bool {
   @legs.get(turn)?.scene != @legs.get(turn + 1)?.scene
+}
+
+// A route that goes on into another scene has more scene changes.
+pub proof fn going_on_counts(start: Route, longer: Route) {
+  require start.is_start_of(longer)
+  require start.legs[start.turns.size].scene != longer.legs[longer.turns.size].scene
+  claim start.scene_changes() < longer.scene_changes()
+
+  counts_alike(start, longer, longer.turns.size)
+}
+
+spec fn Route.changes_before(self, leg: Int) -> Int {
+  range_list(0, leg).count(i => @changes_scene(i))
+}
+
+proof fn counts_alike(start: Route, longer: Route, leg: Int) {
+  require start.is_start_of(longer) and 0 <= leg <= longer.turns.size
+
+  spec end = start.turns.size
+  claim if leg <= end { longer.changes_before(leg) == start.changes_before(leg) }
+  claim if leg >= end {
+    longer.changes_before(leg)
+      >= start.changes_before(end) + Int(longer.legs[leg].scene != longer.legs[end].scene)
+  }
+
+  if leg > 0 { counts_alike(start, longer, leg - 1) }
 }
 
 // The end of the route, cut down to at most this many points.

@@ -41,6 +41,7 @@ pub fn Skater.glide(edit self, stage: Stage, steering: Vector) -> Impact? {
   claim is_step(stage, pushed, self)
   claim identical(result, pushed.impact_ahead(stage))
   claim is_straight_on(stage, old @place, @place)
+    and is_a_step_apart(old @place.point, @place.point)
   claim if has_room(stage, old @place) { has_room(stage, @place) }
   claim if result is some(hit) and hit.solid is :obstacle(obstacle) {
     obstacle.scene == led_to(stage, old @place.winding.turns)

@@ -114,9 +114,13 @@ pub fn Stage.solid_at(self, place: Place) -> Solid? {
 }
 
 pub spec fn has_room(stage: Stage, place: Place) -> Bool {
-  (every trunk in stage.grove.trunks { not touches_trunk(place.point, trunk) })
+  has_room_in(stage, led_to(stage, place.winding.turns), place.point)
+}
+
+pub spec fn has_room_in(stage: Stage, scene: Scene, point: Point) -> Bool {
+  (every trunk in stage.grove.trunks { not touches_trunk(point, trunk) })
     and every obstacle in stage.obstacles {
-      if obstacle.scene == led_to(stage, place.winding.turns) { not touches(place.point, obstacle) }
+      if obstacle.scene == scene { not touches(point, obstacle) }
     }
 }
 
