@@ -134,7 +134,6 @@ pub fn Route.cut_back(edit self, extent: Extent) {
 
   claim @extent() == extent and @is_start_of(old self) and @props() == old @props()
 
-  prove @legs == @legs[..extent.turns] + [@legs[extent.turns]] + @legs[extent.turns + 1..]
   prove every leg in @legs[extent.turns + 1..] { not leg.has_prop }
   prove @legs[extent.turns + 1..].filter(leg => leg.has_prop).is_empty()
   @turns.truncate(extent.turns)

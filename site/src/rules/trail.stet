@@ -40,9 +40,6 @@ spec fn skated_between(steps: [Footstep], from: Int, to: Int) -> Int {
 proof fn a_step_is_short(from: Point, to: Point) {
   require is_a_step_apart(from, to)
   claim from.grains_to(to) <= 8_00
-
-  prove (from.x - to.x) * (from.x - to.x) <= 5_00 * 5_00
-  prove (from.y - to.y) * (from.y - to.y) <= 5_00 * 5_00
 }
 
 // The step at this index is 60 to 80 units before the latest scene change, in the scene that she
@@ -99,7 +96,6 @@ pub fn Trail.take_back(edit self) {
     invariant skated == skated_between(@steps(), at, @earlier.size - 1)
     invariant skated_between(@steps(), at, @earlier.size) <= skated + 8_00
 
-    proof a_step_is_short(@steps()[at - 1].point, @steps()[at].point)
     skated += @earlier[at - 1].point.grains_to(@earlier[at].point)
     at -= 1
   }
