@@ -217,8 +217,15 @@ test "the playbill fits a laptop and a phone, where a tap takes back" {
   expect not tab.overflows_horizontally(css("html")) and progress(tab) == ("Volcano", 1.0)
   tab.tap("Take back")
   expect progress(tab) == ("Autumn", 0.0) and is_near(tab, 480 - 70, 180, within: 10.0)
+}
 
-  // The button had the focus as it was disabled, which mustn't swallow the keys.
+test "the keys still steer once a press has disabled the button that has the focus" {
+  tab = open_theater()
+  skate(tab, into_summer)
+  tab.focus("Take back")
+  if each(true, false) { tab.click("Take back") } else { tab.press("enter") }
+  wait(1s)
+  expect tab.is_disabled("Take back")
   hold(tab, "down", 1s)
   expect position(tab).1 > 250.0
 }
