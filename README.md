@@ -84,7 +84,8 @@ Each tree has a seam, which runs from its foot to the backdrop, hidden behind it
 | She can be steered | On any ice, a held key aims her next step its way, unless the opposite key is held too, or she's sliding the other way, is within four units of the boards, or is going faster than 340 | That she never passes 330, and that the keys work beside the boards. The rest of her velocity, which is grip, coasting and bouncing. Which way each key points, which input steers when several are held, and that she stops at a click |
 | Props are fetched in order | A tick fetches the next prop exactly when it leaves her in that prop's scene and within reach, and it fetches no other. What she has fetched is always the start of the act's list | That her reach is round, since its claims only put it between a diamond and a square. That every act, and each of the 999 encores, can be finished at par with no bump by following the hints |
 | A bump costs a rose, and a brush is free | A tick counts a bump exactly when she bounces off an obstacle at 60 or more and has stopped wobbling. That rose is won exactly when there are no bumps, and par's exactly when the scene changes are at most par | Measuring her speed toward the obstacle, working out par, and the page passing those counts to the judge |
-| The ending shows the whole route | The route gains each turn that she makes. Each leg, from one turn to the next, has the scene that the turns before it lead to, and each prop is on just the leg where she fetched it. A track only gains points that she's at, each begins where the last ended, and the newest ends within eight units of her. The panels have every leg and every turn, once and in order, and a new one starts exactly when the scene changes. Each has the scene that the turns before it lead to, and begins where the last ended. The last act's strip joins the finished acts in order and has no encore, and any other has just its own route | Drawing a panel's track, prop and turns from its legs, and the lines that join the panels |
+| Taking back puts her where she really was, and never takes away a bump | She's put where she began or a tick left her, with the scene, the turns and the route that she had there, still and not wobbling. That's 60 to 80 units of skating before her latest scene change, in the scene that she left by it. It's only nearer at the start of that stay, or where she fetched her latest prop. Her bumps and her props stay, and her count of scene changes goes down. It can be done exactly when the run isn't over, and she has been in another scene since her latest prop, or since she began if she has none. The other rows' claims hold whether or not it's used | That the count goes down by just one, and that such a run is saved and reads back the same. The button and B, and when they do nothing. That clicks, keys and fingers are dropped, that the track goes from the ice, and that ink stays |
+| The ending shows the whole route | The route gains each turn that she makes, and keeps it unless it's taken back. Each leg, from one turn to the next, has the scene that the turns before it lead to, and each prop is on just the leg where she fetched it. A track only gains points that she's at, each begins where the last ended, and the newest ends within eight units of her. The panels have every leg and every turn, once and in order, and a new one starts exactly when the scene changes. Each has the scene that the turns before it lead to, and begins where the last ended. The last act's strip joins the finished acts in order and has no encore, and any other has just its own route | Drawing a panel's track, prop and turns from its legs, and the lines that join the panels |
 | The strip can be read from end to end | Panels are at least 80 pixels wide, and a row is no wider than any box of 110 pixels or more. If a size fits, they get the largest that does. Each is beside the one before it, or right below it where the row turns back | The widths and heights by which a size is said to fit, which the claims share with the code, and that the style sheet keeps to them. That titles show whole |
 | A finished route is kept | A route that's read back is of its own act, and has all of that act's props in order. Its turns, scenes and panels have the claims above. That holds because it's checked on every reading | That a real run is accepted, and reads back just the same. That one which breaks a rule is left out. Saving it, the roses when there's no room, and opening it from the playbill. Which ten encores' routes are kept, and which give way |
 | An encore is as its row of the table says | It has its row's trees and props. Its par is in the row's range, and its first prop isn't in the opening scene, which both hold because they're checked whenever it's made | On all 999: working out par, its number of scenes, that each can be reached, that par needs every tree, that no two have the same arrows, and that it's the same as when it was first given out |
@@ -105,8 +106,9 @@ The proofs rely on a few things about an act or an encore, which are checked at 
 
 It's all in site/src.
 
-- rules/ has the game, with no vars or views. Begin with turns.stet and grove.stet, which have the idea and its two theorems. Then read the claims of `Performance.tick`, `sight.panes` and `Click.steer`, which are what the page calls. Positions there are whole numbers, so the side of a trunk that she passed is never a matter of rounding.
+- rules/ has the game, with no vars or views. Begin with turns.stet and grove.stet, which have the idea and its two theorems. Then read the claims of `Performance.tick`, `Performance.take_back`, `sight.panes` and `Click.steer`, which are what the page calls. Positions there are whole numbers, so the side of a trunk that she passed is never a matter of rounding.
 - A *routine* is an act or an encore. rules/encores.stet makes an encore up from its number, and must go on giving the same ones, or saved ink and routes and shared addresses would no longer fit.
+- rules/trail.stet has each of her steps since her latest prop, which taking back goes by. It isn't saved.
 - state/ has the running performance, the controls, the sound and what's saved.
 - views/ draws it, with the paper cutouts in art/.
 
