@@ -47,6 +47,11 @@ html { background: var(--night); }
   .house { grid-template-columns: minmax(0, 46rem); align-content: start; gap: 0.75rem; padding: 0.5rem 0.25rem; }
 }
 
+/* With the playbill on the right, a toast in its usual corner would cover the last row of buttons. */
+@media (orientation: landscape) and (min-width: 38rem) {
+  .toasts { --toasts-inset: 1rem auto auto 1rem; }
+}
+
 /* In a low window, the playbill scrolls past the theater. */
 @media (orientation: landscape) and (min-width: 38rem) and (max-height: 49rem) {
   .auditorium { position: sticky; top: 0.75rem; align-self: start; }
