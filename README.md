@@ -72,27 +72,34 @@ Encores 1 to 999 are all open from the start. The number alone decides the trees
 
 ## The rules that it keeps
 
-Each tree has a seam, which runs from its foot to the backdrop, hidden behind its trunk. Crossing a seam is a *turn*, and the opposite turn cancels the latest one. Each spot on the stage shows the scene that she would be in if she skated straight to it. Every claim about an act is proved for the encores too. A test that tries each act mostly tries Encores 1, 6 and 999 as well.
+Each tree has a seam, which runs from its foot to the backdrop, hidden behind its trunk. Crossing a seam is a *turn*, and the opposite turn cancels the latest one. Each spot on the stage shows the scene that she would be in if she skated straight to it. She moves in straight *steps*, 120 to the second.
+
+What's proved holds for every act and encore, whether or not anything is taken back. These gaps are shared by all the rules:
+
+- **The page itself is only tested.** The proofs cover the game's logic, in rules/. They don't cover reading keys and pointers, drawing, saving, the hints or the sound. The one exception is that the keys never ask for more than full steering each way.
+- **Distances are partly tested.** "Within so many units" should mean a circle, but it's only proved to lie between a diamond and a square. The sizes of the skater, the trunks and the obstacles are only tested.
+- **Working out par is only tested.** The proofs take that number as they find it.
+- **Nothing proves that the game never panics,** and a proof says nothing of a call that does.
 
 | Rule | Proved | Only tested |
 |-|-|-|
-| The scene follows exactly from the ordered list of turns | However she's steered, her scene is where the list of all her turns leads, with or without the canceled ones | That one circle makes one turn, and which scene each turn leads to |
-| Retracing a path undoes it | Each tick is a straight step. Any path of those, followed by the same points in reverse, restores her uncanceled turns, and so her scene | That a way back which strays up to 30 units from those points undoes it too, and that the page shows it undone |
-| What's visible past a trunk is what she'll meet there | Any path to a spot ends in the scene that the straight line to it does, as long as no trunk passes between her and the spot on the way. Each spot is in exactly one region of the ice. A region has one pane unless its outline is empty, and the pane has the straight line's scene for every spot in that region | That a region's outline, which is in floats, matches its exact bounds. Drawing the ice, backdrop, trees, cut edges, obstacles and props from those outlines, past one, two and three trunks. That the browser cuts the sheets by them. That a press aims her into the scene that's drawn there |
-| A click that gets her to its spot leaves her in the scene that was drawn there | A click's goal has the turns and the scene of the straight line to its spot. She only stops steering within 25 units of the spot, or before eight seconds are up, if she has that scene and the same uncanceled turns. That holds because it's checked on every tick | That she gets there, by going round the trunks, even if she's knocked aside. That she doesn't coast over a seam afterward, and that she does give up. That the page makes the click from where she is as the pointer is let go |
-| Obstacles in other scenes never touch her | On each tick she goes where her velocity takes her exactly when that isn't against a trunk, or an obstacle of the scene there. If it is, she bounces and tries once more by the same rule. An obstacle that she bounces off is in the scene that she's already in. She's never inside a trunk or an obstacle of her scene | How far a velocity takes her in a tick, and that she stays within the boards. How large she, the trunks and the obstacles are, and that she glides just the same with the other scenes' obstacles taken away |
-| She can be steered | On any ice, a held key aims her next step its way, unless the opposite key is held too, or she's sliding the other way, is within four units of the boards, or is going faster than 340 | That she never passes 330, and that the keys work beside the boards. The rest of her velocity, which is grip, coasting and bouncing. Which way each key points, which input steers when several are held, and that she stops at a click |
-| Props are fetched in order | A tick fetches the next prop exactly when it leaves her in that prop's scene and within reach, and it fetches no other. What she has fetched is always the start of the act's list | That her reach is round, since its claims only put it between a diamond and a square. That every act, and each of the 999 encores, can be finished at par with no bump by following the hints |
-| A bump costs a rose, and a brush is free | A tick counts a bump exactly when she bounces off an obstacle at 60 or more and has stopped wobbling. That rose is won exactly when there are no bumps, and par's exactly when the scene changes are at most par | Measuring her speed toward the obstacle, working out par, and the page passing those counts to the judge |
-| Taking back puts her where she really was, and never takes away a bump | She's put where she began or a tick left her, with the scene, the turns and the route that she had there, still and not wobbling. That's 60 to 80 units of skating before her latest scene change, in the scene that she left by it. It's only nearer at the start of that stay, or where she fetched her latest prop. Her bumps and her props stay, and her count of scene changes goes down. It can be done exactly when the run isn't over, and she has been in another scene since her latest prop, or since she began if she has none. The other rows' claims hold whether or not it's used | That the count goes down by just one, and that such a run is saved and reads back the same. The button and B, and when they do nothing. That clicks, keys and fingers are dropped, that the track goes from the ice, and that ink stays |
-| The ending shows the whole route | The route gains each turn that she makes, and keeps it unless it's taken back. Each leg, from one turn to the next, has the scene that the turns before it lead to, and each prop is on just the leg where she fetched it. A track only gains points that she's at, each begins where the last ended, and the newest ends within eight units of her. The panels have every leg and every turn, once and in order, and a new one starts exactly when the scene changes. Each has the scene that the turns before it lead to, and begins where the last ended. The last act's strip joins the finished acts in order and has no encore, and any other has just its own route | Drawing a panel's track, prop and turns from its legs, and the lines that join the panels |
-| The strip can be read from end to end | Panels are at least 80 pixels wide, and a row is no wider than any box of 110 pixels or more. If a size fits, they get the largest that does. Each is beside the one before it, or right below it where the row turns back | The widths and heights by which a size is said to fit, which the claims share with the code, and that the style sheet keeps to them. That titles show whole |
-| A finished route is kept | A route that's read back is of its own act, and has all of that act's props in order. Its turns, scenes and panels have the claims above. That holds because it's checked on every reading | That a real run is accepted, and reads back just the same. That one which breaks a rule is left out. Saving it, the roses when there's no room, and opening it from the playbill. Which ten encores' routes are kept, and which give way |
-| An encore is as its row of the table says | It has its row's trees and props. Its par is in the row's range, and its first prop isn't in the opening scene, which both hold because they're checked whenever it's made | On all 999: working out par, its number of scenes, that each can be reached, that par needs every tree, that no two have the same arrows, and that it's the same as when it was first given out |
-| An encore's map shows exactly the arrows that she has skated there, and each is true | A performance inks an arrow exactly when one of its turns changed her scene along it clockwise, or against it counterclockwise, and each of those is true. Of any set of inked arrows, just the true ones are picked to be shown. Ink that's written as text reads back the same | That the page adds each turn's ink to the right encore, keeps it, joins it with another tab's, and draws and counts it. That each of the 999 full maps is readable. That she skated an arrow which is saved and true is taken on trust |
+| The scene follows exactly from the ordered list of turns | However she's steered, she's in the scene that her turns lead to. Leaving out the canceled ones makes no difference | That one circle makes one turn, and which scene each turn leads to |
+| Retracing a path undoes it | Going back through exactly the same points restores her list of turns, and so her scene | That a way back which strays up to 30 units undoes it too |
+| What's visible past a trunk is what she'll meet there | The ice is divided into pieces, with each spot in just one. A piece is given the scene that she'd reach by skating straight to any spot in it. A curved path ends in that scene too, unless a trunk passes between her and the spot on the way | That each piece is drawn, and in its true shape, with its backdrop, trees, obstacles and props. That a press aims her into the scene that's drawn there |
+| A click that gets her to its spot leaves her in the scene that was drawn there | A click aims for the scene that she'd reach by a straight line to its spot. It doesn't end until she's in that scene, with that line's turns, or else is 25 units or more from the spot after eight seconds. That's checked on every step. It says nothing of a click that's dropped, as by a key, a question or leaving the window | That she gets there, even if she's knocked aside. That she doesn't coast over a seam afterward, and that she does give up |
+| Obstacles in other scenes never touch her | A step is blocked exactly when it would touch a trunk, or an obstacle of the scene that she's in. She then bounces, and tries once more by the same rule. She's never inside a trunk or an obstacle of her scene | How long a step is, and that she stays within the boards. That she glides just the same with the other scenes' obstacles taken away |
+| She can be steered | On any ice, full steering left, right, up or down aims her next step that way. This leaves out when she's sliding the other way, is within four units of the boards, or is going faster than 340 | That a held key gives that steering, and which input wins when several are held. That steering works beside the boards, and that she never passes 330. Grip, coasting and bouncing |
+| Props are fetched in order | She fetches the next prop exactly when a step leaves her in its scene and within reach, and she fetches no other. None is skipped or lost | That every act, and each of the 999 encores, can be finished at par with no bump by following the hints |
+| A bump costs a rose, and a brush is free | A bump is counted exactly when she bounces off an obstacle at 60 or more and has stopped wobbling. One rose is won exactly when there are no bumps, and another exactly when the scene changes are at most par | Measuring her speed toward the obstacle |
+| Taking back puts her where she really was, and never takes away a bump | She's put on her own track, with the scene, turns and route that she had there, and with no speed or wobble. That's 60 to 80 units of skating before her latest scene change. It's only nearer where that stay began, or where she fetched her latest prop. Her bumps and props stay, and the count of scene changes goes down. It can be done exactly when the run isn't over and she has changed scene since her latest prop, or at all if she has none | That the count goes down by just one, that ink stays, and that such a run is saved and reads back the same. That clicks, keys and fingers are dropped, so that she stays still. **A held key that repeats isn't dropped** (see REVIEWS.md) |
+| The ending shows the whole route | The route keeps each turn that isn't taken back, and has each prop on the stretch where she fetched it. Its track has only spots where she was, carries on from turn to turn, and ends within eight units of her. The panels have all of it, once and in order, and a new one starts exactly when the scene changes. Each has the scene that the turns before it lead to. Act IV's strip joins the finished acts in order, with no encore, and any other has just its own route | Drawing each panel's track, prop and turns, and the lines that join the panels |
+| The strip can be read from end to end | In that view, panels are at least 80 pixels wide, and get the largest size that fits if any does. A row is never wider than the strip's box, if that's 110 pixels or more. Each panel is beside the one before it, or right below it where the row turns back | The measurements by which a size is said to fit, and that the page keeps to them. That titles show whole |
+| A finished route is kept | Only that a saved route which is accepted has all of its act's props in order, which is checked on every reading. The row on the ending then holds for it too | That a real run is saved and accepted, and reads back the same. That one which breaks a rule is left out. What happens when there's no room, and which ten encores' routes are kept |
+| An encore is as its row of the table says | It has its row's numbers of trees and props. Its par is in the row's range, and its first prop isn't in the opening scene. Those last two are checked whenever it's made | On all 999: its number of scenes, that each can be reached, that par needs every tree, that no two have the same arrows, and that it's the same as when it was first given out |
+| An encore's map shows exactly the arrows that she has skated there, and each is true | A route inks an arrow exactly when one of its turns went along it clockwise, or against it counterclockwise, and each such arrow is true. Of any inked arrows, just the true ones are picked for the map. Ink that's written as text reads back the same | That ink goes to the right encore, is kept, and is joined with another tab's. That each of the 999 full maps is readable. A saved arrow that's true is trusted to have been skated |
 | An encore can be shared | The text `encore-37` is read as Encore 37, and likewise for each number | That the page writes and follows the address, and that anything else is refused, there and in the box |
 
-The proofs stop at rules/, apart from a claim that the keys never ask for more than 1 each way. The rest of state/ and views/ is only tested. So are the hints, and that no note is played with the music off. The tests listen to the notes that the page asks for, and not to the browser's audio. They read the SVG's shapes, and ask Chromium which sheet is at a spot, but don't read its pixels. A proof says nothing of a call that panics, and nothing proves that none does.
+A test that tries each act mostly tries Encores 1, 6 and 999 as well. The tests listen to the notes that the page asks for, and not to the browser's audio. They read the SVG's shapes, and ask Chromium which scene's sheet is at a spot, but don't read its pixels.
 
 The proofs rely on a few things about an act or an encore, which are checked at run time whenever one is set up. The tests set up all of them.
 
