@@ -28,7 +28,7 @@ Two bugs were found, and neither loses data. Places on the ice are (x, y) in uni
 All of it was on the built page in Chromium, in real time, except where it says the rules.
 
 - 50 random taps in Act IV on a 390 by 844 touch screen, scrolled and not, with B after every fourth. She always ended in the scene that was drawn at the spot, which was also where the listed turns lead.
-- On the rules, 6,531 clicks in Act IV and random encores, most of them beside a seam or a trunk, among interrupted clicks and take-backs. None left her at the spot in another scene or steered for over 13 s, and each take-back lowered the count by just one.
+- On the rules, 6,531 clicks in Act IV and random encores, most of them beside a seam or a trunk, among interrupted clicks and take-backs. None left her at the spot in another scene or steered for over eight seconds, and each take-back lowered the count by just one.
 - Acts I and II and Encore 1 from start to strip. Two tabs that each finished an act, and a reload. Storage that was blocked, full, and full and then freed, and an encore's route giving way to an act's.
 - A dozen odd addresses, changing the address while a question or the list was open, and Back. B with Caps Lock and with Ctrl.
 - Saved routes of 200 circles and of 84,000 points, whose strips opened within seconds. A list of 999 inked encores, which opened in under a second. The playbill at 1280 by 800 with eleven turns.
