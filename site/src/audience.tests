@@ -59,6 +59,14 @@ pub fn hold(tab: BrowserTab, key: Str, time: Duration) {
   tab.key_up(key)
 }
 
+// Lets time pass while a key that's down repeats, once for each of `open_theater`'s frames.
+pub fn keep_repeating(tab: BrowserTab, key: Str, time: Duration) {
+  for _ in 0..time.ms() / 100 {
+    tab.key_repeat(key)
+    wait(100ms)
+  }
+}
+
 pub fn attribute(tab: BrowserTab, selector: Str, name: Str) -> Text {
   tab.attribute(css(selector), name) else panic("{selector} has no {name}")
 }

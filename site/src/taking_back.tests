@@ -1,8 +1,8 @@
 // Taking back a scene change, on the page.
 import test_tabs { BrowserTab, css, role, wait }
 import ./audience {
-  arrows_on_map, attribute, drawn_y, hold, is_near, numbers_in, open_theater, position, press_ice,
-  skate, theater, turns_in,
+  arrows_on_map, attribute, drawn_y, hold, is_near, keep_repeating, numbers_in, open_theater,
+  position, press_ice, skate, theater, turns_in,
 }
 import ./rules/acts { Act }
 import ./walkthrough { keep_par_run, play_first_act }
@@ -125,6 +125,42 @@ test "a held key or finger is dropped" {
   expect_stands_still(tab)
   if is_finger { tab.finger_up() } else { tab.key_up("down") }
   expect_stands_still(tab)
+}
+
+// She's left in Summer, with the key still down.
+fn hold_into_summer(tab: BrowserTab, key: Str) {
+  skate(tab, [(380, 170)])
+  tab.key_down(key)
+  wait(500ms)
+  keep_repeating(tab, key, 300ms)
+  expect progress(tab) == ("Summer", 1.0)
+}
+
+test "a key that repeats through taking back doesn't steer until it's pressed anew" {
+  set_time_limit(120s)
+  key = each("right", "d")
+  tab = open_theater()
+  hold_into_summer(tab, key)
+  tab.click("Take back")
+  put = position(tab)
+  keep_repeating(tab, key, 2s)
+  expect position(tab) == put and 60.0 <= 480.0 - put.0 <= 80.0 and progress(tab).0 == "Spring"
+  expect tab.texts(css("#tally")) == ["0 scene changes, par 6 · 0 bumps"]
+  tab.key_up(key)
+  hold(tab, key, 800ms)
+  expect progress(tab) == ("Summer", 1.0)
+}
+
+test "a key that repeats through starting over doesn't steer, though another does" {
+  set_time_limit(120s)
+  tab = open_theater()
+  hold_into_summer(tab, "right")
+  tab.click("Start over")
+  keep_repeating(tab, "right", 2s)
+  expect is_near(tab, 300, 280, within: 0.1)
+  tab.key_down("up")
+  keep_repeating(tab, "right", 600ms)
+  expect position(tab).0 == 300.0 and position(tab).1 < 200.0
 }
 
 // All that the open strip says and draws of her route.
