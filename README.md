@@ -12,6 +12,7 @@ It's written in Stet, whose pages are experimental. It has only been tried in Ch
 
 - Drag or click on the ice to lead her, or hold the arrow keys or WASD. A press on the backdrop means the ice at its foot, and a press on the next prop means that prop.
 - Held keys come first, and then the newest finger or button that's still down. After a click, she steers until she has settled there, or for eight seconds.
+- Taking back, starting over, beginning an act or an encore, opening a dialog and leaving the window all drop any held keys. A dropped key steers again only once it's let go and pressed anew, however it repeats.
 - A click that gets her to its spot leaves her in the scene that was drawn there as the pointer was let go. She passes each tree on the side that the straight line did, and goes back round one if she's knocked to its other side. She doesn't avoid obstacles, which may bump or stop her. If giving up at eight seconds could leave her by the spot in another scene, she steers a moment longer.
 - On slippery ice she overshoots a press and comes back, so one that's close to a seam can cost two scene changes.
 - The playbill's map shows where each tree leads. A tree is bare in a scene that it doesn't lead out of.
@@ -91,7 +92,7 @@ What's proved holds for every act and encore, whether or not anything is taken b
 | She can be steered | On any ice, full steering left, right, up or down aims her next step that way. This leaves out when she's sliding the other way, is within four units of the boards, or is going faster than 340 | That a held key gives that steering, and which input wins when several are held. That steering works beside the boards, and that she never passes 330. Grip, coasting and bouncing |
 | Props are fetched in order | She fetches the next prop exactly when a step leaves her in its scene and within reach, and she fetches no other. None is skipped or lost | That every act, and each of the 999 encores, can be finished at par with no bump by following the hints |
 | A bump costs a rose, and a brush is free | A bump is counted exactly when she bounces off an obstacle at 60 or more and has stopped wobbling. One rose is won exactly when there are no bumps, and another exactly when the scene changes are at most par | Measuring her speed toward the obstacle |
-| Taking back puts her where she really was, and never takes away a bump | She's put on her own track, with the scene, turns and route that she had there, and with no speed or wobble. That's 60 to 80 units of skating before her latest scene change. It's only nearer where that stay began, or where she fetched her latest prop. Her bumps and props stay, and the count of scene changes goes down. It can be done exactly when the run isn't over and she has changed scene since her latest prop, or at all if she has none | That the count goes down by just one, that ink stays, and that such a run is saved and reads back the same. That clicks, keys and fingers are dropped, so that she stays still. **A held key that repeats isn't dropped** (see REVIEWS.md) |
+| Taking back puts her where she really was, and never takes away a bump | She's put on her own track, with the scene, turns and route that she had there, and with no speed or wobble. That's 60 to 80 units of skating before her latest scene change. It's only nearer where that stay began, or where she fetched her latest prop. Her bumps and props stay, and the count of scene changes goes down. It can be done exactly when the run isn't over and she has changed scene since her latest prop, or at all if she has none | That the count goes down by just one, that ink stays, and that such a run is saved and reads back the same. That clicks, keys and fingers are dropped, so that she stays still until a new press, even if a key repeats |
 | The ending shows the whole route | The route keeps each turn that isn't taken back, and has each prop on the stretch where she fetched it. Its track has only spots where she was, carries on from turn to turn, and ends within eight units of her. The panels have all of it, once and in order, and a new one starts exactly when the scene changes. Each has the scene that the turns before it lead to. Act IV's strip joins the finished acts in order, with no encore, and any other has just its own route | Drawing each panel's track, prop and turns, and the lines that join the panels |
 | The strip can be read from end to end | In that view, panels are at least 80 pixels wide, and get the largest size that fits if any does. A row is never wider than the strip's box, if that's 110 pixels or more. Each panel is beside the one before it, or right below it where the row turns back | The measurements by which a size is said to fit, and that the page keeps to them. That titles show whole |
 | A finished route is kept | Only that a saved route which is accepted has all of its act's props in order, which is checked on every reading. The row on the ending then holds for it too | That a real run is saved and accepted, and reads back the same. That one which breaks a rule is left out. What happens when there's no room, and which ten encores' routes are kept |

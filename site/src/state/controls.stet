@@ -36,6 +36,9 @@ pub fn press_key(event: KeyEvent) -> Bool {
   if event.meta { @held_keys = [] }
   if direction_of(event.code) is none or event.ctrl or event.meta or event.alt { return false }
   event.prevent_default()
+
+  // A key that has been dropped goes on repeating until it's let go.
+  if event.repeat { return true }
   if not @held_keys.has(event.code) { @held_keys.push(event.code) }
   @clicked = none
   true
