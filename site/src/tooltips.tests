@@ -1,26 +1,36 @@
 // A tooltip never gets between the mouse and a button.
 import test_tabs { BrowserTab, css, role, wait }
 import ./audience { is_near, open_theater, skate }
+import ./rules/acts { Act }
 import ./walkthrough { keep_par_run }
 
 with test_tabs
 
 const into_summer: List<(F64, F64)> = [(380, 170), (580, 170)]
 
-fn is_hidden_by_tooltip(tab: BrowserTab, button: Str) -> Bool {
-  tooltip = css(".floating-panel")
-  tab.is_visible(tooltip) and tab.bounding_box(tooltip).overlaps(tab.bounding_box(button))
+// Those of these buttons that a tooltip lies over.
+fn under_tooltip(tab: BrowserTab, buttons: [Text]) -> List<Text> {
+  if not tab.is_visible(role(:tooltip)) { return [] }
+  tooltip = tab.bounding_box(css(".floating-panel"))
+  buttons.filter(button => tab.bounding_box(button).overlaps(tooltip))
 }
 
-// Rests on one button until its tooltip shows, and then goes to another and clicks just once.
-fn rest_then_click(tab: BrowserTab, first: Str, second: Str) {
-  tab.hover(first)
+fn rest_on(tab: BrowserTab, button: Str) {
+  tab.hover(button)
   wait(1s)
-  expect tab.has_text(role(:tooltip), tab.attribute(first, "data-tip") else "has none")
-  tab.hover(second)
-  expect not is_hidden_by_tooltip(tab, second)
+  expect tab.has_text(role(:tooltip), tab.attribute(button, "data-tip") else panic("it has no tip"))
+}
+
+fn click_once(tab: BrowserTab, button: Str) {
+  tab.hover(button)
+  expect under_tooltip(tab, [button]) == []
   tab.pointer_down()
   tab.pointer_up()
+}
+
+fn rest_then_click(tab: BrowserTab, first: Str, second: Str) {
+  rest_on(tab, first)
+  click_once(tab, second)
 }
 
 test "the first click takes back or starts over, after resting on the button above" {
@@ -50,5 +60,44 @@ test "the first click turns the hints on, or opens a strip or the list of encore
   expect tab.is_visible(role(:dialog, "Act II's strip"))
   tab.click("Fold it up")
   rest_then_click(tab, "Act II's strip", "Encores")
+  expect tab.is_visible(role(:dialog, "Encores"))
+}
+
+test "every button has a tooltip, and none hides the button that the mouse is on" {
+  set_time_limit(300s)
+  (width, height) = each((1280, 800), (390, 844), (667, 375))
+  tab = open_theater()
+  tab.resize(width, height)
+  for act in Act.all { keep_par_run(tab, act) }
+  buttons = Act.all.flat_map(act => ["Act {act.numeral}", "Act {act.numeral}'s strip"])
+    + ["Encores", "Hints", "Music", "Take back", "Start over"]
+  expect tab.count(css("button")) == buttons.size
+  skate(tab, into_summer)
+  tab.press("tab")
+
+  for first in buttons {
+    rest_on(tab, first)
+    for second in under_tooltip(tab, buttons) {
+      rest_on(tab, first)
+      tab.hover(second)
+      expect under_tooltip(tab, [second]) == []
+
+      // The focus brings a tooltip too.
+      for focused in [second, first] { tab.focus(focused) }
+      wait(1s)
+      expect under_tooltip(tab, [second]) == []
+    }
+  }
+}
+
+test "the keyboard's focus brings a tooltip, which lets a click through" {
+  tab = open_theater()
+  keep_par_run(tab, :year)
+  tab.focus("Act I")
+  tab.press("tab")
+  wait(1s)
+  expect tab.texts(role(:tooltip)) == ["Unfold her latest route through The Turning Year"]
+  expect under_tooltip(tab, ["Encores"]) == ["Encores"]
+  click_once(tab, "Encores")
   expect tab.is_visible(role(:dialog, "Encores"))
 }
