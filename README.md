@@ -17,6 +17,7 @@ It's written in Stet, whose pages are experimental. It has only been tried in Ch
 - On slippery ice she overshoots a press and comes back, so one that's close to a seam can cost two scene changes.
 - The playbill's map shows where each tree leads. A tree is bare in a scene that it doesn't lead out of.
 - **H** turns hints on and off, **M** does that for the music box that her circles crank, **B** takes back a scene change, and **R** starts the act over. Steering wins over a shortcut. WASD goes by the keys' places, so on a Colemak keyboard R steers her, and only the button starts over.
+- A click passes through a tooltip. While the mouse is on one of the playbill's buttons, only that button's tooltip can show.
 - Hints are on in Act I and off in the others, until the player turns them on or off. That choice lasts through acts and visits.
 - Where a wipe cuts an obstacle or a prop, the cut has the wipe's pale paper edge.
 - She picks up the next prop from under 42 units away. The ice is 960 units wide.

@@ -27,6 +27,12 @@ dialog.confirm { background: var(--paper); }
 /* A toast would otherwise take an open dialog's colors. */
 .toast { background: var(--paper); color: var(--ink); }
 
+/* The mouse passes through a tooltip to the button below, whose own tooltip then takes over. */
+.tip { pointer-events: none; }
+
+/* The focus can bring a tooltip while the mouse is on another button, which it might hide. */
+aside:has(button:hover:not([aria-describedby])) ~ .tip { visibility: hidden; }
+
 html { background: var(--night); }
 
 /* The theater is as large as fits the window's height, with room for the prompter below it. */

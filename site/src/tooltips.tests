@@ -15,6 +15,14 @@ fn under_tooltip(tab: BrowserTab, buttons: [Text]) -> List<Text> {
   buttons.filter(button => tab.bounding_box(button).overlaps(tooltip))
 }
 
+// Scrolls to a button, and leaves the mouse in the margin beside it. A tooltip comes as the mouse
+// arrives, and goes at a scroll.
+fn approach(tab: BrowserTab, button: Str) {
+  tab.hover(button)
+  top = tab.bounding_box(button).y - tab.bounding_box(css("aside")).y
+  tab.point_at(css("aside"), 5, top + 12.0)
+}
+
 fn rest_on(tab: BrowserTab, button: Str) {
   tab.hover(button)
   wait(1s)
@@ -64,7 +72,7 @@ test "the first click turns the hints on, or opens a strip or the list of encore
 }
 
 test "every button has a tooltip, and none hides the button that the mouse is on" {
-  set_time_limit(300s)
+  set_time_limit(400s)
   (width, height) = each((1280, 800), (390, 844), (667, 375))
   tab = open_theater()
   tab.resize(width, height)
@@ -76,6 +84,7 @@ test "every button has a tooltip, and none hides the button that the mouse is on
   tab.press("tab")
 
   for first in buttons {
+    approach(tab, first)
     rest_on(tab, first)
     for second in under_tooltip(tab, buttons) {
       rest_on(tab, first)
