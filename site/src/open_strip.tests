@@ -2,7 +2,7 @@
 import test_tabs { BrowserTab, css, wait }
 import ./audience { open_theater, skate }
 import ./rules/acts { Act }
-import ./walkthrough { keep_par_run, play_first_act }
+import ./walkthrough { keep_dizzy_run, keep_par_run, play_first_act }
 
 with test_tabs
 
@@ -50,4 +50,51 @@ test "an open strip keeps its counts when another tab finishes the same act" {
   expect tab.count(css("#strip li")) == 8 and tab.is_visible("6 scene changes, par 6")
   reopen(tab, "Act I's strip")
   expect tab.count(css("#strip li")) == 10 and tab.is_visible("8 scene changes, par 6")
+}
+
+// What another tab may do to the route of an act that's in the strip, or would be.
+type Change = finish_new_act | refinish_earlier | spoil_earlier | refinish_own | erase_own
+
+fn Change.make(self, tab: BrowserTab) {
+  match self {
+    :finish_new_act => keep_par_run(tab, :year)
+    :refinish_earlier => keep_dizzy_run(tab, 2)
+    :spoil_earlier => tab.store(:local, "route/voyage", "spoiled")
+    :refinish_own => {
+      route = tab.stored(:local, "route/finale") else panic("it has been finished")
+      tab.store(:local, "route/finale", route.replace(`"bumps":0`, `"bumps":2`))
+    }
+    :erase_own => tab.store(:local, "route/finale", none)
+  }
+}
+
+// Its panels with their turns, and its roses with their counts.
+fn reading(tab: BrowserTab) -> List<Text> { tab.texts(css("#strip li, #roses li")) }
+
+test "whatever another tab does, and whenever, a strip ends up as it would have if left alone" {
+  set_time_limit(400s)
+  (change, delay) = (each(Change.all), each(1s, 15s))
+  tab = open_theater()
+  for act in [Act.voyage, :finale] { keep_par_run(tab, act) }
+  tab.click("Act IV's strip")
+  wait(15s)
+  left_alone = reading(tab)
+  expect outline(tab) == (24, "Act II", "Spring, for the kite")
+
+  tab.click("Fold it up")
+  tab.click("Act IV's strip")
+  wait(delay)
+  change.make(tab)
+  wait(15s - delay)
+  expect reading(tab) == left_alone
+  tab.click("See it end to end")
+  expect reading(tab) == left_alone
+  tab.click("Look closer")
+  expect reading(tab) == left_alone
+
+  // The next opening shows what's new.
+  if change != :erase_own {
+    reopen(tab, "Act IV's strip")
+    expect reading(tab) != left_alone and outline(tab).2 == "Spring, for the kite"
+  }
 }

@@ -134,6 +134,9 @@ test "the last act's strip joins on to those before it" {
   tab.click("Act IV")
   play_last_act(tab)
   expect tab.is_visible("The End") and tab.is_visible("On to Encore 1")
+
+  // This one is finished in another tab, too late for the strip that's open.
+  keep_par_run(tab, :voyage)
   expect tab.texts(css("#strip .title small")) == ["Act I", "Act IV"]
   expect tab.count(css("#strip .caption")) == 7 + 15
   painted = pictures(tab, 10, 15)
