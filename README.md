@@ -61,6 +61,7 @@ Encores 1 to 999 are all open from the start. The number alone decides the trees
 - Within an act, a dotted line joins the end of her track in each panel to its start in the next.
 - End to end, it winds back and forth in rows. An arrowhead points into each panel. The panels are as large as fit, and at least 80 pixels wide. If they can't all fit, it scrolls down. One that's under 200 pixels wide gives each tree's initial, and shows its prop without naming it.
 - The playbill opens any finished act's strip, with that run's roses and counts. The last act's has the others there too. She waits meanwhile, and closing it resumes the act under way, unchanged.
+- An open strip keeps the route, roses and counts that it opened with, in both views, whatever another tab does. The next opening shows what's new.
 
 ## What's kept between visits
 
@@ -94,7 +95,7 @@ What's proved holds for every act and encore, whether or not anything is taken b
 | Props are fetched in order | She fetches the next prop exactly when a step leaves her in its scene and within reach, and she fetches no other. None is skipped or lost | That every act, and each of the 999 encores, can be finished at par with no bump by following the hints |
 | A bump costs a rose, and a brush is free | A bump is counted exactly when she bounces off an obstacle at 60 or more and has stopped wobbling. One rose is won exactly when there are no bumps, and another exactly when the scene changes are at most par | Measuring her speed toward the obstacle |
 | Taking back puts her where she really was, and never takes away a bump | She's put on her own track, with the scene, turns and route that she had there, and with no speed or wobble. That's 60 to 80 units of skating before her latest scene change. It's only nearer where that stay began, or where she fetched her latest prop. Her bumps and props stay, and the count of scene changes goes down. It can be done exactly when the run isn't over and she has changed scene since her latest prop, or at all if she has none | That the count goes down by just one, that ink stays, and that such a run is saved and reads back the same. That clicks, keys and fingers are dropped, so that she stays still until a new press, even if a key repeats |
-| The ending shows the whole route | The route keeps each turn that isn't taken back, and has each prop on the stretch where she fetched it. Its track has only spots where she was, carries on from turn to turn, and ends within eight units of her. The panels have all of it, once and in order, and a new one starts exactly when the scene changes. Each has the scene that the turns before it lead to. Act IV's strip joins the finished acts in order, with no encore, and any other has just its own route | Drawing each panel's track, prop and turns, and the lines that join the panels |
+| The ending shows the whole route | The route keeps each turn that isn't taken back, and has each prop on the stretch where she fetched it. Its track has only spots where she was, carries on from turn to turn, and ends within eight units of her. The panels have all of it, once and in order, and a new one starts exactly when the scene changes. Each has the scene that the turns before it lead to. Act IV's strip joins the finished acts in order, with no encore, and any other has just its own route | Drawing each panel's track, prop and turns, and the lines that join the panels. That an open strip stays as it opened |
 | The strip can be read from end to end | In that view, panels are at least 80 pixels wide, and get the largest size that fits if any does. A row is never wider than the strip's box, if that's 110 pixels or more. Each panel is beside the one before it, or right below it where the row turns back | The measurements by which a size is said to fit, and that the page keeps to them. That titles show whole |
 | A finished route is kept | Only that a saved route which is accepted has all of its act's props in order, which is checked on every reading. The row on the ending then holds for it too | That a real run is saved and accepted, and reads back the same. That one which breaks a rule is left out. What happens when there's no room, and which ten encores' routes are kept |
 | An encore is as its row of the table says | It has its row's numbers of trees and props. Its par is in the row's range, and its first prop isn't in the opening scene. Those last two are checked whenever it's made | On all 999: its number of scenes, that each can be reached, that par needs every tree, that no two have the same arrows, and that it's the same as when it was first given out |

@@ -40,12 +40,15 @@ pub view RecalledStrip(done: Performance) {
 
 // The children are the buttons that it ends with.
 view Ending(done: Performance, label: Str, heading: Str, children: view(), on.close) {
+  // It keeps the panels that it opened with, whatever another tab finishes meanwhile.
+  var panels = show.strip_of(done)
+
   <dialog.Dialog class="curtain-call" aria-label={label} on.close={on.close()}>
     <hgroup>
       <h2>{heading}</h2>
       <p>"It looked like going in circles. Unfolded, it was one long way."</p>
     </hgroup>
-    <PaperStrip panels={show.strip_of(done)}/>
+    <PaperStrip panels={@panels}/>
     if scrapbook.unkept.has(done.routine) {
       <p id="unkept" role="status">"There was no room to save this route, so it wasn't kept."</p>
     }

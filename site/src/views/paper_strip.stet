@@ -22,6 +22,7 @@ const join_height = 260.0
 // A narrower panel than this has room for just the scene's name, and each tree's initial.
 const narrowest_for_words = 200
 
+// It unfolds just once, so its panels mustn't change while it's drawn.
 pub view PaperStrip(panels: [Panel]) {
   var unfolded = 1
   var is_whole = false
