@@ -1,7 +1,7 @@
 // The player is told what goes wrong, and the notice never gets in a button's way.
-import test_tabs { BrowserTab, css, role, wait }
-import ./audience { open_theater }
-import ./walkthrough { play_first_act }
+import test_tabs { BrowserTab, css, wait }
+import ./audience { open_theater, skate }
+import ./walkthrough { keep_encores, keep_par_run, play_first_act }
 
 with test_tabs
 
@@ -32,4 +32,70 @@ test "with storage full from the start, the ending says so, and its buttons are 
 
   tab.click("On to Act II")
   expect tab.texts(css("aside h2")) == ["Sea and Sky"]
+}
+
+// Each thing that brings a notice, apart from finishing an act.
+table Cause   | words: Str {
+  hints       | unsaved
+  music       | unsaved
+  ink         | "There's no room to save new ink or roses, so they only last for this visit."
+  bad_address | "Encores go from 1 to 999."
+}
+
+fn Cause.bring_about(self, tab: BrowserTab) {
+  match self {
+    :hints => tab.press("h")
+    :music => tab.press("m")
+    :ink => skate(tab, [(390, 180), (570, 180)])
+    :bad_address => tab.visit("/#encore-1000")
+  }
+}
+
+// This points by way of what's round the button, since a step that names it would scroll it clear.
+fn expect_clicks_reach(tab: BrowserTab, button: Str, within: Str) {
+  (box, frame) = (tab.bounding_box(button), tab.bounding_box(css(within)))
+  for across in [1.0, box.width / 2.0, box.width - 1.0] {
+    tab.point_at(css(within), box.x + across - frame.x, box.y + box.height / 2.0 - frame.y)
+    expect (button, tab.count(css("button:hover"))) == (button, 1)
+    expect tab.name_of(css("button:hover")) == button
+  }
+}
+
+// So low a window lets the playbill scroll under a notice that's at its top or at its foot.
+test "no notice takes a click for a button that's scrolled under it, and each can be dismissed" {
+  set_time_limit(400s)
+  cause = each(Cause.all)
+  tab = open_theater("/#encore-1")
+  tab.resize(320, 330)
+  keep_par_run(tab, :year)
+  tab.set_storage_full(true)
+  cause.bring_about(tab)
+  expect tab.is_visible(cause.words)
+
+  over = tab.bounding_box(notice)
+  tab.scroll_by(css("#prompter"), 0, tab.bounding_box("Act I").y - over.y - 10.0)
+  expect is_under_notice(tab, "Act I")
+  for button in ["Act I", "Act I's strip", "Act II", "Act III", "Act IV", "Encores"] {
+    expect_clicks_reach(tab, button, "html")
+  }
+
+  tab.click("Dismiss")
+  expect not tab.is_visible(cause.words)
+}
+
+test "in any window, a notice leaves a dialog's buttons their clicks, and a strip's in view" {
+  set_time_limit(400s)
+  (width, height) = each((1280, 800), (390, 844), (320, 480), (844, 340), (667, 375))
+  tab = test_tabs.open_blank_tab()
+  keep_encores(tab, List.filled_by(10, i => i + 1))
+  tab.resize(width, height)
+  tab.visit("/#encore-1000")
+  tab.set_frame_rate(10)
+  tab.click("Encores")
+  for button in ["Close", "Begin Encore 11", "Begin"] { expect_clicks_reach(tab, button, "dialog") }
+  tab.click("Encore 1's strip")
+  wait(5s)
+  tab.scroll_by(css(".curtain-call"), 0, 1000)
+  expect_clicks_reach(tab, "Fold it up", ".curtain-call")
+  expect not is_under_notice(tab, "Fold it up")
 }
