@@ -18,6 +18,7 @@ It's written in Stet, whose pages are experimental. It has only been tried in Ch
 - The playbill's map shows where each tree leads. A tree is bare in a scene that it doesn't lead out of.
 - **H** turns hints on and off, **M** does that for the music box that her circles crank, **B** takes back a scene change, and **R** starts the act over. Steering wins over a shortcut. WASD goes by the keys' places, so on a Colemak keyboard R steers her, and only the button starts over.
 - A click passes through a tooltip. While the mouse is on one of the playbill's buttons, only that button's tooltip can show.
+- A notice appears at the window's top left, clear of an ending's buttons. A click passes through it too, except on its ×, which is in the margin where no button goes.
 - Hints are on in Act I and off in the others, until the player turns them on or off. That choice lasts through acts and visits.
 - Where a wipe cuts an obstacle or a prop, the cut has the wipe's pale paper edge.
 - She picks up the next prop from under 42 units away. The ice is 960 units wide.
@@ -70,6 +71,7 @@ Encores 1 to 999 are all open from the start. The number alone decides the trees
 - When there's no room for roses, ink or a route, encores' routes give way, oldest first. If it wouldn't fit even without them all, they stay. An encore's ink and roses that weren't kept last for the visit, and the page says so once.
 - Saved ink that's unreadable is left out, and so is any arrow of it that isn't true. That costs nothing else.
 - A saved route that's unreadable, or breaks the game's rules, is left out. If there's no room to save one, the ending still shows it, and says that it wasn't kept. Neither costs any roses.
+- If an act's roses or a choice can't be saved, because storage is full or blocked, a notice says so for 15 seconds.
 - A route that wasn't kept lasts for the visit, and any earlier one of that act comes back at the next.
 - A route is saved as her path and her count of bumps, and is read back by skating that path again. It has to run from her entrance to the last prop and no further, in strides of under 16 units, within the boards, and clear of the trunks and her scene's obstacles. The count of bumps is taken on trust.
 

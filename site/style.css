@@ -24,8 +24,23 @@
 
 dialog.confirm { background: var(--paper); }
 
-/* A toast would otherwise take an open dialog's colors. */
-.toast { background: var(--paper); color: var(--ink); }
+/* Toasts hang from the window's left edge, at the top, far from the buttons that end a strip. A
+   click passes through them, except on the ×, which is in the margin that has no buttons. */
+.toasts { --toasts-inset: 0 auto auto 0; pointer-events: none; }
+.toast-dismiss { width: 1.3rem; min-width: 0; pointer-events: auto; }
+
+/* A toast would otherwise take an open dialog's colors and centering. */
+.toast {
+  flex-direction: row-reverse;
+  gap: 0.25rem;
+  padding: 0.2rem 0.5rem 0.2rem 0;
+  border-left: 0;
+  border-radius: 0 var(--radius) var(--radius) 0;
+  background: var(--paper);
+  color: var(--ink);
+  font-size: 0.9rem;
+  text-align: left;
+}
 
 /* The mouse passes through a tooltip to the button below, whose own tooltip then takes over. */
 .tip { pointer-events: none; }
@@ -51,11 +66,6 @@ html { background: var(--night); }
 
 @media (orientation: portrait), (max-width: 38rem) {
   .house { grid-template-columns: minmax(0, 46rem); align-content: start; gap: 0.75rem; padding: 0.5rem 0.25rem; }
-}
-
-/* With the playbill on the right, a toast in its usual corner would cover the last row of buttons. */
-@media (orientation: landscape) and (min-width: 38rem) {
-  .toasts { --toasts-inset: 1rem auto auto 1rem; }
 }
 
 /* In a low window, the playbill scrolls past the theater. */

@@ -51,6 +51,21 @@ fn Cause.bring_about(self, tab: BrowserTab) {
   }
 }
 
+test "a choice that's saved brings no notice, and several that aren't bring just one" {
+  tab = open_theater()
+  for key in ["h", "m"] { tab.press(key) }
+  expect tab.count(notice) == 0
+  tab.set_storage_full(true)
+  for key in ["h", "m"] { tab.press(key) }
+  expect tab.count(notice) == 1 and tab.is_visible(unsaved)
+  wait(16s)
+  expect tab.count(notice) == 0
+
+  // The first press goes back to the choice that's saved.
+  for _ in 0..2 { tab.press("m") }
+  expect tab.is_visible(unsaved)
+}
+
 // This points by way of what's round the button, since a step that names it would scroll it clear.
 fn expect_clicks_reach(tab: BrowserTab, button: Str, within: Str) {
   (box, frame) = (tab.bounding_box(button), tab.bounding_box(css(within)))

@@ -3,10 +3,11 @@ import browser
 import storage
 import ../rules/scenes { Scene }
 import ../rules/tune
+import ./unsaved
 
 const middle_c_hertz = 261.63
 
-live preference = storage.slot("music", true)
+live preference = storage.slot("music", true, shows_notice: false)
 pub live is_on = @preference.value
 
 var audio: AudioContext? = none
@@ -24,7 +25,10 @@ pub action wake() {
   }
 }
 
-pub fn toggle() { @preference.set(not @is_on) }
+pub fn toggle() {
+  @preference.set(not @is_on)
+  if @preference.has_failed { unsaved.warn() }
+}
 
 pub fn play_pin(scene: Scene, pin: Int) { pluck(tune.note(scene, pin), loudness: 0.06) }
 

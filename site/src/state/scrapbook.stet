@@ -9,11 +9,12 @@ import ../rules/roses { RoseCount }
 import ../rules/routines { Routine }
 import ./encore_book
 import ./shelf
+import ./unsaved
 
 data Scrapbook { roses: Map<Text, RoseCount> = Map() }
 Scrapbook is Json
 
-live saved = storage.slot("scrapbook", Scrapbook {})
+live saved = storage.slot("scrapbook", Scrapbook {}, shows_notice: false)
 
 // Each route has a key of its own, so that one that's spoiled or too large costs nothing else.
 const route_prefix = "route/"
@@ -35,7 +36,7 @@ pub fn record(done: Performance, won: RoseCount) {
   // The roses go first, so that the route can't take the room that they need.
   is_kept = match done.routine {
     :act(act) => {
-      _ = shelf.make_room(() => save_roses(act, won))
+      if not shelf.make_room(() => save_roses(act, won)) { unsaved.warn() }
       shelf.make_room(() => Storage.set(:local, route_prefix + act.name, route))
     }
     :encore(encore) => {

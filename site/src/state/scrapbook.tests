@@ -57,7 +57,7 @@ test "with no room for a route, the ending shows it and says so, and no roses ar
   play_first_act(tab)
   expect tab.count(css("#strip .caption")) == 7 and tab.count(css("#roses .won")) == 3
   expect tab.texts(css("#unkept")) == ["There was no room to save this route, so it wasn't kept."]
-  expect tab.count(role(:alert)) == 1
+  expect tab.texts(css(".toast span")) == ["Your changes couldn't be saved on this device."]
 
   // It lasts for this visit, whatever another tab saves.
   tab.set_storage_full(false)
@@ -101,6 +101,7 @@ test "encores' routes give way to an act's roses and route, oldest first" {
   fill_storage(tab)
   play_first_act(tab)
   expect tab.count(css("#unkept")) == 0 and tab.count(role(:alert)) == 0
+  expect tab.count(css(".toast")) == 0
   tab.reload()
   expect roses_on_playbill(tab) == [3, 0, 0, 0] and tab.is_visible("Act I's strip")
   expect books.map(it => tab.stored(:local, "encore/{it}")) == before

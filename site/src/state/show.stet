@@ -20,6 +20,7 @@ import ./controls
 import ./encore_book
 import ./music_box
 import ./scrapbook
+import ./unsaved
 
 // A hidden tab gets no frames, so a longer gap than this counts as this.
 const longest_frame_seconds = 0.1
@@ -44,7 +45,7 @@ pub var recalled: Performance? = none
 pub var trophy: Scene? = none
 
 // This is none until the player turns hints on or off.
-live hints_choice = storage.slot<Bool?>("hints", none)
+live hints_choice = storage.slot<Bool?>("hints", none, shows_notice: false)
 pub live wants_hints = @hints_choice.value else (@routine == :act(:year))
 
 // A view that reads one of these is left alone until that part changes.
@@ -103,7 +104,10 @@ pub fn choose(encore: Encore) {
   ask_to_begin(:encore(encore))
 }
 
-pub fn toggle_hints() { @hints_choice.set(not @wants_hints) }
+pub fn toggle_hints() {
+  @hints_choice.set(not @wants_hints)
+  if @hints_choice.has_failed { unsaved.warn() }
+}
 
 pub fn take_back() {
   if not @can_take_back or @is_waiting { return }
