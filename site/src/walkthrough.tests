@@ -38,15 +38,20 @@ pub fn play_encore(tab: BrowserTab, encore: Encore) {
   wait(15s)
 }
 
-// She goes clockwise for the first prop and the last, and counterclockwise for the others.
 pub fn play_first_act(tab: BrowserTab) {
+  finish_first_act(tab)
+  wait(10s)
+}
+
+// She goes clockwise for the first prop and the last, and counterclockwise for the others. This
+// doesn't wait for the ending.
+pub fn finish_first_act(tab: BrowserTab) {
   skate(tab, [(380, 170), (810, 110)])
   skate(tab, [(380, 170), (380, 350), (580, 350), (580, 170), (380, 170), (400, 340), (850, 370)])
   skate(tab, [(600, 300), (580, 170), (380, 170), (130, 400)])
   skate(tab, [
     (380, 170), (580, 170), (580, 340), (380, 340), (380, 170), (580, 170), (560, 380), (120, 190),
   ])
-  wait(10s)
 }
 
 pub fn play_last_act(tab: BrowserTab) {

@@ -1,11 +1,11 @@
-import test_tabs { BoundingBox, BrowserTab, css, role, wait }
+import test_tabs { BoundingBox, BrowserTab, becomes_true, css, role, wait }
 import ../art/colors
 import ../audience { attribute, hold, is_near, numbers_in, open_theater, turns_in }
 import ../rules/acts { Act }
 import ../rules/scenes { Scene }
 import ../walkthrough {
-  keep_dizzy_run, keep_encores, keep_par_run, play_encore, play_first_act, play_last_act,
-  play_second_act,
+  finish_first_act, keep_dizzy_run, keep_encores, keep_par_run, play_encore, play_first_act,
+  play_last_act, play_second_act,
 }
 
 with test_tabs
@@ -315,4 +315,35 @@ test "the ten latest encores have strips, and the last act's strip has none of t
   expect tab.texts(css("#strip .title small")) == ["Act I", "Act IV"]
   tab.click("On to Encore 12")
   expect tab.texts(css("aside h2")) == ["Encore 12"]
+}
+
+fn is_on_screen(box: BoundingBox, height: Int) -> Bool {
+  box.y >= 0.0 and box.y + box.height <= F64(height)
+}
+
+// From the first picture until the last of Act I's has unfolded.
+fn expect_unfolds_in_view(tab: BrowserTab, height: Int) {
+  for _ in 0..5 {
+    wait(1s)
+    shown = tab.bounding_boxes(css(".curtain-call h2, #strip .fold > svg"))
+    expect shown.size >= 2 and shown.filter(box => not is_on_screen(box, height)) == []
+  }
+}
+
+test "on a phone that's on its side, the ending unfolds in view, and Enter goes on" {
+  set_time_limit(400s)
+  (width, height) = each((844, 340), (844, 390), (667, 375))
+  tab = open_theater()
+  tab.resize(width, height)
+  finish_first_act(tab)
+  expect becomes_true(5s, () => tab.is_visible("Brava!"))
+  expect_unfolds_in_view(tab, height)
+  tab.scroll_by(css("#strip"), 0, 1000)
+  buttons = tab.bounding_boxes(css(".choices button"))
+  expect buttons.size == 3 and buttons.all(box => is_on_screen(box, height))
+  tab.press("enter")
+  expect tab.texts(css("aside h2")) == ["Sea and Sky"]
+
+  tab.click("Act I's strip")
+  expect_unfolds_in_view(tab, height)
 }
