@@ -347,3 +347,27 @@ test "on a phone that's on its side, the ending unfolds in view, and Enter goes 
   tab.click("Act I's strip")
   expect_unfolds_in_view(tab, height)
 }
+
+test "any strip opens at its top, follows its newest panel, and stays where it's scrolled to" {
+  set_time_limit(400s)
+  (width, height) = each((844, 340), (568, 320), (320, 480), (1366, 650))
+  tab = open_theater()
+  tab.resize(width, height)
+  for act in Act.all { keep_par_run(tab, act) }
+  keep_encores(tab, [16])
+  for opener in ["Act II's strip", "Act IV's strip", "Encore 16's strip"] {
+    if opener.starts_with("Encore") { tab.click("Encores") }
+    tab.click(opener)
+    expect (opener, is_on_screen(tab.bounding_box(css(".curtain-call h2")), height))
+      == (opener, true)
+
+    // A wheel over the strip itself would stop it from following.
+    tab.scroll_by(css(".curtain-call h2"), 0, 1000)
+    button = tab.bounding_box("Fold it up")
+    wait(15s)
+    expect is_on_screen(button, height) and tab.bounding_box("Fold it up") == button
+    newest = tab.bounding_box(css("#strip li:last-child"))
+    expect newest.x >= 0.0 and newest.x + newest.width <= F64(width)
+    tab.press("enter")
+  }
+}
