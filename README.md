@@ -61,6 +61,7 @@ Encores 1 to 999 are all open from the start. The number alone decides the trees
 - It has a panel for each stay in a scene, with all of her track there, any prop that she fetched, and each turn that she made, in order. A turn round a bare tree doesn't start a panel.
 - Within an act, a dotted line joins the end of her track in each panel to its start in the next.
 - End to end, it winds back and forth in rows. An arrowhead points into each panel. The panels are as large as fit, and at least 80 pixels wide. If they can't all fit, it scrolls down. One that's under 200 pixels wide gives each tree's initial, and shows its prop without naming it.
+- It opens at its top, with the heading and the pictures in view, and in a low window the player scrolls down for the buttons. Enter still presses the one that goes on. Unfolding only scrolls it sideways.
 - The playbill opens any finished act's strip, with that run's roses and counts. The last act's has the others there too. She waits meanwhile, and closing it resumes the act under way, unchanged.
 - An open strip keeps the route, roses and counts that it opened with, in both views, whatever another tab does. The next opening shows what's new.
 

@@ -43,7 +43,10 @@ view Ending(done: Performance, label: Str, heading: Str, children: view(), on.cl
   // It keeps the panels that it opened with, whatever another tab finishes meanwhile.
   var panels = show.strip_of(done)
 
-  <dialog.Dialog class="curtain-call" aria-label={label} on.close={on.close()}>
+  // In a low window, giving a button the focus has scrolled down to it.
+  task open_at_top { Window.scroll("ending", 0, 0) }
+
+  <dialog.Dialog id="ending" class="curtain-call" aria-label={label} on.close={on.close()}>
     <hgroup>
       <h2>{heading}</h2>
       <p>"It looked like going in circles. Unfolded, it was one long way."</p>

@@ -363,9 +363,10 @@ test "any strip opens at its top, follows its newest panel, and stays where it's
 
     // A wheel over the strip itself would stop it from following.
     tab.scroll_by(css(".curtain-call h2"), 0, 1000)
-    button = tab.bounding_box("Fold it up")
+    heading = tab.bounding_box(css(".curtain-call h2"))
+    expect is_on_screen(tab.bounding_box("Fold it up"), height)
     wait(15s)
-    expect is_on_screen(button, height) and tab.bounding_box("Fold it up") == button
+    expect tab.bounding_box(css(".curtain-call h2")) == heading
     newest = tab.bounding_box(css("#strip li:last-child"))
     expect newest.x >= 0.0 and newest.x + newest.width <= F64(width)
     tab.press("enter")

@@ -4,6 +4,7 @@
   align-items: center;
   min-height: calc(var(--panel-width) * 0.67 + 8rem);
   overflow: auto hidden;
+  overflow-anchor: none; /* The first panel grows as the second unfolds, which would scroll the ending. */
   padding: 1.75rem 0 1.75rem 2rem;
   outline-offset: -3px;
   scroll-behavior: smooth;

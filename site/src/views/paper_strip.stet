@@ -22,6 +22,9 @@ const join_height = 260.0
 // A narrower panel than this has room for just the scene's name, and each tree's initial.
 const narrowest_for_words = 200
 
+// Scrolling this many pixels for each panel reaches the end, whatever the window and the text size.
+const wider_than_any_panel = 2000
+
 // It unfolds just once, so its panels mustn't change while it's drawn.
 pub view PaperStrip(panels: [Panel]) {
   var unfolded = 1
@@ -51,7 +54,9 @@ pub view PaperStrip(panels: [Panel]) {
     while @unfolded < panels.size {
       await sleep(min(time_per_fold, longest_unfolding / panels.size))
       @unfolded += 1
-      if @is_following { Window.scroll_into_view("strip-end") }
+
+      // Scrolling the panel into view would also pull the player back up from the buttons.
+      if @is_following { Window.scroll("strip", @unfolded * wider_than_any_panel, 0) }
     }
   }
 
