@@ -17,8 +17,9 @@ It's written in Stet, whose pages are experimental. It has only been tried in Ch
 - On slippery ice she overshoots a press and comes back, so one that's close to a seam can cost two scene changes.
 - The playbill's map shows where each tree leads. A tree is bare in a scene that it doesn't lead out of.
 - **H** turns hints on and off, **M** does that for the music box that her circles crank, **B** takes back a scene change, and **R** starts the act over. Steering wins over a shortcut. WASD goes by the keys' places, so on a Colemak keyboard R steers her, and only the button starts over.
+- B, H, M and R go by the letter that's typed. On a layout that doesn't type those letters, such as Russian, the player uses the buttons.
 - A click passes through a tooltip. While the mouse is on one of the playbill's buttons, only that button's tooltip can show.
-- A notice appears at the window's top left, clear of an ending's buttons. A click passes through it too, except on its ×, which is in the margin where no button goes.
+- A notice appears at the window's top left, clear of an ending's buttons. A click passes through it too, except on its ×, which is in the margin beside the buttons.
 - Hints are on in Act I and off in the others, until the player turns them on or off. That choice lasts through acts and visits.
 - Where a wipe cuts an obstacle or a prop, the cut has the wipe's pale paper edge.
 - She picks up the next prop from under 42 units away. The ice is 960 units wide.
@@ -32,10 +33,8 @@ It's written in Stet, whose pages are experimental. It has only been tried in Ch
 - She's put where she was 60 to 80 units of skating before that change, with the scene and the turns that she had there. If her stay in that scene was shorter, she's put where it began.
 - She stands still there, and isn't wobbling. A click under way is dropped, and so are held keys and fingers.
 - What she took back goes from the ice, and isn't in the strip or in what's saved. Her props, her bumps and any ink stay, and it costs no rose.
-- **It goes no further back than her latest prop.** A scene change from before she fetched that can't be taken back. If she fetched it less than 60 units before the change, she's put where she fetched it.
+- **It goes no further back than her latest prop.** A scene change from before she fetched that can't be taken back, and no prop goes back on the ice. If she fetched it less than 60 units before the change, she's put where she fetched it.
 - With nothing to take back, or once the run is over, the button is disabled and B does nothing. Nor does B do anything while a strip, a question or the list of encores is open.
-
-**An open question for the owner.** The ticket has a press take back any scene change, keep her props, and drop what she took back from her route. Once she has fetched a prop since that change, those can't all hold beside two of the rules below. The strip has each prop where she fetched it, and a finished route is kept, which it wouldn't be if its path missed a prop. So those rules win, and the button is disabled there. The other way to keep them would be to put the prop back on the ice. Would you prefer that?
 
 ## Encores
 
@@ -82,7 +81,7 @@ Each tree has a seam, which runs from its foot to the backdrop, hidden behind it
 
 What's proved holds for every act and encore, whether or not anything is taken back. These gaps are shared by all the rules:
 
-- **The page itself is only tested.** The proofs cover the game's logic, in rules/. They don't cover reading keys and pointers, drawing, saving, the hints or the sound. The one exception is that the keys never ask for more than full steering each way.
+- **The page itself is only tested.** The proofs cover the game's logic, in rules/. They don't cover reading keys and pointers, drawing, tooltips, notices, scrolling, saving, the hints or the sound. The one exception is that the keys never ask for more than full steering each way.
 - **Distances are partly tested.** "Within so many units" should mean a circle, but it's only proved to lie between a diamond and a square. The sizes of the skater, the trunks and the obstacles are only tested.
 - **Working out par is only tested.** The proofs take that number as they find it.
 - **Nothing proves that the game never panics,** and a proof says nothing of a call that does.
@@ -105,7 +104,7 @@ What's proved holds for every act and encore, whether or not anything is taken b
 | An encore's map shows exactly the arrows that she has skated there, and each is true | A route inks an arrow exactly when one of its turns went along it clockwise, or against it counterclockwise, and each such arrow is true. Of any inked arrows, just the true ones are picked for the map. Ink that's written as text reads back the same | That ink goes to the right encore, is kept, and is joined with another tab's. That each of the 999 full maps is readable. A saved arrow that's true is trusted to have been skated |
 | An encore can be shared | The text `encore-37` is read as Encore 37, and likewise for each number | That the page writes and follows the address, and that anything else is refused, there and in the box |
 
-A test that tries each act mostly tries Encores 1, 6 and 999 as well. The tests listen to the notes that the page asks for, and not to the browser's audio. They read the SVG's shapes, and ask Chromium which scene's sheet is at a spot, but don't read its pixels.
+A test that tries each act mostly tries Encores 1, 6 and 999 as well. The tests listen to the notes that the page asks for, and not to the browser's audio. They read the SVG's shapes, and ask Chromium which scene's sheet is at a spot, but don't read its pixels. They fill storage, but can't block it, so that has only been tried by hand.
 
 The proofs rely on a few things about an act or an encore, which are checked at run time whenever one is set up. The tests set up all of them.
 

@@ -1,5 +1,7 @@
 # Reviews
 
+All four bugs below have since been fixed, and README.md has the owner's decisions.
+
 ## 2027-01-08, at b37a26d
 
 Two bugs were found, and neither loses data. Places on the ice are (x, y) in units.
