@@ -3,7 +3,7 @@
 A skating game in a toy theater, made of HTML and SVG. The scenery changes behind the trees. Circle the oak clockwise and spring wipes into summer along the bark, and circle back to undo it. There are four acts and twelve scenes, each with its own obstacles and its own ice. Fetch an act's props in order, and her route unfolds as one long paper strip. Then there are 999 encores, whose maps she has to draw herself.
 
     stet run --watch    # serves it on port 8080, and needs Node 22.15 or later
-    stet test           # the page tests need Chromium, and take about nine minutes
+    stet test           # the page tests need Chromium, and take about ten minutes
     stet prove
 
 It's written in Stet, whose pages are experimental. It has only been tried in Chromium.
