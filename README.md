@@ -75,6 +75,11 @@ Encores 1 to 999 are all open from the start. The number alone decides the trees
 - A route that wasn't kept lasts for the visit, and any earlier one of that act comes back at the next.
 - A route is saved as her path and her count of bumps, and is read back by skating that path again. It has to run from her entrance to the last prop and no further, in strides of under 16 units, within the boards, and clear of the trunks and her scene's obstacles. The count of bumps is taken on trust.
 
+## Known limits
+
+- With site data blocked, the ending still says that there was no room to save the route.
+- After a panic, Stet's own notice appears at the window's foot, where it could cover a button.
+
 ## The rules that it keeps
 
 Each tree has a seam, which runs from its foot to the backdrop, hidden behind its trunk. Crossing a seam is a *turn*, and the opposite turn cancels the latest one. Each spot on the stage shows the scene that she would be in if she skated straight to it. She moves in straight *steps*, 120 to the second.
