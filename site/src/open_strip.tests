@@ -1,7 +1,9 @@
 // An open strip stays as it opened, whatever another tab does.
 import test_tabs { BrowserTab, css, wait }
 import ./audience { open_theater, skate }
+import ./paths { into_summer }
 import ./rules/acts { Act }
+import ./saved_as
 import ./walkthrough { keep_dizzy_run, keep_par_run, play_first_act }
 
 with test_tabs
@@ -44,7 +46,7 @@ test "an open strip keeps its counts when another tab finishes the same act" {
   keep_par_run(tab, :year)
   tab.click("Act I's strip")
   other = open_theater()
-  skate(other, [(380, 170), (580, 170)])
+  skate(other, into_summer)
   play_first_act(other)
   other.close()
   expect tab.count(css("#strip li")) == 8 and tab.is_visible("6 scene changes, par 6")
@@ -59,12 +61,12 @@ fn Change.make(self, tab: BrowserTab) {
   match self {
     :finish_new_act => keep_par_run(tab, :year)
     :refinish_earlier => keep_dizzy_run(tab, 2)
-    :spoil_earlier => tab.store(:local, "route/voyage", "spoiled")
+    :spoil_earlier => tab.store(:local, saved_as.act_route(:voyage), "spoiled")
     :refinish_own => {
-      route = tab.stored(:local, "route/finale") else panic("it has been finished")
-      tab.store(:local, "route/finale", route.replace(`"bumps":0`, `"bumps":2`))
+      route = tab.stored(:local, saved_as.act_route(:finale)) else panic("it has been finished")
+      tab.store(:local, saved_as.act_route(:finale), route.replace(`"bumps":0`, `"bumps":2`))
     }
-    :erase_own => tab.store(:local, "route/finale", none)
+    :erase_own => tab.store(:local, saved_as.act_route(:finale), none)
   }
 }
 

@@ -1,17 +1,15 @@
 // Taking back a scene change, on the page.
-import test_tabs { BrowserTab, css, role, wait }
+import test_tabs { BrowserTab, css, wait }
 import ./audience {
   arrows_on_map, attribute, drawn_y, hold, is_near, keep_repeating, numbers_in, open_theater,
   position, press_ice, skate, theater, turns_in,
 }
+import ./paths { circle, into_summer, into_volcano, to_the_sun_hat }
 import ./rules/acts { Act }
+import ./saved_as
 import ./walkthrough { keep_par_run, play_first_act }
 
 with test_tabs
-
-const into_summer: List<(F64, F64)> = [(380, 170), (580, 170)]
-const circle: List<(F64, F64)> = [(380, 170), (580, 170), (580, 350), (380, 350)]
-const to_the_sun_hat: List<(F64, F64)> = [(380, 160), (810, 110)]
 
 // Her scene, and the tally's count of scene changes.
 fn progress(tab: BrowserTab) -> (Text, F64) {
@@ -172,7 +170,7 @@ fn strip_of(tab: BrowserTab) -> (List<Text>, List<Text>) {
 test "a run that takes back a wrong turn wins three roses, and is kept without it" {
   set_time_limit(180s)
   tab = open_theater()
-  skate(tab, [(380, 350), (580, 350), (580, 170), (380, 170)])
+  skate(tab, circle.reversed())
   expect progress(tab) == ("Winter", 1.0)
   tab.press("b")
   skate(tab, [(580, 350), (380, 350)])
@@ -199,7 +197,7 @@ test "a run that takes back a wrong turn wins three roses, and is kept without i
 test "ink stays, and a b in the list of encores is only a letter" {
   set_time_limit(120s)
   tab = open_theater("/#encore-37")
-  skate(tab, [(400, 180), (580, 180)])
+  skate(tab, into_volcano)
   tab.click("Encores")
   tab.press_in("Encore number", "b")
   tab.click("Close")
@@ -233,7 +231,7 @@ test "the playbill fits a laptop and a phone, where a tap takes back" {
   tab = test_tabs.open_blank_tab()
   tab.add_touch_screen()
   for act in Act.all { keep_par_run(tab, act) }
-  tab.store(:local, "scrapbook", `{"roses":{"year":3,"voyage":3,"crossing":3,"finale":3}}`)
+  tab.store(:local, saved_as.scrapbook, `{"roses":{"year":3,"voyage":3,"crossing":3,"finale":3}}`)
   tab.visit("/#encore-37")
   tab.set_frame_rate(10)
   tab.resize(1280, 800)
@@ -249,7 +247,7 @@ test "the playbill fits a laptop and a phone, where a tap takes back" {
   expect tab.bounding_box("Take back").y == tab.bounding_box("Start over").y
 
   tab.resize(390, 844)
-  skate(tab, [(400, 180), (580, 180)])
+  skate(tab, into_volcano)
   expect not tab.overflows_horizontally(css("html")) and progress(tab) == ("Volcano", 1.0)
   tab.tap("Take back")
   expect progress(tab) == ("Autumn", 0.0) and is_near(tab, 480 - 70, 180, within: 10.0)

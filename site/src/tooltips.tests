@@ -1,12 +1,11 @@
 // A tooltip never gets between the mouse and a button.
 import test_tabs { BrowserTab, css, role, wait }
 import ./audience { is_near, open_theater, skate }
+import ./paths { into_summer, into_volcano }
 import ./rules/acts { Act }
 import ./walkthrough { keep_par_run }
 
 with test_tabs
-
-const into_summer: List<(F64, F64)> = [(380, 170), (580, 170)]
 
 // Those of these buttons that a tooltip lies over.
 fn under_tooltip(tab: BrowserTab, buttons: [Text]) -> List<Text> {
@@ -59,7 +58,7 @@ test "the first click turns the hints on, or opens a strip or the list of encore
   tab = open_theater("/#encore-37")
   keep_par_run(tab, :year)
   keep_par_run(tab, :voyage)
-  skate(tab, [(400, 180), (580, 180)])
+  skate(tab, into_volcano)
   rest_then_click(tab, "Take back", "Hints")
   expect tab.attribute("Hints", "aria-pressed") == "true"
   expect tab.texts(css("#placard tspan")) == ["Volcano"]

@@ -8,19 +8,20 @@ import ./rules/ink
 import ./rules/keepsake
 import ./rules/performance { Performance }
 import ./rules/understudy
+import ./saved_as
 
 // Leaves the understudy's run of an act in the browser, as an earlier visit would have.
 pub fn keep_par_run(tab: BrowserTab, act: Act) {
-  tab.store(:local, "route/{act.name}", keepsake.to_text(understudy.perform(:act(act))))
+  tab.store(:local, saved_as.act_route(act), keepsake.to_text(understudy.perform(:act(act))))
 }
 
 // Leaves the understudy's roses, ink and route of each of these encores, finished in this order.
 pub fn keep_encores(tab: BrowserTab, finished: [Encore]) {
   for i, encore in finished {
     done = understudy.perform(:encore(encore))
-    tab.store(:local, "encore/{encore}/roses", "3")
-    tab.store(:local, "encore/{encore}/ink", ink.to_text(ink.skated(done)))
-    tab.store(:local, "encore-route/{i + 1}/{encore}", keepsake.to_text(done))
+    tab.store(:local, saved_as.encore_roses(encore), "3")
+    tab.store(:local, saved_as.encore_ink(encore), ink.to_text(ink.skated(done)))
+    tab.store(:local, saved_as.encore_route(i + 1, encore), keepsake.to_text(done))
   }
 }
 
@@ -87,15 +88,15 @@ pub fn play_second_act(tab: BrowserTab) {
 
 // Leaves the same run in the browser, with this many more circles round that birch.
 pub fn keep_dizzy_run(tab: BrowserTab, circles: Size) {
-  circle: List<(F64, F64)> = [(780, 160), (780, 340), (630, 340), (630, 160)]
+  round_birch: List<(F64, F64)> = [(780, 160), (780, 340), (630, 340), (630, 160)]
   var show = Performance(:act(:voyage))
   for (x, y) in second_act[..4]
-      + List.filled(circles, circle).flat_map(it => it)
+      + List.filled(circles, round_birch).flat_map(it => it)
       + second_act[4..] {
     for _ in 0..360 {
       if not show.is_over() { _ = show.tick(show.skater.steering_toward(vec2(x, y))) }
     }
   }
 
-  tab.store(:local, "route/voyage", keepsake.to_text(show))
+  tab.store(:local, saved_as.act_route(:voyage), keepsake.to_text(show))
 }

@@ -1,6 +1,7 @@
 // The player is told what goes wrong, and the notice never gets in a button's way.
 import test_tabs { BrowserTab, css, wait }
 import ./audience { open_theater, skate }
+import ./paths { past_willow }
 import ./walkthrough { keep_encores, keep_par_run, play_first_act }
 
 with test_tabs
@@ -46,7 +47,7 @@ fn Cause.bring_about(self, tab: BrowserTab) {
   match self {
     :hints => tab.press("h")
     :music => tab.press("m")
-    :ink => skate(tab, [(390, 180), (570, 180)])
+    :ink => skate(tab, past_willow)
     :bad_address => tab.visit("/#encore-1000")
   }
 }

@@ -1,5 +1,6 @@
 import random
 import vectors { vec2 }
+import ../paths { circle }
 import ./rink { Vector, point }
 import ./strip
 import ./understudy
@@ -102,7 +103,7 @@ test "a route that breaks one of the game's rules is left out" {
     :through_tulips => read_after([(175, 440)])
     :past_boards => read_after([(300, 521)])
     // This puts her in the wrong scene at each prop.
-    :extra_circle => read_after([(380, 170), (580, 170), (580, 350), (380, 350)])
+    :extra_circle => read_after(circle)
   }
 
   expect found is none

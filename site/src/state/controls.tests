@@ -3,6 +3,7 @@ import ../audience {
   click_through, drawn_y, hold, is_near, keep_repeating, open_theater, position, press_ice, skate,
   theater, turns_in,
 }
+import ../paths { into_summer, to_the_sun_hat }
 import ../rules/acts { Act }
 import ../rules/scenes { Scene }
 import ../walkthrough { play_first_act }
@@ -230,9 +231,9 @@ type Restart =
 // This stops just before the last step, so keys can go down in a dialog, where the page can't hear.
 fn Restart.prepare(self, tab: BrowserTab) {
   match self {
-    :take_back | :take_back_by_key => skate(tab, [(380, 170), (580, 170)])
+    :take_back | :take_back_by_key => skate(tab, into_summer)
     :start_over_when_asked | :keep_skating => {
-      skate(tab, [(380, 160), (810, 110)])
+      skate(tab, to_the_sun_hat)
       tab.click("Start over")
     }
     :encore_from_list | :close_list => tab.click("Encores")

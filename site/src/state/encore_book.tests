@@ -1,12 +1,9 @@
 import test_tabs { BrowserTab, css, wait }
 import ../audience { arrows_on_map, open_theater, skate }
+import ../paths { past_oak, past_willow, round_willow }
+import ../saved_as
 
 with test_tabs
-
-// In Encore 1 she starts in Winter. The oak at (250, 250) swaps that with the Fair, and the willow
-// at (480, 270) leads from Winter to Summer to Autumn.
-const round_willow: List<(F64, F64)> = [(390, 180), (570, 180), (570, 350), (390, 350)]
-const past_oak: List<(F64, F64)> = [(330, 180), (200, 180)]
 
 fn found(tab: BrowserTab) -> Text { tab.texts(css("#found")).join("") }
 
@@ -55,18 +52,18 @@ test "two tabs that ink one encore at the same time both keep all of it" {
 
 test "ink that another tab saved unheard isn't written over" {
   tab = open_theater("/#encore-1")
-  tab.store(:local, "encore/1/ink", `{"arrows":[["oak","winter","fair"]]}`, is_heard: false)
-  skate(tab, round_willow[..2])
+  tab.store(:local, saved_as.encore_ink(1), `{"arrows":[["oak","winter","fair"]]}`, is_heard: false)
+  skate(tab, past_willow)
   tab.reload()
   expect arrows_on_map(tab) == ["Oak: Winter to Fair", "Willow: Winter to Summer"]
 }
 
 test "spoiled ink is left out, and so is an arrow that isn't true" {
   tab = open_theater("/#encore-1")
-  tab.store(:local, "encore/2/ink", "spoiled")
+  tab.store(:local, saved_as.encore_ink(2), "spoiled")
   tab.store(
     :local,
-    "encore/1/ink",
+    saved_as.encore_ink(1),
     `{"arrows":[["oak","winter","fair"],["oak","winter","fair"],["willow","summer","winter"],["birch","winter","fair"],["oak","summer","summer"],["oak","moon","reef"]]}`,
   )
   tab.reload()
@@ -79,7 +76,7 @@ test "with no room at all, ink lasts for the visit, and is saved once there's ro
   set_time_limit(120s)
   tab = open_theater("/#encore-1")
   tab.set_storage_full(true)
-  skate(tab, round_willow[..2])
+  skate(tab, past_willow)
   expect tab.is_visible(
     "There's no room to save new ink or roses, so they only last for this visit."
   )

@@ -1,5 +1,6 @@
 import test_tabs { BrowserTab, css }
 import ../audience { open_theater, skate }
+import ../paths { circle, into_summer }
 
 type Listener {}
 
@@ -11,7 +12,7 @@ with test_tabs, Speaker = Listener {}
 
 // She circles the oak, bumps a beehive and fetches the sun hat.
 fn make_every_sound(tab: BrowserTab) {
-  skate(tab, [(380, 170), (580, 170), (580, 350), (380, 350), (110, 260), (580, 350), (810, 110)])
+  skate(tab, circle + [(110, 260), (580, 350), (810, 110)])
   expect tab.texts(css("#props .fetched")) == ["Summer"]
   expect tab.texts(css("#tally")) == ["1 scene change, par 6 · 1 bump"]
 }
@@ -24,7 +25,7 @@ test "with the music off nothing sounds, until it's turned on again" {
   expect Speaker.play.calls.size == 0
 
   tab.click("Music")
-  skate(tab, [(580, 350), (380, 350), (380, 170), (580, 170)])
+  skate(tab, [(580, 350), (380, 350)] + into_summer)
   expect Speaker.play.calls.size >= 10
 }
 

@@ -1,5 +1,7 @@
 import test_tabs { BrowserTab, css, role }
 import ../audience { arrows_on_map, open_theater, skate }
+import ../paths { into_summer, past_willow }
+import ../saved_as
 import ../walkthrough { keep_encores, keep_par_run, play_encore, play_first_act }
 
 with test_tabs
@@ -20,17 +22,17 @@ test "a bump costs a rose, and the others are still there after a reload" {
   expect roses_on_playbill(tab) == [2, 0, 0, 0]
 
   // With an entry for each act, later roses need no more room.
-  expect tab.stored(:local, "scrapbook")
+  expect tab.stored(:local, saved_as.scrapbook)
     == `{"roses":{"year":2,"voyage":0,"crossing":0,"finale":0}}`
-  kept = keepsake.from_text(:act(:year), tab.stored(:local, "route/year") else "")
+  kept = keepsake.from_text(:act(:year), tab.stored(:local, saved_as.act_route(:year)) else "")
   expect kept?.bumps == 1
 }
 
 test "a worse performance doesn't replace a better one from another tab" {
   set_time_limit(180s)
   tab = open_theater()
-  skate(tab, [(380, 170), (580, 170)])
-  tab.store(:local, "scrapbook", `{"roses":{"year":3,"crossing":1}}`, is_heard: false)
+  skate(tab, into_summer)
+  tab.store(:local, saved_as.scrapbook, `{"roses":{"year":3,"crossing":1}}`, is_heard: false)
   play_first_act(tab)
   expect tab.texts(css("#roses li:not(.won)")).has("8 scene changes, par 6")
 
@@ -44,7 +46,7 @@ test "a worse performance doesn't replace a better one from another tab" {
 
 test "a scrapbook that can't be read counts as empty" {
   tab = open_theater()
-  tab.store(:local, "scrapbook", `{"roses":{"year":900}}`)
+  tab.store(:local, saved_as.scrapbook, `{"roses":{"year":900}}`)
   tab.reload()
   expect roses_on_playbill(tab) == [0, 0, 0, 0]
 }
@@ -52,7 +54,7 @@ test "a scrapbook that can't be read counts as empty" {
 test "with no room for a route, the ending shows it and says so, and no roses are lost" {
   set_time_limit(180s)
   tab = open_theater()
-  tab.store(:local, "scrapbook", `{"roses":{"year":1,"crossing":3}}`)
+  tab.store(:local, saved_as.scrapbook, `{"roses":{"year":1,"crossing":3}}`)
   tab.set_storage_full(true)
   play_first_act(tab)
   expect tab.count(css("#strip .caption")) == 7 and tab.count(css("#roses .won")) == 3
@@ -74,7 +76,7 @@ test "a route that's too large for the room that's left doesn't cost the roses t
   // Chromium has room for 5,242,880 characters.
   tab.store(:local, "clutter", "x".repeat(5_242_000))
   play_first_act(tab)
-  expect tab.count(css("#unkept")) == 1 and tab.stored(:local, "route/year") is none
+  expect tab.count(css("#unkept")) == 1 and tab.stored(:local, saved_as.act_route(:year)) is none
   tab.reload()
   expect roses_on_playbill(tab) == [3, 0, 0, 0]
 }
@@ -87,7 +89,7 @@ fn fill_storage(tab: BrowserTab) {
 
 fn encores_with_routes(tab: BrowserTab) -> List<Text> {
   tab.stored_keys(:local)
-    .filter(key => key.starts_with("encore-route/"))
+    .filter(key => key.starts_with(saved_as.any_encore_route))
     .map(key => Text(key.cut_last('/').1 else ""))
 }
 
@@ -95,19 +97,19 @@ test "encores' routes give way to an act's roses and route, oldest first" {
   set_time_limit(180s)
   tab = open_theater()
   keep_encores(tab, [1, 2, 3])
-  books = ["1/roses", "1/ink", "2/roses", "2/ink", "3/roses", "3/ink"]
-  before = books.map(it => tab.stored(:local, "encore/{it}"))
-  oldest = tab.stored(:local, "encore-route/1/1") else panic("it was just stored")
+  books = [1, 2, 3].flat_map(it => [saved_as.encore_roses(it), saved_as.encore_ink(it)])
+  before = books.map(key => tab.stored(:local, key))
+  oldest = tab.stored(:local, saved_as.encore_route(1, 1)) else panic("it was just stored")
   fill_storage(tab)
   play_first_act(tab)
   expect tab.count(css("#unkept")) == 0 and tab.count(role(:alert)) == 0
   expect tab.count(css(".toast")) == 0
   tab.reload()
   expect roses_on_playbill(tab) == [3, 0, 0, 0] and tab.is_visible("Act I's strip")
-  expect books.map(it => tab.stored(:local, "encore/{it}")) == before
+  expect books.map(key => tab.stored(:local, key)) == before
 
   // The oldest leaves room enough, so no more go.
-  expect (tab.stored(:local, "route/year")?.size else 0) + 100 < oldest.size
+  expect (tab.stored(:local, saved_as.act_route(:year))?.size else 0) + 100 < oldest.size
   expect encores_with_routes(tab) == ["2", "3"]
 }
 
@@ -116,7 +118,7 @@ test "they give way to ink too" {
   tab = open_theater("/#encore-1")
   keep_encores(tab, [3, 2])
   fill_storage(tab)
-  skate(tab, [(390, 180), (570, 180)])
+  skate(tab, past_willow)
   tab.reload()
   expect arrows_on_map(tab) == ["Willow: Winter to Summer"] and encores_with_routes(tab) == ["2"]
 }
@@ -127,5 +129,5 @@ test "an encore with no room for its route says so, and keeps its roses" {
   tab.store(:local, "clutter", "x".repeat(5_242_000))
   play_encore(tab, 1)
   expect tab.count(css("#unkept")) == 1 and tab.count(css("#strip .caption")) == 7
-  expect tab.stored(:local, "encore/1/roses") == "3" and encores_with_routes(tab) == []
+  expect tab.stored(:local, saved_as.encore_roses(1)) == "3" and encores_with_routes(tab) == []
 }

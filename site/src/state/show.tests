@@ -1,5 +1,6 @@
-import test_tabs { BrowserTab, css, wait }
+import test_tabs { BrowserTab, css }
 import ../audience { open_theater, skate }
+import ../paths { to_the_sun_hat }
 
 with test_tabs
 
@@ -35,7 +36,7 @@ test "the rest of the address is left alone" {
 test "changing the address during a visit asks first if she has fetched anything" {
   set_time_limit(120s)
   tab = open_theater()
-  skate(tab, [(380, 160), (810, 110)])
+  skate(tab, to_the_sun_hat)
   tab.visit("/#encore-5")
   tab.click("Keep skating")
   expect playing(tab) == ("The Turning Year", "/") and tab.count(css("#props .fetched")) == 1

@@ -1,5 +1,6 @@
 import test_tabs { css, wait }
 import ../audience { attribute, is_near, numbers_in, open_theater, press_ice, skate, theater }
+import ../paths { to_the_sun_hat }
 
 with test_tabs
 
@@ -44,7 +45,7 @@ test "a prop leaves the ice when it's fetched" {
   tab = open_theater()
   expect tab.count(css("[data-thing='sun hat'] .next")) == 1
   expect tab.texts(css("[data-thing=kite] text")) == ["4"]
-  skate(tab, [(380, 160), (810, 110)])
+  skate(tab, to_the_sun_hat)
   expect tab.count(css("[data-thing='sun hat']")) == 0
 }
 

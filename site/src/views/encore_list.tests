@@ -1,6 +1,8 @@
 import test_tabs { BrowserTab, css, role, wait }
 import ../audience { arrows_on_map, attribute, is_near, open_theater, position, press_ice, skate }
+import ../paths { to_the_sun_hat }
 import ../rules/acts { Act }
+import ../saved_as
 import ../walkthrough { keep_encores, keep_par_run }
 
 with test_tabs
@@ -30,7 +32,7 @@ test "on a first visit the list is empty, and offers Encore 1" {
 test "the box refuses anything but an encore, and asks before it leaves a run" {
   set_time_limit(120s)
   tab = open_theater()
-  skate(tab, [(380, 160), (810, 110)])
+  skate(tab, to_the_sun_hat)
   tab.click("Encores")
   before = position(tab)
   for text in ["0", "1000", "2.5", "-3", "warmth", ""] {
@@ -124,11 +126,11 @@ test "the list has those with ink or roses, and whatever is spoiled costs nothin
   tab = open_theater()
   keep_encores(tab, [16, 1, 2, 3])
   for (name, text) in [
-    ("encore/1/roses", "2"),
-    ("encore/1/ink", "spoiled"),
-    ("encore/2/roses", "4"),
-    ("encore-route/4/3", "spoiled"),
-    ("encore/4/ink", `{"arrows":[["oak","winter","fair"]]}`),
+    (saved_as.encore_roses(1), "2"),
+    (saved_as.encore_ink(1), "spoiled"),
+    (saved_as.encore_roses(2), "4"),
+    (saved_as.encore_route(4, 3), "spoiled"),
+    (saved_as.encore_ink(4), `{"arrows":[["oak","winter","fair"]]}`),
   ] {
     tab.store(:local, name, text)
   }
@@ -163,7 +165,7 @@ test "the list has those with ink or roses, and whatever is spoiled costs nothin
 test "with all 999 finished, the list is in pages, and offers none" {
   set_time_limit(180s)
   tab = test_tabs.open_blank_tab()
-  for encore in 1..=999 { tab.store(:local, "encore/{encore}/roses", "1") }
+  for encore in 1..=999 { tab.store(:local, saved_as.encore_roses(encore), "1") }
   tab.visit("/")
   tab.click("Encores")
   expect tab.count(css("tbody tr")) == 25 and tab.count(css(".offers > button")) == 0

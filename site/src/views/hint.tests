@@ -1,5 +1,6 @@
 import test_tabs { BrowserTab, css }
 import ../audience { attribute, numbers_in, open_theater, skate }
+import ../paths { to_the_sun_hat }
 
 with test_tabs
 
@@ -20,7 +21,7 @@ test "the prompter talks her through the first act" {
 test "the arrow turns round when the other way is shorter" {
   tab = open_theater()
   expect numbers_in(attribute(tab, "#hint", "transform")) == [480, 461.2, 1, 0.62]
-  skate(tab, [(380, 160), (810, 110), (380, 160)])
+  skate(tab, to_the_sun_hat + [(380, 160)])
   expect whisper(tab) == "The mitten is in Winter. Circle the oak counterclockwise."
   expect numbers_in(attribute(tab, "#hint", "transform")) == [480, 461.2, -1, 0.62]
 }

@@ -1,11 +1,10 @@
 import test_tabs { BrowserTab, css, role, wait }
 import ../audience { attribute, is_near, numbers_in, open_theater, position, press_ice, skate }
+import ../paths { circle, to_the_sun_hat }
+import ../saved_as
 import ../walkthrough { keep_par_run, play_second_act }
 
 with test_tabs
-
-const circle: List<(F64, F64)> = [(380, 170), (580, 170), (580, 350), (380, 350)]
-const to_the_sun_hat: List<(F64, F64)> = [(380, 160), (810, 110)]
 
 // The icon begins with a move and an arc, whose sweep flag says which way it goes.
 fn is_icon_clockwise(tab: BrowserTab) -> Bool {
@@ -120,7 +119,7 @@ test "a finished act's strip opens as it was on an earlier visit, unless its rou
   expect is_near(tab, place.0, place.1) and tab.texts(css("#placard tspan")) == ["Summer"]
   expect tab.texts(css("#props .fetched")) == ["Summer"] and tab.texts(css("#tally")) == tally
 
-  tab.store(:local, "route/voyage", "spoiled", is_heard: false)
+  tab.store(:local, saved_as.act_route(:voyage), "spoiled", is_heard: false)
   tab.reload()
   expect tab.count(css("nav .strip")) == 0
   expect tab.count(css("[aria-label='Act II'] .rose")) == roses
@@ -157,9 +156,9 @@ test "a key that was held as a strip opened isn't stuck once it closes" {
 test "a strip has its own run's roses and counts, and not the act's best" {
   tab = open_theater()
   keep_par_run(tab, :year)
-  bumpy = (tab.stored(:local, "route/year") else "").replace(`"bumps":0`, `"bumps":2`)
-  tab.store(:local, "route/year", bumpy)
-  tab.store(:local, "scrapbook", `{"roses":{"year":3}}`)
+  bumpy = (tab.stored(:local, saved_as.act_route(:year)) else "").replace(`"bumps":0`, `"bumps":2`)
+  tab.store(:local, saved_as.act_route(:year), bumpy)
+  tab.store(:local, saved_as.scrapbook, `{"roses":{"year":3}}`)
   tab.click("Act IV")
   tab.click("Act I's strip")
   expect tab.texts(css("#roses .won")) == ["All 4 props", "6 scene changes, par 6"]

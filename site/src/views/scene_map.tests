@@ -1,6 +1,8 @@
 import test_tabs { css, role }
 import ../audience { arrows_on_map, attribute, numbers_in, open_theater, skate }
+import ../paths { to_the_sun_hat }
 import ../rules/turns { Tree, Turn }
+import ../saved_as
 import ../walkthrough { keep_par_run }
 
 with test_tabs
@@ -8,7 +10,7 @@ with test_tabs
 test "the map marks where she is and where the next prop is" {
   tab = open_theater()
   expect tab.texts(css("#map .here")) == ["Spring"] and tab.texts(css("#map .goal")) == ["Summer"]
-  skate(tab, [(380, 160), (810, 110)])
+  skate(tab, to_the_sun_hat)
   expect tab.texts(css("#map .here")) == ["Summer"] and tab.texts(css("#map .goal")) == ["Winter"]
 }
 
@@ -74,9 +76,13 @@ test "on every encore's full map, names and arrows keep clear of each other" {
 
 test "of two arrows that share a line, the first to be inked draws it, and then just one does" {
   tab = open_theater("/#encore-1")
-  tab.store(:local, "encore/1/ink", `{"arrows":[["oak","fair","winter"]]}`)
+  tab.store(:local, saved_as.encore_ink(1), `{"arrows":[["oak","fair","winter"]]}`)
   expect (tab.count(css("#map .arrow")), tab.count(css("#map .second"))) == (1, 0)
-  tab.store(:local, "encore/1/ink", `{"arrows":[["oak","fair","winter"],["oak","winter","fair"]]}`)
+  tab.store(
+    :local,
+    saved_as.encore_ink(1),
+    `{"arrows":[["oak","fair","winter"],["oak","winter","fair"]]}`,
+  )
   expect (tab.count(css("#map .arrow")), tab.count(css("#map .second"))) == (2, 1)
 }
 
@@ -88,8 +94,8 @@ test "a fully inked map has all of its encore's arrows, and can be read on a lap
 
   // These make the playbill as tall as it gets.
   for act in Act.all { keep_par_run(tab, act) }
-  tab.store(:local, "scrapbook", `{"roses":{"year":3}}`)
-  tab.store(:local, "encore/{encore}/ink", ink.to_text(Set.of(ink.every_arrow(stage))))
+  tab.store(:local, saved_as.scrapbook, `{"roses":{"year":3}}`)
+  tab.store(:local, saved_as.encore_ink(encore), ink.to_text(Set.of(ink.every_arrow(stage))))
 
   var expected = List<Text>()
   for tree in Tree.all {
