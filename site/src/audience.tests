@@ -3,6 +3,24 @@ import test_tabs { BrowserTab, becomes_true, css, wait }
 
 pub const theater = css("#theater")
 
+// Tabs share their storage, unless they name different browsers.
+pub fn open_theater(address: Str = "/", browser: Str = "tab") -> BrowserTab {
+  open_theater_after(_ => {}, address: address, browser: browser)
+}
+
+// For a device or a storage that has to be set up before the page loads.
+pub fn open_theater_after(
+  prepare: fn(BrowserTab),
+  address: Str = "/",
+  browser: Str = "tab",
+) -> BrowserTab {
+  tab = test_tabs.open_blank_tab(browser: browser)
+  prepare(tab)
+  tab.visit(address)
+  tab.set_frame_rate(10)
+  tab
+}
+
 pub fn drawn_y(y: F64) -> F64 { 300.0 + y * 0.62 }
 
 pub fn press_ice(tab: BrowserTab, x: F64, y: F64) {
@@ -29,6 +47,36 @@ pub fn click_through(tab: BrowserTab, path: [(F64, F64)]) {
   }
 }
 
+// Her scene and its ice, as in "Spring · smooth ice".
+pub fn placard(tab: BrowserTab) -> Text { only_text(tab, "#placard") }
+
+pub fn scene_on_placard(tab: BrowserTab) -> Text { only_text(tab, "#placard tspan") }
+
+fn only_text(tab: BrowserTab, selector: Str) -> Text {
+  [text] = tab.texts(css(selector)) else panic("there should be just one {selector}")
+  text
+}
+
+// All that an open strip says and draws of her route.
+pub data StripReading {
+  panels: List<Text>,
+  tracks: List<Text>,
+  roses: List<Text>,
+  roses_won: List<Text>,
+}
+
+pub fn read_strip(tab: BrowserTab) -> StripReading {
+  panels = tab.texts(css("#strip li"))
+  threads = List.filled_by(panels.size, i => "#strip li:nth-child({i + 1}) .thread")
+  StripReading {
+    panels,
+    // A title has no track.
+    tracks: threads.filter(it => tab.count(css(it)) > 0).map(it => attribute(tab, it, "d")),
+    roses: tab.texts(css("#roses li")),
+    roses_won: tab.texts(css("#roses .won")),
+  }
+}
+
 // The names of the turns that are listed in an element, in order.
 pub fn turns_in(tab: BrowserTab, list: Str) -> List<Text> {
   List.filled_by(
@@ -45,12 +93,6 @@ pub fn arrows_on_map(tab: BrowserTab) -> List<Text> {
       i => attribute(tab, "#map .arrow:nth-child({i + 1})", "aria-label"),
     )
     .sorted()
-}
-
-pub fn open_theater(address: Str = "/") -> BrowserTab {
-  tab = test_tabs.open_tab(address)
-  tab.set_frame_rate(10)
-  tab
 }
 
 pub fn hold(tab: BrowserTab, key: Str, time: Duration) {

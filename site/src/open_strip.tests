@@ -1,10 +1,10 @@
 // An open strip stays as it opened, whatever another tab does.
 import test_tabs { BrowserTab, css, wait }
-import ./audience { open_theater, skate }
+import ./audience { open_theater, read_strip, skate }
 import ./paths { into_summer }
 import ./rules/acts { Act }
 import ./saved_as
-import ./walkthrough { keep_dizzy_run, keep_par_run, play_first_act }
+import ./walkthrough { keep_dizzy_run, keep_par_run, play_first_act_to_ending }
 
 with test_tabs
 
@@ -31,7 +31,7 @@ test "Act IV's open strip keeps its end when another tab finishes Act I" {
   wait(15s)
   expect outline(tab) == (35, "Act II", "Spring, for the kite")
   other = open_theater()
-  play_first_act(other)
+  play_first_act_to_ending(other)
   other.close()
   expect outline(tab) == (35, "Act II", "Spring, for the kite")
   tab.click("See it end to end")
@@ -47,7 +47,7 @@ test "an open strip keeps its counts when another tab finishes the same act" {
   tab.click("Act I's strip")
   other = open_theater()
   skate(other, into_summer)
-  play_first_act(other)
+  play_first_act_to_ending(other)
   other.close()
   expect tab.count(css("#strip li")) == 8 and tab.is_visible("6 scene changes, par 6")
   reopen(tab, "Act I's strip")
@@ -70,9 +70,6 @@ fn Change.make(self, tab: BrowserTab) {
   }
 }
 
-// Its panels with their turns, and its roses with their counts.
-fn reading(tab: BrowserTab) -> List<Text> { tab.texts(css("#strip li, #roses li")) }
-
 test "whatever another tab does, and whenever, a strip ends up as it would have if left alone" {
   set_time_limit(400s)
   (change, delay) = (each(Change.all), each(1s, 15s))
@@ -80,7 +77,7 @@ test "whatever another tab does, and whenever, a strip ends up as it would have 
   for act in [Act.voyage, :finale] { keep_par_run(tab, act) }
   tab.click("Act IV's strip")
   wait(15s)
-  left_alone = reading(tab)
+  left_alone = read_strip(tab)
   expect outline(tab) == (24, "Act II", "Spring, for the kite")
 
   tab.click("Fold it up")
@@ -88,15 +85,17 @@ test "whatever another tab does, and whenever, a strip ends up as it would have 
   wait(delay)
   change.make(tab)
   wait(15s - delay)
-  expect reading(tab) == left_alone
+  expect read_strip(tab) == left_alone
   tab.click("See it end to end")
-  expect reading(tab) == left_alone
+  expect read_strip(tab) == left_alone
   tab.click("Look closer")
-  expect reading(tab) == left_alone
+  expect read_strip(tab) == left_alone
 
   // The next opening shows what's new.
   if change != :erase_own {
     reopen(tab, "Act IV's strip")
-    expect reading(tab) != left_alone and outline(tab).2 == "Spring, for the kite"
+    reopened = read_strip(tab)
+    expect (reopened.panels, reopened.roses) != (left_alone.panels, left_alone.roses)
+    expect outline(tab).2 == "Spring, for the kite"
   }
 }

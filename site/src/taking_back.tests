@@ -2,18 +2,18 @@
 import test_tabs { BrowserTab, css, wait }
 import ./audience {
   arrows_on_map, attribute, drawn_y, hold, is_near, keep_repeating, numbers_in, open_theater,
-  position, press_ice, skate, theater, turns_in,
+  open_theater_after, position, press_ice, read_strip, scene_on_placard, skate, theater, turns_in,
 }
 import ./paths { circle, into_summer, into_volcano, to_the_sun_hat }
 import ./rules/acts { Act }
 import ./saved_as
-import ./walkthrough { keep_par_run, play_first_act }
+import ./walkthrough { keep_par_run, play_first_act_to_ending }
 
 with test_tabs
 
 // Her scene, and the tally's count of scene changes.
 fn progress(tab: BrowserTab) -> (Text, F64) {
-  (tab.texts(css("#placard tspan")).join(""), numbers_in(tab.texts(css("#tally")).join(""))[0])
+  (scene_on_placard(tab), numbers_in(tab.texts(css("#tally")).join(""))[0])
 }
 
 fn expect_stands_still(tab: BrowserTab) {
@@ -161,12 +161,6 @@ test "a key that repeats through starting over doesn't steer, though another doe
   expect position(tab).0 == 300.0 and position(tab).1 < 200.0
 }
 
-// All that the open strip says and draws of her route.
-fn strip_of(tab: BrowserTab) -> (List<Text>, List<Text>) {
-  tracks = List.filled_by(7, i => attribute(tab, "#strip li:nth-child({i + 2}) .thread", "d"))
-  (tab.texts(css("#strip li, #roses .won")), tracks)
-}
-
 test "a run that takes back a wrong turn wins three roses, and is kept without it" {
   set_time_limit(180s)
   tab = open_theater()
@@ -174,13 +168,14 @@ test "a run that takes back a wrong turn wins three roses, and is kept without i
   expect progress(tab) == ("Winter", 1.0)
   tab.press("b")
   skate(tab, [(580, 350), (380, 350)])
-  play_first_act(tab)
+  play_first_act_to_ending(tab)
   expect tab.texts(css("#roses .won")) == ["All 4 props", "6 scene changes, par 6", "No bumps"]
   captions = tab.texts(css("#strip .caption"))
   expect tab.count(css("#strip .title")) == 1 and captions.size == 7
   expect captions[..2] == ["Spring", "Summer, for the sun hat"]
   expect turns_in(tab, "#strip li:nth-child(2) .turns") == ["Oak clockwise"]
-  ending = strip_of(tab)
+  ending = read_strip(tab)
+  expect ending.tracks.size == 7
 
   tab.click("Fold it up")
   before = position(tab)
@@ -191,7 +186,7 @@ test "a run that takes back a wrong turn wins three roses, and is kept without i
   tab.reload()
   tab.click("Act I's strip")
   wait(5s)
-  expect strip_of(tab) == ending
+  expect read_strip(tab) == ending
 }
 
 test "ink stays, and a b in the list of encores is only a letter" {
@@ -228,12 +223,16 @@ test "B does nothing while a strip, a question or the list of encores is open" {
 
 test "the playbill fits a laptop and a phone, where a tap takes back" {
   set_time_limit(120s)
-  tab = test_tabs.open_blank_tab()
-  tab.add_touch_screen()
-  for act in Act.all { keep_par_run(tab, act) }
-  tab.store(:local, saved_as.scrapbook, `{"roses":{"year":3,"voyage":3,"crossing":3,"finale":3}}`)
-  tab.visit("/#encore-37")
-  tab.set_frame_rate(10)
+  tab = open_theater_after(address: "/#encore-37", blank => {
+    blank.add_touch_screen()
+    for act in Act.all { keep_par_run(blank, act) }
+    blank.store(
+      :local,
+      saved_as.scrapbook,
+      `{"roses":{"year":3,"voyage":3,"crossing":3,"finale":3}}`,
+    )
+  })
+
   tab.resize(1280, 800)
   playbill = tab.bounding_box(css("aside"))
   expect tab.bounding_box(css("html")).height == 800.0 and playbill.y + playbill.height <= 800.0

@@ -1,6 +1,6 @@
 // A tooltip never gets between the mouse and a button.
 import test_tabs { BrowserTab, css, role, wait }
-import ./audience { is_near, open_theater, skate }
+import ./audience { is_near, open_theater, scene_on_placard, skate }
 import ./paths { into_summer, into_volcano }
 import ./rules/acts { Act }
 import ./walkthrough { keep_par_run }
@@ -45,12 +45,13 @@ test "the first click takes back or starts over, after resting on the button abo
   tab = open_theater()
   skate(tab, into_summer)
   rest_then_click(tab, "Hints", "Take back")
-  expect tab.texts(css("#placard tspan, #tally")) == ["Spring", "0 scene changes, par 6 · 0 bumps"]
+  expect scene_on_placard(tab) == "Spring"
+  expect tab.texts(css("#tally")) == ["0 scene changes, par 6 · 0 bumps"]
   expect tab.attribute("Hints", "aria-pressed") == "true"
 
   skate(tab, into_summer)
   rest_then_click(tab, "Music", "Start over")
-  expect is_near(tab, 300, 280) and tab.texts(css("#placard tspan")) == ["Spring"]
+  expect is_near(tab, 300, 280) and scene_on_placard(tab) == "Spring"
 }
 
 test "the first click turns the hints on, or opens a strip or the list of encores" {
@@ -61,7 +62,7 @@ test "the first click turns the hints on, or opens a strip or the list of encore
   skate(tab, into_volcano)
   rest_then_click(tab, "Take back", "Hints")
   expect tab.attribute("Hints", "aria-pressed") == "true"
-  expect tab.texts(css("#placard tspan")) == ["Volcano"]
+  expect scene_on_placard(tab) == "Volcano"
 
   rest_then_click(tab, "Act II", "Act II's strip")
   expect tab.is_visible(role(:dialog, "Act II's strip"))

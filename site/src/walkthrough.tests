@@ -1,4 +1,5 @@
-// Whole acts, skated by hand in the fewest turns. Each `skate` is one errand.
+// Whole acts, skated by hand in the fewest turns. Each `skate` is one errand. Playing "to the
+// ending" also waits for the strip to open and unfold.
 import test_tabs { BrowserTab, css, wait }
 import vectors { vec2 }
 import ./audience { drawn_y, skate, theater }
@@ -26,7 +27,7 @@ pub fn keep_encores(tab: BrowserTab, finished: [Encore]) {
 }
 
 // Drags her through an encore by the turns that are hinted. If the hints are on, it reads them.
-pub fn play_encore(tab: BrowserTab, encore: Encore) {
+pub fn play_encore_to_ending(tab: BrowserTab, encore: Encore) {
   has_hints = tab.attribute("Hints", "aria-pressed") == "true"
   for i, lead in understudy.leads(:encore(encore)) {
     tab.point_at(theater, lead.spot.x, drawn_y(lead.spot.y))
@@ -39,14 +40,13 @@ pub fn play_encore(tab: BrowserTab, encore: Encore) {
   wait(15s)
 }
 
-pub fn play_first_act(tab: BrowserTab) {
-  finish_first_act(tab)
+pub fn play_first_act_to_ending(tab: BrowserTab) {
+  play_first_act_to_last_prop(tab)
   wait(10s)
 }
 
-// She goes clockwise for the first prop and the last, and counterclockwise for the others. This
-// doesn't wait for the ending.
-pub fn finish_first_act(tab: BrowserTab) {
+// She goes clockwise for the first prop and the last, and counterclockwise for the others.
+pub fn play_first_act_to_last_prop(tab: BrowserTab) {
   skate(tab, [(380, 170), (810, 110)])
   skate(tab, [(380, 170), (380, 350), (580, 350), (580, 170), (380, 170), (400, 340), (850, 370)])
   skate(tab, [(600, 300), (580, 170), (380, 170), (130, 400)])
@@ -55,7 +55,7 @@ pub fn finish_first_act(tab: BrowserTab) {
   ])
 }
 
-pub fn play_last_act(tab: BrowserTab) {
+pub fn play_last_act_to_ending(tab: BrowserTab) {
   round_birch: List<(F64, F64)> = [(185, 370), (180, 150), (350, 150)]
   round_oak: List<(F64, F64)> = [(380, 370), (380, 180), (580, 180), (580, 370)]
   skate(tab, [(380, 180), (780, 140), (780, 300), (620, 300), (600, 80)])
@@ -81,7 +81,7 @@ const second_act: List<(F64, F64)> = [
   (630, 170), (780, 200), (780, 340), (620, 340), (600, 80),
 ]
 
-pub fn play_second_act(tab: BrowserTab) {
+pub fn play_second_act_to_ending(tab: BrowserTab) {
   skate(tab, second_act)
   wait(10s)
 }

@@ -1,8 +1,8 @@
 // The player is told what goes wrong, and the notice never gets in a button's way.
 import test_tabs { BrowserTab, css, wait }
-import ./audience { open_theater, skate }
+import ./audience { open_theater, open_theater_after, skate }
 import ./paths { past_willow }
-import ./walkthrough { keep_encores, keep_par_run, play_first_act }
+import ./walkthrough { keep_encores, keep_par_run, play_first_act_to_ending }
 
 with test_tabs
 
@@ -18,12 +18,12 @@ fn is_under_notice(tab: BrowserTab, button: Str) -> Bool {
 test "with storage full from the start, the ending says so, and its buttons are clear" {
   set_time_limit(300s)
   (width, height) = each((1280, 800), (390, 844))
-  tab = test_tabs.open_blank_tab()
-  tab.set_storage_full(true)
-  tab.resize(width, height)
-  tab.visit("/")
-  tab.set_frame_rate(10)
-  play_first_act(tab)
+  tab = open_theater_after(blank => {
+    blank.set_storage_full(true)
+    blank.resize(width, height)
+  })
+
+  play_first_act_to_ending(tab)
   expect tab.texts(css("#unkept")) == ["There was no room to save this route, so it wasn't kept."]
   expect tab.is_visible(unsaved)
   for button in ["Fold it up", "Skate it again", "On to Act II"] {
@@ -102,11 +102,11 @@ test "no notice takes a click for a button that's scrolled under it, and each ca
 test "in any window, a notice leaves a dialog's buttons their clicks, and a strip's in view" {
   set_time_limit(400s)
   (width, height) = each((1280, 800), (390, 844), (320, 480), (844, 340), (667, 375))
-  tab = test_tabs.open_blank_tab()
-  keep_encores(tab, List.filled_by(10, i => i + 1))
-  tab.resize(width, height)
-  tab.visit("/#encore-1000")
-  tab.set_frame_rate(10)
+  tab = open_theater_after(address: "/#encore-1000", blank => {
+    keep_encores(blank, List.filled_by(10, i => i + 1))
+    blank.resize(width, height)
+  })
+
   tab.click("Encores")
   for button in ["Close", "Begin Encore 11", "Begin"] { expect_clicks_reach(tab, button, "dialog") }
   tab.click("Encore 1's strip")

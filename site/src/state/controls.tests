@@ -1,12 +1,12 @@
 import test_tabs { BrowserTab, css, wait }
 import ../audience {
-  click_through, drawn_y, hold, is_near, keep_repeating, open_theater, position, press_ice, skate,
-  theater, turns_in,
+  click_through, drawn_y, hold, is_near, keep_repeating, open_theater, placard, position, press_ice,
+  scene_on_placard, skate, theater, turns_in,
 }
 import ../paths { into_summer, to_the_sun_hat }
 import ../rules/acts { Act }
 import ../rules/scenes { Scene }
-import ../walkthrough { play_first_act }
+import ../walkthrough { play_first_act_to_ending }
 
 with test_tabs
 
@@ -59,7 +59,7 @@ test "a click sends her there on glassy ice too, from right across the stage" {
   set_time_limit(120s)
   tab = open_theater()
   skate(tab, [(580, 350), (580, 170), (380, 170), (60, 340)])
-  expect tab.texts(css("#placard")) == ["Winter · glassy ice"]
+  expect placard(tab) == "Winter · glassy ice"
   press_ice(tab, 760, 340)
   tab.pointer_up()
   wait(8s)
@@ -72,7 +72,7 @@ fn expect_clicks_lead(act: Act, clicks: [(F64, F64)], scene: Scene, turns: [Str]
   click_through(tab, clicks)
   (x, y) = clicks[clicks.size - 1]
   expect is_near(tab, x, y, within: 25.0)
-  expect tab.texts(css("#placard tspan")) == [scene.title]
+  expect scene_on_placard(tab) == scene.title
   expect turns_in(tab, "#winding") == turns.map(turn => Text(turn))
 }
 
@@ -237,7 +237,7 @@ fn Restart.prepare(self, tab: BrowserTab) {
       tab.click("Start over")
     }
     :encore_from_list | :close_list => tab.click("Encores")
-    :skate_again => play_first_act(tab)
+    :skate_again => play_first_act_to_ending(tab)
     else => {}
   }
 }

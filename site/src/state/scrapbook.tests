@@ -2,7 +2,9 @@ import test_tabs { BrowserTab, css, role }
 import ../audience { arrows_on_map, open_theater, skate }
 import ../paths { into_summer, past_willow }
 import ../saved_as
-import ../walkthrough { keep_encores, keep_par_run, play_encore, play_first_act }
+import ../walkthrough {
+  keep_encores, keep_par_run, play_encore_to_ending, play_first_act_to_ending,
+}
 
 with test_tabs
 
@@ -14,7 +16,7 @@ test "a bump costs a rose, and the others are still there after a reload" {
   set_time_limit(180s)
   tab = open_theater()
   skate(tab, [(130, 440)])
-  play_first_act(tab)
+  play_first_act_to_ending(tab)
   expect tab.texts(css("#roses .won")) == ["All 4 props", "6 scene changes, par 6"]
   expect tab.count(css("#roses li")) == 3
   expect tab.count(css("#unkept")) == 0
@@ -33,7 +35,7 @@ test "a worse performance doesn't replace a better one from another tab" {
   tab = open_theater()
   skate(tab, into_summer)
   tab.store(:local, saved_as.scrapbook, `{"roses":{"year":3,"crossing":1}}`, is_heard: false)
-  play_first_act(tab)
+  play_first_act_to_ending(tab)
   expect tab.texts(css("#roses li:not(.won)")).has("8 scene changes, par 6")
 
   // Nor does that tab's route replace the one that this ending shows.
@@ -56,7 +58,7 @@ test "with no room for a route, the ending shows it and says so, and no roses ar
   tab = open_theater()
   tab.store(:local, saved_as.scrapbook, `{"roses":{"year":1,"crossing":3}}`)
   tab.set_storage_full(true)
-  play_first_act(tab)
+  play_first_act_to_ending(tab)
   expect tab.count(css("#strip .caption")) == 7 and tab.count(css("#roses .won")) == 3
   expect tab.texts(css("#unkept")) == ["There was no room to save this route, so it wasn't kept."]
   expect tab.texts(css(".toast span")) == ["Your changes couldn't be saved on this device."]
@@ -75,7 +77,7 @@ test "a route that's too large for the room that's left doesn't cost the roses t
 
   // Chromium has room for 5,242,880 characters.
   tab.store(:local, "clutter", "x".repeat(5_242_000))
-  play_first_act(tab)
+  play_first_act_to_ending(tab)
   expect tab.count(css("#unkept")) == 1 and tab.stored(:local, saved_as.act_route(:year)) is none
   tab.reload()
   expect roses_on_playbill(tab) == [3, 0, 0, 0]
@@ -101,7 +103,7 @@ test "encores' routes give way to an act's roses and route, oldest first" {
   before = books.map(key => tab.stored(:local, key))
   oldest = tab.stored(:local, saved_as.encore_route(1, 1)) else panic("it was just stored")
   fill_storage(tab)
-  play_first_act(tab)
+  play_first_act_to_ending(tab)
   expect tab.count(css("#unkept")) == 0 and tab.count(role(:alert)) == 0
   expect tab.count(css(".toast")) == 0
   tab.reload()
@@ -127,7 +129,7 @@ test "an encore with no room for its route says so, and keeps its roses" {
   set_time_limit(180s)
   tab = open_theater("/#encore-1")
   tab.store(:local, "clutter", "x".repeat(5_242_000))
-  play_encore(tab, 1)
+  play_encore_to_ending(tab, 1)
   expect tab.count(css("#unkept")) == 1 and tab.count(css("#strip .caption")) == 7
   expect tab.stored(:local, saved_as.encore_roses(1)) == "3" and encores_with_routes(tab) == []
 }

@@ -1,5 +1,7 @@
 import test_tabs { css, wait }
-import ../audience { attribute, is_near, numbers_in, open_theater, press_ice, skate, theater }
+import ../audience {
+  attribute, is_near, numbers_in, open_theater, press_ice, scene_on_placard, skate, theater,
+}
 import ../paths { to_the_sun_hat }
 
 with test_tabs
@@ -88,7 +90,7 @@ test "a click goes by what's drawn as it's let go, though it began on a prop" {
   tab.key_up("down")
   tab.pointer_up()
   wait(6s)
-  expect tab.texts(css("#placard tspan")) == ["Summer"] and is_near(tab, 810, 45, within: 25.0)
+  expect scene_on_placard(tab) == "Summer" and is_near(tab, 810, 45, within: 25.0)
 }
 
 test "pressing the backdrop sends her to the ice at its foot, in the scene that it shows" {
@@ -99,5 +101,5 @@ test "pressing the backdrop sends her to the ice at its foot, in the scene that 
   tab.point_at(theater, 850, 150)
   tab.pointer_down()
   wait(4s)
-  expect tab.texts(css("#placard tspan")) == ["Spring"] and is_near(tab, 850, 20, within: 8.0)
+  expect scene_on_placard(tab) == "Spring" and is_near(tab, 850, 20, within: 8.0)
 }

@@ -1,11 +1,11 @@
 import test_tabs { BoundingBox, BrowserTab, becomes_true, css, role, wait }
 import ../art/colors
-import ../audience { attribute, hold, is_near, numbers_in, open_theater, turns_in }
+import ../audience { attribute, hold, is_near, numbers_in, open_theater, placard, turns_in }
 import ../rules/acts { Act }
 import ../rules/scenes { Scene }
 import ../walkthrough {
-  finish_first_act, keep_dizzy_run, keep_encores, keep_par_run, play_encore, play_first_act,
-  play_last_act, play_second_act,
+  keep_dizzy_run, keep_encores, keep_par_run, play_encore_to_ending, play_first_act_to_ending,
+  play_first_act_to_last_prop, play_last_act_to_ending, play_second_act_to_ending,
 }
 
 with test_tabs
@@ -23,7 +23,7 @@ fn pictures(tab: BrowserTab, first: Int, count: Size) -> List<(Scene, Bool)> {
 test "the ending unfolds every scene that she passed through, with her turns and her track" {
   set_time_limit(180s)
   tab = open_theater()
-  play_first_act(tab)
+  play_first_act_to_ending(tab)
   expect tab.texts(css("#strip .caption")) == [
     "Spring",
     "Summer, for the sun hat",
@@ -50,7 +50,7 @@ test "the ending unfolds every scene that she passed through, with her turns and
   expect not tab.is_visible(role(:dialog))
   tab.click("Unfold her route")
   tab.click("On to Act II")
-  expect tab.texts(css("#placard")) == ["Harbor · smooth ice"] and is_near(tab, 480, 280)
+  expect placard(tab) == "Harbor · smooth ice" and is_near(tab, 480, 280)
   hold(tab, "down", 1s)
   expect not is_near(tab, 480, 280)
 }
@@ -59,7 +59,7 @@ test "a panel has a whole stay in a scene, with her turns round bare trees" {
   set_time_limit(300s)
   tab = open_theater()
   tab.click("Act II")
-  play_second_act(tab)
+  play_second_act_to_ending(tab)
   expect tab.texts(css("#strip .caption")) == [
     "Harbor",
     "Reef, for the seashell",
@@ -129,10 +129,10 @@ test "a line joins her track in each panel to the next, but not from one act to 
 test "the last act's strip joins on to those before it" {
   set_time_limit(300s)
   tab = open_theater()
-  play_first_act(tab)
+  play_first_act_to_ending(tab)
   tab.click("Fold it up")
   tab.click("Act IV")
-  play_last_act(tab)
+  play_last_act_to_ending(tab)
   expect tab.is_visible("The End") and tab.is_visible("On to Encore 1")
 
   // This one is finished in another tab, too late for the strip that's open.
@@ -155,7 +155,7 @@ test "the last act's strip has the acts of earlier visits" {
   for act in [Act.year, :voyage, :crossing] { keep_par_run(tab, act) }
   tab.reload()
   tab.click("Act IV")
-  play_last_act(tab)
+  play_last_act_to_ending(tab)
   expect tab.texts(css("#strip .title small")) == ["Act I", "Act II", "Act III", "Act IV"]
   expect tab.count(css("#strip .caption")) == 7 + 7 + 10 + 15
   expect [1, 9, 17, 28].all(at => tab.count(css("#strip li:nth-child({at}) .title")) == 1)
@@ -253,7 +253,7 @@ test "a panel has room for a long list of turns, close up and end to end" {
 test "the ending's buttons keep their size in any window, and work on a phone that's on its side" {
   set_time_limit(180s)
   tab = open_theater()
-  play_first_act(tab)
+  play_first_act_to_ending(tab)
   for (width, height) in [
     (1920, 1080), (1366, 650), (1280, 560), (390, 664), (320, 640), (667, 375),
   ] {
@@ -281,7 +281,7 @@ test "an encore that's skated by its hints wins three roses, and offers the next
   tab.click("Hints")
   expect tab.count(css("#theater .sign")) == trees and tab.count(css("#map .label")) == scenes
   expect tab.count(css("#props li")) == props
-  play_encore(tab, encore)
+  play_encore_to_ending(tab, encore)
   expect tab.texts(css("#roses .won"))
     == ["All {props} props", "{par} scene changes, par {par}", "No bumps"]
   expect tab.texts(css("#strip .title")) == ["Encore {encore}"]
@@ -296,9 +296,9 @@ test "the ten latest encores have strips, and the last act's strip has none of t
   tab = open_theater("/#encore-1")
   keep_par_run(tab, :year)
   keep_encores(tab, List.filled_by(10, i => i + 1))
-  play_encore(tab, 1)
+  play_encore_to_ending(tab, 1)
   tab.visit("/#encore-11")
-  play_encore(tab, 11)
+  play_encore_to_ending(tab, 11)
   tab.reload()
 
   tab.click("Encores")
@@ -311,7 +311,7 @@ test "the ten latest encores have strips, and the last act's strip has none of t
   expect tab.is_visible("Act I's strip")
 
   tab.click("Act IV")
-  play_last_act(tab)
+  play_last_act_to_ending(tab)
   expect tab.texts(css("#strip .title small")) == ["Act I", "Act IV"]
   tab.click("On to Encore 12")
   expect tab.texts(css("aside h2")) == ["Encore 12"]
@@ -335,7 +335,7 @@ test "on a phone that's on its side, the ending unfolds in view, and Enter goes 
   (width, height) = each((844, 340), (844, 390), (667, 375))
   tab = open_theater()
   tab.resize(width, height)
-  finish_first_act(tab)
+  play_first_act_to_last_prop(tab)
   expect becomes_true(5s, () => tab.is_visible("Brava!"))
   expect_unfolds_in_view(tab, height)
   tab.scroll_by(css("#strip"), 0, 1000)

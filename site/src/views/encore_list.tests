@@ -1,5 +1,8 @@
 import test_tabs { BrowserTab, css, role, wait }
-import ../audience { arrows_on_map, attribute, is_near, open_theater, position, press_ice, skate }
+import ../audience {
+  arrows_on_map, attribute, is_near, open_theater, open_theater_after, placard, position, press_ice,
+  scene_on_placard, skate,
+}
 import ../paths { to_the_sun_hat }
 import ../rules/acts { Act }
 import ../saved_as
@@ -49,7 +52,7 @@ test "the box refuses anything but an encore, and asks before it leaves a run" {
   type_number(tab, "007")
   expect tab.is_visible("Put the props back?")
   tab.click("Keep skating")
-  expect tab.texts(css("#placard tspan")) == ["Summer"] and tab.address() == "/"
+  expect scene_on_placard(tab) == "Summer" and tab.address() == "/"
   expect tab.texts(css("#props .fetched")) == ["Summer"] and not tab.is_visible(role(:dialog))
   tab.click("Encores")
   type_number(tab, " 007 ")
@@ -84,14 +87,14 @@ test "a key that was held as the list opened isn't stuck once it closes" {
 
 // How the stage is set, and then where a lap behind all the trees leads.
 fn impressions(tab: BrowserTab) -> List<Text> {
-  var seen = tab.texts(css("#props li, #tally, #placard, #map .label")) + ["{position(tab)}"]
+  var seen = tab.texts(css("#props li, #tally, #map .label")) + [placard(tab), "{position(tab)}"]
   for tree in ["oak", "birch", "willow"] {
     seen.push(attribute(tab, "#theater g:has(+ .sign.tree-{tree})", "transform"))
   }
 
   for spot in [(370.0, 160.0), (600.0, 160.0), (780.0, 190.0), (180.0, 160.0)] {
     skate(tab, [spot])
-    seen.append(tab.texts(css("#placard")))
+    seen.push(placard(tab))
   }
 
   seen + arrows_on_map(tab)
@@ -104,8 +107,7 @@ test "an encore is the same for a newcomer with its address and a regular who ty
   expect arrows_on_map(newcomer).size >= 2
   newcomer.close()
 
-  regular = test_tabs.open_tab("/", browser: "another")
-  regular.set_frame_rate(10)
+  regular = open_theater(browser: "another")
   for act in Act.all { keep_par_run(regular, act) }
   keep_encores(regular, [36])
   regular.reload()
@@ -164,9 +166,10 @@ test "the list has those with ink or roses, and whatever is spoiled costs nothin
 
 test "with all 999 finished, the list is in pages, and offers none" {
   set_time_limit(180s)
-  tab = test_tabs.open_blank_tab()
-  for encore in 1..=999 { tab.store(:local, saved_as.encore_roses(encore), "1") }
-  tab.visit("/")
+  tab = open_theater_after(blank => {
+    for encore in 1..=999 { blank.store(:local, saved_as.encore_roses(encore), "1") }
+  })
+
   tab.click("Encores")
   expect tab.count(css("tbody tr")) == 25 and tab.count(css(".offers > button")) == 0
   tab.click("Encore")

@@ -1,8 +1,11 @@
 import test_tabs { BrowserTab, css, role, wait }
-import ../audience { attribute, is_near, numbers_in, open_theater, position, press_ice, skate }
+import ../audience {
+  attribute, is_near, numbers_in, open_theater, placard, position, press_ice, read_strip,
+  scene_on_placard, skate,
+}
 import ../paths { circle, to_the_sun_hat }
 import ../saved_as
-import ../walkthrough { keep_par_run, play_second_act }
+import ../walkthrough { keep_par_run, play_second_act_to_ending }
 
 with test_tabs
 
@@ -15,14 +18,14 @@ fn is_icon_clockwise(tab: BrowserTab) -> Bool {
 test "the placard, her turns and the tally follow her round the oak and back" {
   set_time_limit(120s)
   tab = open_theater()
-  expect tab.texts(css("#placard")) == ["Spring · smooth ice"]
+  expect placard(tab) == "Spring · smooth ice"
   skate(tab, circle + circle)
-  expect tab.texts(css("#placard")) == ["Autumn · slick ice"]
+  expect placard(tab) == "Autumn · slick ice"
   expect tab.count(role(:img, "Oak clockwise")) == 2
   expect is_icon_clockwise(tab)
 
   skate(tab, (circle + circle + circle).reversed())
-  expect tab.texts(css("#placard")) == ["Winter · glassy ice"]
+  expect placard(tab) == "Winter · glassy ice"
   expect tab.name_of(css("#winding .turn")) == "Oak counterclockwise"
   expect not is_icon_clockwise(tab)
   expect tab.texts(css("#tally")) == ["5 scene changes, par 6 · 0 bumps"]
@@ -75,7 +78,7 @@ test "a tree is bare in a scene that it doesn't lead out of" {
   tab = open_theater()
   tab.click("Act II")
   skate(tab, [(480, 160), (180, 190)])
-  expect tab.texts(css("#placard")) == ["Deep · slick ice"]
+  expect placard(tab) == "Deep · slick ice"
   expect tab.attribute(css("[data-canopy=deep] > g"), "data-crown") == "willow"
   expect tab.count(css("[data-canopy=harbor] > g")) == 2
 }
@@ -85,18 +88,8 @@ test "a turn round a bare tree is listed, but doesn't count against par" {
   tab.click("Act II")
   skate(tab, [(180, 350), (180, 170), (800, 140)])
   expect tab.texts(css("#winding .turn")) == ["Willow", "Birch"]
-  expect tab.texts(css("#placard")) == ["Reef · slick ice"]
+  expect placard(tab) == "Reef · slick ice"
   expect tab.texts(css("#tally")) == ["1 scene change, par 6 · 0 bumps"]
-}
-
-// All that the open strip says and draws of her route.
-fn strip_of(tab: BrowserTab) -> (List<Text>, List<Text>, List<Text>) {
-  panels = tab.texts(css("#strip li"))
-  tracks = List.filled_by(
-    tab.count(css("#strip .thread")),
-    i => attribute(tab, "#strip li:nth-child({i + 2}) .thread", "d"),
-  )
-  (panels, tracks, tab.texts(css("#roses li")))
 }
 
 test "a finished act's strip opens as it was on an earlier visit, unless its route is spoiled" {
@@ -104,9 +97,9 @@ test "a finished act's strip opens as it was on an earlier visit, unless its rou
   tab = open_theater()
   tab.click("Act II")
   expect tab.count(css("nav .strip")) == 0
-  play_second_act(tab)
-  (ending, roses) = (strip_of(tab), tab.count(css("#roses .won")))
-  expect ending.0.size == 8 and roses >= 2
+  play_second_act_to_ending(tab)
+  (ending, roses) = (read_strip(tab), tab.count(css("#roses .won")))
+  expect ending.panels.size == 8 and roses >= 2
 
   tab.reload()
   skate(tab, to_the_sun_hat)
@@ -114,9 +107,9 @@ test "a finished act's strip opens as it was on an earlier visit, unless its rou
   expect tab.count(css("nav .strip")) == 1
   tab.click("Act II's strip")
   wait(5s)
-  expect strip_of(tab) == ending
+  expect read_strip(tab) == ending
   tab.click("Fold it up")
-  expect is_near(tab, place.0, place.1) and tab.texts(css("#placard tspan")) == ["Summer"]
+  expect is_near(tab, place.0, place.1) and scene_on_placard(tab) == "Summer"
   expect tab.texts(css("#props .fetched")) == ["Summer"] and tab.texts(css("#tally")) == tally
 
   tab.store(:local, saved_as.act_route(:voyage), "spoiled", is_heard: false)

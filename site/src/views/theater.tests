@@ -1,7 +1,9 @@
 // Reads the whole picture back, and compares it with a plain model of what she'd meet.
 import test_tabs { BrowserTab, css }
 import ../art/colors
-import ../audience { attribute, drawn_y, is_near, numbers_in, open_theater, position, skate }
+import ../audience {
+  attribute, drawn_y, is_near, numbers_in, open_theater, position, scene_on_placard, skate,
+}
 import ../rules/acts { Script }
 import ../rules/routines { Routine }
 import ../rules/understudy
@@ -158,7 +160,7 @@ fn expect_trees(tab: BrowserTab, script: Script) {
 
 // She mustn't have fetched anything. Returns how many scenes are in sight.
 fn expect_true_picture(tab: BrowserTab, routine: Routine, scene: Scene) -> Int {
-  expect tab.texts(css("#placard tspan")) == [scene.title]
+  expect scene_on_placard(tab) == scene.title
   (x, y) = position(tab)
   eye = Viewpoint { script: routine.script(), scene, x, y }
   expect_sheets(tab, eye)
