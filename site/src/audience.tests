@@ -132,3 +132,14 @@ pub fn is_near(tab: BrowserTab, x: F64, y: F64, within: F64 = 3.0) -> Bool {
   (actual_x, actual_y) = position(tab)
   (actual_x - x).hypot(actual_y - y) < within
 }
+
+// Her scene, and the tally's count of scene changes.
+pub fn progress(tab: BrowserTab) -> (Text, F64) {
+  (scene_on_placard(tab), numbers_in(tab.texts(css("#tally")).join(""))[0])
+}
+
+pub fn expect_stands_still(tab: BrowserTab) {
+  before = position(tab)
+  wait(2s)
+  expect position(tab) == before and tab.count(css(".target, .wobbling")) == 0
+}

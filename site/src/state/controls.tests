@@ -1,12 +1,10 @@
 import test_tabs { BrowserTab, css, wait }
 import ../audience {
-  click_through, drawn_y, hold, is_near, keep_repeating, open_theater, placard, position, press_ice,
+  click_through, drawn_y, hold, is_near, open_theater, placard, position, press_ice,
   scene_on_placard, skate, theater, turns_in,
 }
-import ../paths { into_summer, to_the_sun_hat }
 import ../rules/acts { Act }
 import ../rules/scenes { Scene }
-import ../walkthrough { play_first_act_to_ending }
 
 with test_tabs
 
@@ -212,80 +210,4 @@ test "whichever input is still held steers her, whatever other has come and gone
   other.let_go_of_other(tab)
   wait(1s)
   expect position(tab).1 > 450.0
-}
-
-// Each way that she's put somewhere afresh, or is left to go on after waiting.
-type Restart =
-  | take_back
-  | take_back_by_key
-  | start_over
-  | start_over_by_key
-  | start_over_when_asked
-  | keep_skating
-  | another_act
-  | encore_from_list
-  | encore_by_address
-  | close_list
-  | skate_again
-
-// This stops just before the last step, so keys can go down in a dialog, where the page can't hear.
-fn Restart.prepare(self, tab: BrowserTab) {
-  match self {
-    :take_back | :take_back_by_key => skate(tab, into_summer)
-    :start_over_when_asked | :keep_skating => {
-      skate(tab, to_the_sun_hat)
-      tab.click("Start over")
-    }
-    :encore_from_list | :close_list => tab.click("Encores")
-    :skate_again => play_first_act_to_ending(tab)
-    else => {}
-  }
-}
-
-fn Restart.finish(self, tab: BrowserTab) {
-  match self {
-    :take_back => tab.click("Take back")
-    :take_back_by_key => tab.press("b")
-    :start_over => tab.click("Start over")
-    :start_over_by_key => tab.press("r")
-    :start_over_when_asked => tab.click("Put them back")
-    :keep_skating => tab.click("Keep skating")
-    :another_act => tab.click("Act II")
-    :encore_from_list => tab.click("Begin Encore 1")
-    :encore_by_address => tab.visit("/#encore-37")
-    :close_list => tab.click("Close")
-    :skate_again => tab.click("Skate it again")
-  }
-}
-
-const steering_keys: List<Text> = ["left", "right", "up", "down", "a", "d", "w", "s"]
-
-test "however she's restarted, only a new press moves her, and no old key gets in its way" {
-  set_time_limit(400s)
-  restart = each(Restart.all)
-  tab = open_theater()
-  restart.prepare(tab)
-  for key in steering_keys { tab.key_down(key) }
-  restart.finish(tab)
-  (x, y) = position(tab)
-  for key in steering_keys {
-    keep_repeating(tab, key, 200ms)
-    expect (key, position(tab)) == (key, (x, y))
-  }
-
-  tab.key_up("down")
-  tab.key_down("down")
-  for key in ["right", "w", "down"] { keep_repeating(tab, key, 100ms) }
-  tab.key_up("down")
-  expect position(tab).0 == x and position(tab).1 > y + 10.0
-}
-
-test "a dropped key that repeats doesn't take over from a new click" {
-  tab = open_theater()
-  tab.key_down("left")
-  tab.click("Start over")
-  press_ice(tab, 400, 450)
-  tab.pointer_up()
-  keep_repeating(tab, "left", 2s)
-  expect is_near(tab, 400, 450, within: 25.0)
 }

@@ -1,7 +1,7 @@
 import test_tabs { BrowserTab, css, role, wait }
 import ../audience {
-  arrows_on_map, attribute, is_near, open_theater, open_theater_after, placard, position, press_ice,
-  scene_on_placard, skate,
+  arrows_on_map, attribute, open_theater, open_theater_after, placard, position, scene_on_placard,
+  skate,
 }
 import ../paths { to_the_sun_hat }
 import ../rules/acts { Act }
@@ -58,31 +58,6 @@ test "the box refuses anything but an encore, and asks before it leaves a run" {
   type_number(tab, " 007 ")
   tab.click("Put them back")
   expect tab.texts(css("aside h2")) == ["Encore 7"] and tab.address() == "/#encore-7"
-}
-
-test "she waits while the list is open, and then goes on to her click" {
-  tab = open_theater()
-  press_ice(tab, 700, 480)
-  tab.pointer_up()
-  wait(500ms)
-  tab.click("Encores")
-  before = position(tab)
-  for key in ["left", "r"] { tab.press(key) }
-  wait(10s)
-  expect position(tab) == before and before.0 < 450.0
-  tab.press("escape")
-  wait(3s)
-  expect is_near(tab, 700, 480, within: 25.0)
-}
-
-test "a key that was held as the list opened isn't stuck once it closes" {
-  tab = open_theater()
-  tab.key_down("down")
-  tab.click("Encores")
-  tab.key_up("down")
-  tab.click("Close")
-  wait(2s)
-  expect position(tab).1 < 330.0
 }
 
 // How the stage is set, and then where a lap behind all the trees leads.

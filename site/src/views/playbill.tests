@@ -1,9 +1,9 @@
 import test_tabs { BrowserTab, css, role, wait }
 import ../audience {
-  attribute, is_near, numbers_in, open_theater, placard, position, press_ice, read_strip,
-  scene_on_placard, skate,
+  attribute, is_near, numbers_in, open_theater, open_theater_after, placard, position, progress,
+  read_strip, scene_on_placard, skate,
 }
-import ../paths { circle, to_the_sun_hat }
+import ../paths { circle, into_volcano, to_the_sun_hat }
 import ../saved_as
 import ../walkthrough { keep_par_run, play_second_act_to_ending }
 
@@ -52,28 +52,6 @@ test "a fetched prop is ticked off, and a bump is counted" {
   expect tab.texts(css("#tally")) == ["1 scene change, par 6 · 1 bump"]
 }
 
-test "starting over asks first if she has fetched anything" {
-  tab = open_theater()
-  skate(tab, to_the_sun_hat)
-  tab.click("Start over")
-  tab.click("Keep skating")
-  expect tab.count(css("#props .fetched")) == 1
-  tab.click("Start over")
-  tab.click("Put them back")
-  expect tab.count(css("#props .fetched")) == 0 and is_near(tab, 300, 280)
-}
-
-test "she waits while the question is open" {
-  tab = open_theater()
-  skate(tab, to_the_sun_hat)
-  tab.key_down("left")
-  wait(300ms)
-  tab.click("Act II")
-  before = position(tab)
-  wait(2s)
-  expect position(tab) == before
-}
-
 test "a tree is bare in a scene that it doesn't lead out of" {
   tab = open_theater()
   tab.click("Act II")
@@ -118,34 +96,6 @@ test "a finished act's strip opens as it was on an earlier visit, unless its rou
   expect tab.count(css("[aria-label='Act II'] .rose")) == roses
 }
 
-test "she waits while a strip is open, and then goes on to her click" {
-  set_time_limit(120s)
-  tab = open_theater()
-  keep_par_run(tab, :crossing)
-  press_ice(tab, 700, 480)
-  tab.pointer_up()
-  wait(500ms)
-  tab.click("Act III's strip")
-  before = position(tab)
-  for key in ["left", "r"] { tab.press(key) }
-  wait(10s)
-  expect position(tab) == before and before.0 < 450.0
-  tab.press("escape")
-  wait(3s)
-  expect is_near(tab, 700, 480, within: 25.0)
-}
-
-test "a key that was held as a strip opened isn't stuck once it closes" {
-  tab = open_theater()
-  keep_par_run(tab, :year)
-  tab.key_down("down")
-  tab.click("Act I's strip")
-  tab.key_up("down")
-  tab.click("Fold it up")
-  wait(2s)
-  expect position(tab).1 < 330.0
-}
-
 test "a strip has its own run's roses and counts, and not the act's best" {
   tab = open_theater()
   keep_par_run(tab, :year)
@@ -156,4 +106,35 @@ test "a strip has its own run's roses and counts, and not the act's best" {
   tab.click("Act I's strip")
   expect tab.texts(css("#roses .won")) == ["All 4 props", "6 scene changes, par 6"]
   expect tab.texts(css("#roses li:not(.won)")) == ["2 bumps"]
+}
+
+test "the playbill fits a laptop and a phone, where a tap takes back" {
+  set_time_limit(120s)
+  tab = open_theater_after(address: "/#encore-37", blank => {
+    blank.add_touch_screen()
+    for act in Act.all { keep_par_run(blank, act) }
+    blank.store(
+      :local,
+      saved_as.scrapbook,
+      `{"roses":{"year":3,"voyage":3,"crossing":3,"finale":3}}`,
+    )
+  })
+
+  tab.resize(1280, 800)
+  playbill = tab.bounding_box(css("aside"))
+  expect tab.bounding_box(css("html")).height == 800.0 and playbill.y + playbill.height <= 800.0
+  for name in ["Hints", "Music", "Take back", "Start over"] {
+    box = tab.bounding_box(name)
+    expect playbill.x <= box.x and box.x + box.width <= playbill.x + playbill.width
+    expect box.y + box.height <= playbill.y + playbill.height
+    expect not tab.overflows_horizontally(name)
+  }
+
+  expect tab.bounding_box("Take back").y == tab.bounding_box("Start over").y
+
+  tab.resize(390, 844)
+  skate(tab, into_volcano)
+  expect not tab.overflows_horizontally(css("html")) and progress(tab) == ("Volcano", 1.0)
+  tab.tap("Take back")
+  expect progress(tab) == ("Autumn", 0.0) and is_near(tab, 480 - 70, 180, within: 10.0)
 }

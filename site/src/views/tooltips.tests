@@ -1,9 +1,9 @@
 // A tooltip never gets between the mouse and a button.
 import test_tabs { BrowserTab, css, role, wait }
-import ./audience { is_near, open_theater, scene_on_placard, skate }
-import ./paths { into_summer, into_volcano }
-import ./rules/acts { Act }
-import ./walkthrough { keep_par_run }
+import ../audience { is_near, open_theater, scene_on_placard, skate }
+import ../paths { into_summer, into_volcano }
+import ../rules/acts { Act }
+import ../walkthrough { keep_par_run }
 
 with test_tabs
 

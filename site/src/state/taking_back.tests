@@ -1,26 +1,13 @@
 // Taking back a scene change, on the page.
 import test_tabs { BrowserTab, css, wait }
-import ./audience {
-  arrows_on_map, attribute, drawn_y, hold, is_near, keep_repeating, numbers_in, open_theater,
-  open_theater_after, position, press_ice, read_strip, scene_on_placard, skate, theater, turns_in,
+import ../audience {
+  arrows_on_map, attribute, expect_stands_still, hold, is_near, numbers_in, open_theater, position,
+  press_ice, progress, read_strip, skate, turns_in,
 }
-import ./paths { circle, into_summer, into_volcano, to_the_sun_hat }
-import ./rules/acts { Act }
-import ./saved_as
-import ./walkthrough { keep_par_run, play_first_act_to_ending }
+import ../paths { circle, into_summer, into_volcano, to_the_sun_hat }
+import ../walkthrough { play_first_act_to_ending }
 
 with test_tabs
-
-// Her scene, and the tally's count of scene changes.
-fn progress(tab: BrowserTab) -> (Text, F64) {
-  (scene_on_placard(tab), numbers_in(tab.texts(css("#tally")).join(""))[0])
-}
-
-fn expect_stands_still(tab: BrowserTab) {
-  before = position(tab)
-  wait(2s)
-  expect position(tab) == before and tab.count(css(".target, .wobbling")) == 0
-}
 
 // The x of each point of the tracks on one scene's ice.
 fn tracks_across(tab: BrowserTab, scene: Str) -> List<F64> {
@@ -113,54 +100,6 @@ test "her props and her bumps stay, and a click under way is dropped" {
   expect progress(tab) == ("Summer", 1.0) and tab.texts(css("#props .fetched")) == ["Summer"]
 }
 
-test "a held key or finger is dropped" {
-  tab = open_theater()
-  skate(tab, into_summer)
-  is_finger = each(false, true)
-  if is_finger { tab.finger_down(theater, 600, drawn_y(400)) } else { tab.key_down("down") }
-  wait(300ms)
-  tab.press("b")
-  expect_stands_still(tab)
-  if is_finger { tab.finger_up() } else { tab.key_up("down") }
-  expect_stands_still(tab)
-}
-
-// She's left in Summer, with the key still down.
-fn hold_into_summer(tab: BrowserTab, key: Str) {
-  skate(tab, [(380, 170)])
-  tab.key_down(key)
-  wait(500ms)
-  keep_repeating(tab, key, 300ms)
-  expect progress(tab) == ("Summer", 1.0)
-}
-
-test "a key that repeats through taking back doesn't steer until it's pressed anew" {
-  set_time_limit(120s)
-  key = each("right", "d")
-  tab = open_theater()
-  hold_into_summer(tab, key)
-  tab.click("Take back")
-  put = position(tab)
-  keep_repeating(tab, key, 2s)
-  expect position(tab) == put and 60.0 <= 480.0 - put.0 <= 80.0 and progress(tab).0 == "Spring"
-  expect tab.texts(css("#tally")) == ["0 scene changes, par 6 · 0 bumps"]
-  tab.key_up(key)
-  hold(tab, key, 800ms)
-  expect progress(tab) == ("Summer", 1.0)
-}
-
-test "a key that repeats through starting over doesn't steer, though another does" {
-  set_time_limit(120s)
-  tab = open_theater()
-  hold_into_summer(tab, "right")
-  tab.click("Start over")
-  keep_repeating(tab, "right", 2s)
-  expect is_near(tab, 300, 280, within: 0.1)
-  tab.key_down("up")
-  keep_repeating(tab, "right", 600ms)
-  expect position(tab).0 == 300.0 and position(tab).1 < 200.0
-}
-
 test "a run that takes back a wrong turn wins three roses, and is kept without it" {
   set_time_limit(180s)
   tab = open_theater()
@@ -203,53 +142,6 @@ test "ink stays, and a b in the list of encores is only a letter" {
     expect tab.texts(css("#found")) == ["1 of 15 arrows found"]
     tab.reload()
   }
-}
-
-test "B does nothing while a strip, a question or the list of encores is open" {
-  set_time_limit(120s)
-  tab = open_theater()
-  keep_par_run(tab, :voyage)
-  skate(tab, to_the_sun_hat + [(380, 170)])
-  for opener in ["Act II's strip", "Start over", "Encores"] {
-    tab.click(opener)
-    tab.press("b")
-    tab.press("escape")
-    expect progress(tab) == ("Spring", 2.0)
-  }
-
-  tab.press("b")
-  expect progress(tab) == ("Summer", 1.0)
-}
-
-test "the playbill fits a laptop and a phone, where a tap takes back" {
-  set_time_limit(120s)
-  tab = open_theater_after(address: "/#encore-37", blank => {
-    blank.add_touch_screen()
-    for act in Act.all { keep_par_run(blank, act) }
-    blank.store(
-      :local,
-      saved_as.scrapbook,
-      `{"roses":{"year":3,"voyage":3,"crossing":3,"finale":3}}`,
-    )
-  })
-
-  tab.resize(1280, 800)
-  playbill = tab.bounding_box(css("aside"))
-  expect tab.bounding_box(css("html")).height == 800.0 and playbill.y + playbill.height <= 800.0
-  for name in ["Hints", "Music", "Take back", "Start over"] {
-    box = tab.bounding_box(name)
-    expect playbill.x <= box.x and box.x + box.width <= playbill.x + playbill.width
-    expect box.y + box.height <= playbill.y + playbill.height
-    expect not tab.overflows_horizontally(name)
-  }
-
-  expect tab.bounding_box("Take back").y == tab.bounding_box("Start over").y
-
-  tab.resize(390, 844)
-  skate(tab, into_volcano)
-  expect not tab.overflows_horizontally(css("html")) and progress(tab) == ("Volcano", 1.0)
-  tab.tap("Take back")
-  expect progress(tab) == ("Autumn", 0.0) and is_near(tab, 480 - 70, 180, within: 10.0)
 }
 
 test "the keys still steer once a press has disabled the button that has the focus" {

@@ -1,10 +1,10 @@
 // An open strip stays as it opened, whatever another tab does.
 import test_tabs { BrowserTab, css, wait }
-import ./audience { open_theater, read_strip, skate }
-import ./paths { into_summer }
-import ./rules/acts { Act }
-import ./saved_as
-import ./walkthrough { keep_dizzy_run, keep_par_run, play_first_act_to_ending }
+import ../audience { open_theater, read_strip, skate }
+import ../paths { into_summer }
+import ../rules/acts { Act }
+import ../saved_as
+import ../walkthrough { keep_dizzy_run, keep_par_run, play_first_act_to_ending }
 
 with test_tabs
 

@@ -1,8 +1,8 @@
 // The player is told what goes wrong, and the notice never gets in a button's way.
 import test_tabs { BrowserTab, css, wait }
-import ./audience { open_theater, open_theater_after, skate }
-import ./paths { past_willow }
-import ./walkthrough { keep_encores, keep_par_run, play_first_act_to_ending }
+import ../audience { open_theater, open_theater_after, skate }
+import ../paths { past_willow }
+import ../walkthrough { keep_encores, keep_par_run, play_first_act_to_ending }
 
 with test_tabs
 
