@@ -1,5 +1,6 @@
-import test_tabs { css }
-import ./audience { open_theater }
+import test_tabs { css, wait }
+import ./audience { open_theater, position, progress, skate }
+import ./paths { into_summer }
 
 with test_tabs
 
@@ -35,4 +36,15 @@ test "the whole theater fits a phone, a laptop and a large screen" {
 test "random clicks and keys don't break it" {
   set_time_limit(120s)
   open_theater().run_random_steps(40)
+}
+
+test "B takes back only by itself, and not with Ctrl or as a Russian letter" {
+  tab = open_theater()
+  skate(tab, into_summer)
+  wait(2s)
+  before = position(tab)
+  tab.press(each("ctrl+b", "и"))
+  expect position(tab) == before and progress(tab) == ("Summer", 1.0)
+  tab.press("b")
+  expect progress(tab) == ("Spring", 0.0)
 }

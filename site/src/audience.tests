@@ -37,6 +37,18 @@ pub fn skate(tab: BrowserTab, path: [(F64, F64)]) {
   }
 }
 
+// Leads her toward a prop, and returns at the frame in which she fetches it.
+pub fn fetch_at(tab: BrowserTab, x: F64, y: F64) {
+  fetched = tab.count(css("#props .fetched"))
+  press_ice(tab, x, y)
+  for _ in 0..50 {
+    wait(100ms)
+    if tab.count(css("#props .fetched")) > fetched { return tab.pointer_up() }
+  }
+
+  panic("she never fetched it")
+}
+
 // Clicks each place in turn, and lets her settle there.
 pub fn click_through(tab: BrowserTab, path: [(F64, F64)]) {
   for (x, y) in path {
@@ -51,6 +63,10 @@ pub fn click_through(tab: BrowserTab, path: [(F64, F64)]) {
 pub fn placard(tab: BrowserTab) -> Text { only_text(tab, "#placard") }
 
 pub fn scene_on_placard(tab: BrowserTab) -> Text { only_text(tab, "#placard tspan") }
+
+pub fn whisper(tab: BrowserTab) -> Text { only_text(tab, "#prompter") }
+
+pub fn arrows_found(tab: BrowserTab) -> Text { only_text(tab, "#found") }
 
 fn only_text(tab: BrowserTab, selector: Str) -> Text {
   [text] = tab.texts(css(selector)) else panic("there should be just one {selector}")

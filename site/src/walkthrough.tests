@@ -1,8 +1,8 @@
 // Whole acts, skated by hand in the fewest turns. Each `skate` is one errand. Playing "to the
 // ending" also waits for the strip to open and unfold.
-import test_tabs { BrowserTab, css, wait }
+import test_tabs { BrowserTab, wait }
 import vectors { vec2 }
-import ./audience { drawn_y, skate, theater }
+import ./audience { drawn_y, fetch_at, skate, theater, whisper }
 import ./rules/acts { Act }
 import ./rules/encores { Encore }
 import ./rules/ink
@@ -33,7 +33,7 @@ pub fn play_encore_to_ending(tab: BrowserTab, encore: Encore) {
     tab.point_at(theater, lead.spot.x, drawn_y(lead.spot.y))
     if i == 0 { tab.pointer_down() }
     wait(100ms * lead.tenths)
-    if has_hints { expect tab.texts(css("#prompter")) == [lead.prompt] }
+    if has_hints { expect whisper(tab) == lead.prompt }
   }
 
   tab.pointer_up()
@@ -42,7 +42,7 @@ pub fn play_encore_to_ending(tab: BrowserTab, encore: Encore) {
 
 pub fn play_first_act_to_ending(tab: BrowserTab) {
   play_first_act_to_last_prop(tab)
-  wait(10s)
+  wait(12s)
 }
 
 // She goes clockwise for the first prop and the last, and counterclockwise for the others.
@@ -50,9 +50,8 @@ pub fn play_first_act_to_last_prop(tab: BrowserTab) {
   skate(tab, [(380, 170), (810, 110)])
   skate(tab, [(380, 170), (380, 350), (580, 350), (580, 170), (380, 170), (400, 340), (850, 370)])
   skate(tab, [(600, 300), (580, 170), (380, 170), (130, 400)])
-  skate(tab, [
-    (380, 170), (580, 170), (580, 340), (380, 340), (380, 170), (580, 170), (560, 380), (120, 190),
-  ])
+  skate(tab, [(380, 170), (580, 170), (580, 340), (380, 340), (380, 170), (580, 170), (560, 380)])
+  fetch_at(tab, 120, 190)
 }
 
 pub fn play_last_act_to_ending(tab: BrowserTab) {

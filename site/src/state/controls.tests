@@ -1,7 +1,7 @@
 import test_tabs { BrowserTab, css, wait }
 import ../audience {
-  click_through, drawn_y, hold, is_near, open_theater, placard, position, press_ice,
-  scene_on_placard, skate, theater, turns_in,
+  click_through, drawn_y, expect_stands_still, hold, is_near, open_theater, placard, position,
+  press_ice, scene_on_placard, skate, theater, turns_in,
 }
 import ../rules/acts { Act }
 import ../rules/scenes { Scene }
@@ -210,4 +210,18 @@ test "whichever input is still held steers her, whatever other has come and gone
   other.let_go_of_other(tab)
   wait(1s)
   expect position(tab).1 > 450.0
+}
+
+test "a key with Ctrl, Alt or Command doesn't steer, and nor does the right button" {
+  tab = open_theater()
+  for modifier in ["control", "alt", "meta"] {
+    tab.key_down(modifier)
+    hold(tab, "s", 500ms)
+    tab.key_up(modifier)
+  }
+
+  tab.point_at(theater, 700, drawn_y(480))
+  tab.right_click(theater)
+  expect_stands_still(tab)
+  expect is_near(tab, 300, 280, within: 0.1)
 }

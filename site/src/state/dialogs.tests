@@ -1,5 +1,5 @@
 import test_tabs { css, wait }
-import ../audience { is_near, open_theater, position, press_ice, progress, skate }
+import ../audience { is_near, open_theater, position, press_ice, progress, scene_on_placard, skate }
 import ../paths { to_the_sun_hat }
 import ../walkthrough { keep_par_run }
 
@@ -58,4 +58,17 @@ test "B does nothing while a strip, a question or the list of encores is open" {
 
   tab.press("b")
   expect progress(tab) == ("Summer", 1.0)
+}
+
+test "the button of the act under way does nothing, and another's asks by that act's name" {
+  tab = open_theater()
+  skate(tab, to_the_sun_hat)
+  tab.click("Act I")
+  expect not tab.is_visible(css("dialog")) and scene_on_placard(tab) == "Summer"
+  expect tab.texts(css("#props .fetched")) == ["Summer"]
+  tab.click("Act III")
+  (question, detail) = ("Put the props back?", "Act III will start from its beginning.")
+  expect tab.is_visible(css("dialog")) and tab.is_visible(question) and tab.is_visible(detail)
+  expect tab.bounding_box(css("dialog *", text: question)).y
+    < tab.bounding_box(css("dialog *", text: detail)).y
 }

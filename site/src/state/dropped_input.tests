@@ -1,4 +1,5 @@
-// Held keys and fingers are dropped whenever she's put somewhere afresh, or has to wait.
+// Held keys and fingers are dropped whenever she's put somewhere afresh or has to wait, and when
+// the player leaves the window.
 import test_tabs { BrowserTab, css, wait }
 import ../audience {
   drawn_y, expect_stands_still, hold, is_near, keep_repeating, open_theater, position, press_ice,
@@ -143,4 +144,33 @@ test "a dropped key that repeats doesn't take over from a new click" {
   tab.pointer_up()
   keep_repeating(tab, "left", 2s)
   expect is_near(tab, 400, 450, within: 25.0)
+}
+
+// Hiding the tab takes the focus from the window. It's shown again since it needs frames.
+fn leave_window(tab: BrowserTab) {
+  tab.hide()
+  tab.show()
+}
+
+test "leaving the window drops a click, and she coasts to a stop" {
+  tab = open_theater()
+  press_ice(tab, 800, 500)
+  tab.pointer_up()
+  wait(250ms)
+  expect tab.count(css(".target")) == 1
+  leave_window(tab)
+  expect tab.count(css(".target")) == 0
+  wait(5s)
+  expect 300.0 < position(tab).0 < 450.0
+  expect_stands_still(tab)
+}
+
+test "leaving the window drops a held key, even if it goes on repeating" {
+  tab = open_theater()
+  wait(200ms)
+  tab.key_down("left")
+  wait(300ms)
+  leave_window(tab)
+  if each(true, false) { keep_repeating(tab, "left", 3s) } else { wait(3s) }
+  expect is_near(tab, 201, 280, within: 6.0)
 }

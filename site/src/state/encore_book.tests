@@ -1,22 +1,21 @@
-import test_tabs { BrowserTab, css, wait }
-import ../audience { arrows_on_map, open_theater, skate }
+import test_tabs { css, wait }
+import ../audience { arrows_found, arrows_on_map, open_theater, skate }
 import ../paths { past_oak, past_willow, round_willow }
 import ../saved_as
 
 with test_tabs
 
-fn found(tab: BrowserTab) -> Text { tab.texts(css("#found")).join("") }
-
 test "each turn inks its arrow, which stays through undoing, starting over and a reload" {
   set_time_limit(180s)
   tab = open_theater("/#encore-1")
   tab.click("Hints")
-  expect arrows_on_map(tab) == [] and found(tab) == "0 of 8 arrows found"
+  expect arrows_on_map(tab) == [] and arrows_found(tab) == "0 of 8 arrows found"
   expect tab.count(css("#hint")) == 1 and tab.count(css(".sheet")) > 1
 
   skate(tab, round_willow)
   expect tab.texts(css("#map .here")) == ["Summer"]
-  expect arrows_on_map(tab) == ["Willow: Winter to Summer"] and found(tab) == "1 of 8 arrows found"
+  expect arrows_on_map(tab) == ["Willow: Winter to Summer"]
+    and arrows_found(tab) == "1 of 8 arrows found"
 
   // The oak is bare in Summer.
   skate(tab, past_oak + [(330, 180), (390, 350)])
@@ -30,9 +29,9 @@ test "each turn inks its arrow, which stays through undoing, starting over and a
   tab.click("Start over")
   expect arrows_on_map(tab) == both
   tab.reload()
-  expect arrows_on_map(tab) == both and found(tab) == "2 of 8 arrows found"
+  expect arrows_on_map(tab) == both and arrows_found(tab) == "2 of 8 arrows found"
   tab.visit("/#encore-2")
-  expect arrows_on_map(tab) == [] and found(tab) == "0 of 6 arrows found"
+  expect arrows_on_map(tab) == [] and arrows_found(tab) == "0 of 6 arrows found"
 }
 
 test "two tabs that ink one encore at the same time both keep all of it" {
@@ -67,9 +66,10 @@ test "spoiled ink is left out, and so is an arrow that isn't true" {
     `{"arrows":[["oak","winter","fair"],["oak","winter","fair"],["willow","summer","winter"],["birch","winter","fair"],["oak","summer","summer"],["oak","moon","reef"]]}`,
   )
   tab.reload()
-  expect arrows_on_map(tab) == ["Oak: Winter to Fair"] and found(tab) == "1 of 8 arrows found"
+  expect arrows_on_map(tab) == ["Oak: Winter to Fair"]
+    and arrows_found(tab) == "1 of 8 arrows found"
   tab.visit("/#encore-2")
-  expect found(tab) == "0 of 6 arrows found"
+  expect arrows_found(tab) == "0 of 6 arrows found"
 }
 
 test "with no room at all, ink lasts for the visit, and is saved once there's room" {

@@ -1,12 +1,13 @@
 // The player is told what goes wrong, and the notice never gets in a button's way.
 import test_tabs { BrowserTab, css, wait }
-import ../audience { open_theater, open_theater_after, skate }
-import ../paths { past_willow }
+import ../audience { arrows_found, open_theater, open_theater_after, scene_on_placard, skate }
+import ../paths { past_willow, round_willow }
 import ../walkthrough { keep_encores, keep_par_run, play_first_act_to_ending }
 
 with test_tabs
 
 const unsaved = "Your changes couldn't be saved on this device."
+const no_room = "There's no room to save new ink or roses, so they only last for this visit."
 
 // The page's toasts, and any notice of Stet's own.
 const notice = css(".toast, #notices")
@@ -39,7 +40,7 @@ test "with storage full from the start, the ending says so, and its buttons are 
 table Cause   | words: Str {
   hints       | unsaved
   music       | unsaved
-  ink         | "There's no room to save new ink or roses, so they only last for this visit."
+  ink         | no_room
   bad_address | "Encores go from 1 to 999."
 }
 
@@ -65,6 +66,24 @@ test "a choice that's saved brings no notice, and several that aren't bring just
   // The first press goes back to the choice that's saved.
   for _ in 0..2 { tab.press("m") }
   expect tab.is_visible(unsaved)
+}
+
+test "the notice about ink goes by itself, and comes just once in a visit" {
+  set_time_limit(120s)
+  tab = open_theater_after(address: "/#encore-1", blank => blank.set_storage_full(true))
+  skate(tab, past_willow)
+  expect arrows_found(tab) == "1 of 8 arrows found" and tab.is_visible(no_room)
+  wait(5s)
+  expect tab.count(notice) == 0
+
+  for spot in round_willow[2..] + past_willow {
+    skate(tab, [spot])
+    expect tab.count(notice) == 0
+  }
+
+  expect scene_on_placard(tab) == "Autumn" and arrows_found(tab) == "2 of 8 arrows found"
+  tab.reload()
+  expect arrows_found(tab) == "0 of 8 arrows found"
 }
 
 // This points by way of what's round the button, since a step that names it would scroll it clear.

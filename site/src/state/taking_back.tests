@@ -1,8 +1,8 @@
 // Taking back a scene change, on the page.
 import test_tabs { BrowserTab, css, wait }
 import ../audience {
-  arrows_on_map, attribute, expect_stands_still, hold, is_near, numbers_in, open_theater, position,
-  press_ice, progress, read_strip, skate, turns_in,
+  arrows_found, arrows_on_map, attribute, expect_stands_still, hold, is_near, numbers_in,
+  open_theater, position, press_ice, progress, read_strip, skate, turns_in,
 }
 import ../paths { circle, into_summer, into_volcano, to_the_sun_hat }
 import ../walkthrough { play_first_act_to_ending }
@@ -139,7 +139,7 @@ test "ink stays, and a b in the list of encores is only a letter" {
   tab.press("b")
   for _ in 0..2 {
     expect progress(tab) == ("Autumn", 0.0) and arrows_on_map(tab) == ["Willow: Autumn to Volcano"]
-    expect tab.texts(css("#found")) == ["1 of 15 arrows found"]
+    expect arrows_found(tab) == "1 of 15 arrows found"
     tab.reload()
   }
 }

@@ -372,3 +372,27 @@ test "any strip opens at its top, follows its newest panel, and stays where it's
     tab.press("enter")
   }
 }
+
+// Whether the strip's first panel is in view, and whether its last is.
+fn ends_in_view(tab: BrowserTab) -> (Bool, Bool) {
+  (box, panels) = (tab.bounding_box(css("#strip")), tab.bounding_boxes(css("#strip li")))
+  expect panels.size == 8
+  (is_inside(panels[0], box), is_inside(panels[7], box))
+}
+
+test "a strip that's clicked unfolds where it is, and one that's left alone scrolls to its end" {
+  set_time_limit(180s)
+  tab = open_theater()
+  play_first_act_to_ending(tab)
+  tab.click("Fold it up")
+  tab.click("Act I's strip")
+  tab.click(css("#strip"))
+  wait(6s)
+  expect ends_in_view(tab) == (true, false)
+  expect tab.bounding_box(css("#strip li:first-child")).x.is_near(34.0, 2.0)
+
+  tab.click("Fold it up")
+  tab.click("Act I's strip")
+  wait(6s)
+  expect ends_in_view(tab) == (false, true)
+}

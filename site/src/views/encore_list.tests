@@ -1,7 +1,7 @@
 import test_tabs { BrowserTab, css, role, wait }
 import ../audience {
-  arrows_on_map, attribute, open_theater, open_theater_after, placard, position, scene_on_placard,
-  skate,
+  arrows_found, arrows_on_map, attribute, open_theater, open_theater_after, placard, position,
+  scene_on_placard, skate,
 }
 import ../paths { to_the_sun_hat }
 import ../rules/acts { Act }
@@ -25,7 +25,7 @@ test "on a first visit the list is empty, and offers Encore 1" {
   expect tab.texts(css("#tally")) == ["0 scene changes, par 6 · 0 bumps"]
   expect tab.count(css("#map .label")) == 6 and arrows_on_map(tab) == []
   expect tab.texts(css("#map .here")) == ["Winter"] and tab.texts(css("#map .goal")) == ["Fair"]
-  expect tab.texts(css("#found")) == ["0 of 8 arrows found"]
+  expect arrows_found(tab) == "0 of 8 arrows found"
   expect tab.attribute("Hints", "aria-pressed") == "false"
 
   tab.click("Act II")

@@ -1,10 +1,8 @@
 import test_tabs { BrowserTab, css }
-import ../audience { attribute, numbers_in, open_theater, skate }
+import ../audience { attribute, numbers_in, open_theater, skate, whisper }
 import ../paths { to_the_sun_hat }
 
 with test_tabs
-
-fn whisper(tab: BrowserTab) -> Text { tab.texts(css("#prompter")).join("") }
 
 test "the prompter talks her through the first act" {
   tab = open_theater()

@@ -1,5 +1,5 @@
 import test_tabs { css, role }
-import ../audience { arrows_on_map, attribute, numbers_in, open_theater, skate }
+import ../audience { arrows_found, arrows_on_map, attribute, numbers_in, open_theater, skate }
 import ../paths { to_the_sun_hat }
 import ../rules/turns { Tree, Turn }
 import ../saved_as
@@ -106,7 +106,7 @@ test "a fully inked map has all of its encore's arrows, and can be read on a lap
   }
 
   expect arrows_on_map(tab) == expected.sorted()
-  expect tab.texts(css("#found")) == ["{count} of {count} arrows found"]
+  expect arrows_found(tab) == "{count} of {count} arrows found"
 
   playbill = tab.bounding_box(css("aside"))
   expect playbill.y >= 0.0 and playbill.y + playbill.height <= 800.0 - 12.0

@@ -3,7 +3,7 @@ import test_tabs { BrowserTab, css, role, wait }
 import ../audience { is_near, open_theater, scene_on_placard, skate }
 import ../paths { into_summer, into_volcano }
 import ../rules/acts { Act }
-import ../walkthrough { keep_par_run }
+import ../walkthrough { keep_par_run, play_first_act_to_ending }
 
 with test_tabs
 
@@ -109,4 +109,22 @@ test "the keyboard's focus brings a tooltip, which lets a click through" {
   expect under_tooltip(tab, ["Encores"]) == ["Encores"]
   click_once(tab, "Encores")
   expect tab.is_visible(role(:dialog, "Encores"))
+}
+
+fn tooltip_of(tab: BrowserTab, button: Str) -> List<Text> {
+  approach(tab, button)
+  rest_on(tab, button)
+  tab.texts(role(:tooltip))
+}
+
+test "an act's tooltip counts its roses, and that of starting over says what it begins again" {
+  set_time_limit(180s)
+  tab = open_theater()
+  expect tooltip_of(tab, "Act I") == ["The Turning Year · 0 of 3 roses"]
+  expect tooltip_of(tab, "Start over") == ["Begin this act again R"]
+  play_first_act_to_ending(tab)
+  tab.click("Fold it up")
+  expect tooltip_of(tab, "Act I") == ["The Turning Year · 3 of 3 roses"]
+  tab.visit("/#encore-37")
+  expect tooltip_of(tab, "Start over") == ["Begin this encore again R"]
 }
