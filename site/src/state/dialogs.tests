@@ -1,7 +1,7 @@
-import test_tabs { css, wait }
+import test_tabs { BrowserTab, css, wait }
 import ../audience { is_near, open_theater, position, press_ice, progress, scene_on_placard, skate }
 import ../paths { to_the_sun_hat }
-import ../walkthrough { keep_par_run }
+import ../walkthrough { keep_encores, keep_par_run, play_first_act_to_last_prop }
 
 with test_tabs
 
@@ -71,4 +71,43 @@ test "the button of the act under way does nothing, and another's asks by that a
   expect tab.is_visible(css("dialog")) and tab.is_visible(question) and tab.is_visible(detail)
   expect tab.bounding_box(css("dialog *", text: question)).y
     < tab.bounding_box(css("dialog *", text: detail)).y
+}
+
+fn open_dialogs(tab: BrowserTab) -> List<Text> {
+  names: List<Text> = ["Curtain call", "Encores", "Encore 1's strip", "Act I's strip"]
+  names.filter(name => tab.count(css("dialog[open][aria-label=\"{name}\"]")) == 1)
+}
+
+test "a strip opens over the list of encores, and the curtain call waits for both to close" {
+  set_time_limit(180s)
+  tab = open_theater()
+  keep_encores(tab, [1])
+  play_first_act_to_last_prop(tab)
+  tab.click("Encores")
+  tab.type("Encore number", "12")
+  wait(3s)
+  expect open_dialogs(tab) == ["Encores"]
+  tab.click("Encore 1's strip")
+  expect open_dialogs(tab) == ["Encores", "Encore 1's strip"]
+  tab.click("Fold it up")
+  expect open_dialogs(tab) == ["Encores"] and tab.value("Encore number") == "12"
+  tab.click("Close")
+  expect open_dialogs(tab) == ["Curtain call"]
+  tab.click("Fold it up")
+  expect open_dialogs(tab) == []
+}
+
+test "a question opens over the other dialogs, which close only if a routine is begun" {
+  set_time_limit(120s)
+  tab = open_theater()
+  keep_encores(tab, [1])
+  skate(tab, to_the_sun_hat)
+  tab.click("Encores")
+  tab.click("Encore 1's strip")
+  tab.visit("/#encore-5")
+  tab.click("Keep skating")
+  expect open_dialogs(tab) == ["Encores", "Encore 1's strip"]
+  tab.visit("/#encore-5")
+  tab.click("Put them back")
+  expect open_dialogs(tab) == [] and tab.texts(css("aside h2")) == ["Encore 5"]
 }

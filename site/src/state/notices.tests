@@ -86,6 +86,25 @@ test "the notice about ink goes by itself, and comes just once in a visit" {
   expect arrows_found(tab) == "0 of 8 arrows found"
 }
 
+test "a notice of an unsaved choice or a bad address stays for 15 seconds" {
+  cause = each(Cause.hints, Cause.music, Cause.bad_address)
+  tab = open_theater()
+  tab.set_storage_full(true)
+  cause.bring_about(tab)
+  wait(14s)
+  expect tab.is_visible(cause.words)
+  wait(2s)
+  expect tab.count(notice) == 0
+}
+
+test "each bad address brings a notice of its own" {
+  tab = open_theater("/#encore-0")
+  wait(10s)
+  tab.visit("/#encore-1000")
+  wait(10s)
+  expect tab.is_visible(Cause.bad_address.words)
+}
+
 // This points by way of what's round the button, since a step that names it would scroll it clear.
 fn expect_clicks_reach(tab: BrowserTab, button: Str, within: Str) {
   (box, frame) = (tab.bounding_box(button), tab.bounding_box(css(within)))
