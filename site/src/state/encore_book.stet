@@ -1,9 +1,9 @@
 // What the browser keeps of every encore between visits: its most roses and its ink.
 import storage
-import widgets/toasts
 import ../rules/encores { Encore }
 import ../rules/ink { Arrow }
 import ../rules/roses { RoseCount }
+import ./notices
 import ./shelf
 
 // An encore's roses and its ink each have a key, so that one that's spoiled costs nothing else.
@@ -14,9 +14,6 @@ data Entry { roses: RoseCount = 0, inked: Set<Arrow> = Set() }
 
 // These have what's saved, and whatever there was no room to save on this visit.
 var entries = with_saved(Map())
-
-// The player has been told that there's no room.
-var has_warned = false
 
 live other_tabs = storage.watch(prefix, on.outside_change: @entries = with_saved(@entries))
 
@@ -49,9 +46,7 @@ fn add(encore: Encore, news: Entry) {
 }
 
 fn save(key: Str, text: Str) {
-  if shelf.make_room(() => Storage.set(:local, key, text)) or @has_warned { return }
-  @has_warned = true
-  toasts.show("There's no room to save new ink or roses, so they only last for this visit.")
+  if not shelf.make_room(() => Storage.set(:local, key, text)) { notices.raise(:unsaved_encore) }
 }
 
 fn Entry.joined(self, other: Entry) -> Entry {

@@ -3,7 +3,7 @@ import browser
 import storage
 import ../rules/scenes { Scene }
 import ../rules/tune
-import ./unsaved
+import ./notices
 
 const middle_c_hertz = 261.63
 
@@ -27,7 +27,7 @@ pub action wake() {
 
 pub fn toggle() {
   @preference.set(not @is_on)
-  if @preference.has_failed { unsaved.warn() }
+  if @preference.has_failed { notices.raise(:unsaved_slot) }
 }
 
 pub fn play_pin(scene: Scene, pin: Int) { pluck(tune.note(scene, pin), loudness: 0.06) }

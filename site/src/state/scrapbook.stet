@@ -8,8 +8,8 @@ import ../rules/performance { Performance }
 import ../rules/roses { RoseCount }
 import ../rules/routines { Routine }
 import ./encore_book
+import ./notices
 import ./shelf
-import ./unsaved
 
 data Scrapbook { roses: Map<Text, RoseCount> = Map() }
 Scrapbook is Json
@@ -36,7 +36,7 @@ pub fn record(done: Performance, won: RoseCount) {
   // The roses go first, so that the route can't take the room that they need.
   is_kept = match done.routine {
     :act(act) => {
-      if not shelf.make_room(() => save_roses(act, won)) { unsaved.warn() }
+      if not shelf.make_room(() => save_roses(act, won)) { notices.raise(:unsaved_slot) }
       shelf.make_room(() => Storage.set(:local, route_prefix + act.name, route))
     }
     :encore(encore) => {

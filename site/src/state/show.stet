@@ -2,7 +2,6 @@
 import router
 import storage
 import widgets/dialog
-import widgets/toasts
 import ../rules/address
 import ../rules/directions
 import ../rules/encores { Encore }
@@ -19,15 +18,14 @@ import ../rules/tune
 import ./controls
 import ./encore_book
 import ./music_box
+import ./notices
 import ./scrapbook
-import ./unsaved
 
 // A hidden tab gets no frames, so a longer gap than this counts as this.
 const longest_frame_seconds = 0.1
 
 const time_aloft: Duration = 1300ms
 const time_for_curtains: Duration = 1800ms
-const time_for_notice: Duration = 15s
 
 pub var now = Performance(routine_at(router.fragment()))
 
@@ -106,7 +104,7 @@ pub fn choose(encore: Encore) {
 
 pub fn toggle_hints() {
   @hints_choice.set(not @wants_hints)
-  if @hints_choice.has_failed { unsaved.warn() }
+  if @hints_choice.has_failed { notices.raise(:unsaved_slot) }
 }
 
 pub fn take_back() {
@@ -169,10 +167,7 @@ task follow_address {
 
   // It may only be spelled differently, as #encore-007 is.
   if is_address_of(@routine) { return update_address() }
-  if address.read(router.fragment()) == :no_such_encore {
-    toasts.show(address.no_such_encore, duration: time_for_notice)
-  }
-
+  if address.read(router.fragment()) == :no_such_encore { notices.raise(:no_such_encore) }
   ask_to_begin(routine_at(router.fragment()))
 }
 
