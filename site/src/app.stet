@@ -4,6 +4,7 @@ import widgets/shortcuts { Command }
 import widgets/toasts
 import widgets/tooltips
 import ./state/controls
+import ./state/hints
 import ./state/music_box
 import ./state/show
 import ./views/curtain_call { CurtainCall, RecalledStrip }
@@ -34,7 +35,7 @@ fn press_key(event: KeyEvent) {
   if controls.press_key(event) or event.repeat { return }
   shortcut = @listener.press(event, commands) else return
   match shortcut {
-    :hints => show.toggle_hints()
+    :hints => hints.toggle()
     :music => music_box.toggle()
     :take_back => show.take_back()
     :start_over => show.ask_to_begin(show.routine)
@@ -55,7 +56,7 @@ view Page() {
       if show.errand is none and not show.take_a_bow.running {
         <button class="unfold" on.click={show.open_curtain_call()}>"Unfold her route"</button>
       }
-      <p id="prompter" role="status">{show.prompt}</p>
+      <p id="prompter" role="status">{hints.prompt}</p>
       <p class="how-to">"Drag on the ice to lead her, or hold the arrow keys."</p>
     </div>
     <Playbill/>

@@ -1,14 +1,12 @@
 // The page's sounds.
 import browser
-import storage
 import ../rules/scenes { Scene }
 import ../rules/tune
-import ./notices
+import ./slots
 
 const middle_c_hertz = 261.63
 
-live preference = storage.slot("music", true, shows_notice: false)
-pub live is_on = @preference.value
+pub live is_on = slots.wants_music
 
 var audio: AudioContext? = none
 
@@ -25,10 +23,7 @@ pub action wake() {
   }
 }
 
-pub fn toggle() {
-  @preference.set(not @is_on)
-  if @preference.has_failed { notices.raise(:unsaved_slot) }
-}
+pub fn toggle() { slots.choose_music(not @is_on) }
 
 pub fn play_pin(scene: Scene, pin: Int) { pluck(tune.note(scene, pin), loudness: 0.06) }
 

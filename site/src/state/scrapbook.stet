@@ -1,6 +1,5 @@
 // What the browser keeps of each act between visits: its most roses and its latest finished route.
-// An encore's are passed on to `encore_book` and `shelf`.
-import json { Json }
+// Its roses are passed on to `slots`, and an encore's roses and route to `encore_book` and `shelf`.
 import storage
 import ../rules/acts { Act }
 import ../rules/keepsake
@@ -8,13 +7,8 @@ import ../rules/performance { Performance }
 import ../rules/roses { RoseCount }
 import ../rules/routines { Routine }
 import ./encore_book
-import ./notices
 import ./shelf
-
-data Scrapbook { roses: Map<Text, RoseCount> = Map() }
-Scrapbook is Json
-
-live saved = storage.slot("scrapbook", Scrapbook {}, shows_notice: false)
+import ./slots
 
 // Each route has a key of its own, so that one that's spoiled or too large costs nothing else.
 const route_prefix = "route/"
@@ -28,15 +22,13 @@ pub var unkept = Set<Routine>()
 
 live other_tabs = storage.watch(route_prefix, on.outside_change: read_routes_again())
 
-pub fn best(act: Act) -> RoseCount { @saved.value.roses.get(act.name) else 0 }
-
 pub fn record(done: Performance, won: RoseCount) {
   route = keepsake.to_text(done)
 
   // The roses go first, so that the route can't take the room that they need.
   is_kept = match done.routine {
     :act(act) => {
-      if not shelf.make_room(() => save_roses(act, won)) { notices.raise(:unsaved_slot) }
+      slots.add_roses(act, won)
       shelf.make_room(() => Storage.set(:local, route_prefix + act.name, route))
     }
     :encore(encore) => {
@@ -48,17 +40,6 @@ pub fn record(done: Performance, won: RoseCount) {
   if is_kept { _ = @unkept.swap_remove(done.routine) } else { @unkept.add(done.routine) }
   @finished[done.routine] = done
   @finished.retain((routine, _) => routine is :act(_) or @unkept.has(routine))
-}
-
-// Every act gets an entry, so later roses need no more room. Returns whether they were saved.
-fn save_roses(played: Act, won: RoseCount) -> Bool {
-  @saved.change(it => {
-    for act in Act.all {
-      it.roses[act.name] = max(if act == played { won } else { 0 }, it.roses.get(act.name) else 0)
-    }
-  })
-
-  not @saved.has_failed
 }
 
 fn read_routes() -> Map<Routine, Performance> {

@@ -1,13 +1,11 @@
 // The performance that's on the stage, and the clock that runs it.
 import router
-import storage
 import widgets/dialog
 import ../rules/address
 import ../rules/directions
 import ../rules/encores { Encore }
 import ../rules/ink
 import ../rules/performance { Cue, Performance }
-import ../rules/prompter
 import ../rules/roses { Rose }
 import ../rules/routines { Routine }
 import ../rules/scenes { Scene }
@@ -42,10 +40,6 @@ pub var recalled: Performance? = none
 // The prop that she has only just fetched, and is holding aloft.
 pub var trophy: Scene? = none
 
-// This is none until the player turns hints on or off.
-live hints_choice = storage.slot<Bool?>("hints", none, shows_notice: false)
-pub live wants_hints = @hints_choice.value else (@routine == :act(:year))
-
 // A view that reads one of these is left alone until that part changes.
 pub live routine = @now.routine
 pub live script = @routine.script()
@@ -61,8 +55,6 @@ pub live errands_left = @now.errands_left()
 pub live scene_changes = @now.route.scene_changes()
 pub live can_take_back = @now.can_take_back()
 pub live par = directions.fewest_turns(@script)
-pub live hint = if @wants_hints { prompter.hint(@now) } else { none }
-pub live prompt = prompter.line(@now, @hint)
 
 // She waits while a question, a strip or the list of encores is open.
 live is_waiting = ask_to_begin.running or @recalled is not none or @is_choosing
@@ -100,11 +92,6 @@ pub fn close_encores() { @is_choosing = false }
 pub fn choose(encore: Encore) {
   close_encores()
   ask_to_begin(:encore(encore))
-}
-
-pub fn toggle_hints() {
-  @hints_choice.set(not @wants_hints)
-  if @hints_choice.has_failed { notices.raise(:unsaved_slot) }
 }
 
 pub fn take_back() {

@@ -6,9 +6,11 @@ import ../art/rose { PaperRose }
 import ../rules/acts { Act }
 import ../rules/scenes { Scene }
 import ../rules/turns { Turn }
+import ../state/hints
 import ../state/music_box
 import ../state/scrapbook
 import ../state/show
+import ../state/slots
 import ./scene_map { SceneMap }
 
 // There's room for this many of her latest turns.
@@ -53,10 +55,10 @@ view Buttons() {
   <div class="row">
     <button
       class="small"
-      aria-pressed={show.wants_hints}
+      aria-pressed={hints.are_on}
       data-tip="Show which tree to circle"
       data-tip-keys="H"
-      on.click={show.toggle_hints()}
+      on.click={hints.toggle()}
     >
       <Icon name={icons.lightbulb}/>"Hints"
     </button>
@@ -92,7 +94,7 @@ view Buttons() {
 }
 
 view ActButton(act: Act) {
-  live best = scrapbook.best(act)
+  live best = slots.best(act)
 
   <button
     aria-label="Act {act.numeral}"

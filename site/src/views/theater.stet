@@ -2,6 +2,7 @@
 import vectors { vec2 }
 import ../rules/rink { Vector }
 import ../state/controls
+import ../state/hints
 import ../state/show
 import ./cast
 import ./front
@@ -38,7 +39,7 @@ pub view Theater() {
       on.pointercancel={controls.forget_pointer(event.id)}
     >
       <scenery.Sheets/>
-      if show.hint is some(turn) { <HintArrow turn={turn}/> }
+      if hints.turn is some(turn) { <HintArrow turn={turn}/> }
       if controls.target is some(target) {
         <ellipse class="target" transform={picture.standing_at(target)} rx="13" ry="8"/>
       }
