@@ -1,10 +1,17 @@
 // The roses that the audience throws at the end of an act.
+import ./directions
+import ./performance { Performance }
 
 pub type RoseCount = Int where 0 <= it <= 3
 
 pub data Rose { is_won: Bool, reason: Text }
 
-pub fn judge(props: Int, changes: Int, par: Int, bumps: Int) -> List<Rose> {
+pub fn verdict_on(done: Performance) -> List<Rose> {
+  fewest = directions.fewest_turns(done.script)
+  judge(done.script.errands.size, done.route.scene_changes(), fewest, done.bumps)
+}
+
+fn judge(props: Int, changes: Int, par: Int, bumps: Int) -> List<Rose> {
   claim result.map(rose => rose.is_won) == [true, changes <= par, bumps == 0]
 
   [

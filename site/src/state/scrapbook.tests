@@ -1,6 +1,8 @@
 import test_tabs { BrowserTab, css, role }
 import ../audience { arrows_on_map, open_theater, skate }
 import ../paths { into_summer, past_willow }
+import ../rules/acts { Act }
+import ../rules/keepsake
 import ../saved_as
 import ../walkthrough {
   keep_encores, keep_par_run, play_encore_to_ending, play_first_act_to_ending,

@@ -6,17 +6,16 @@ import ../rules/directions
 import ../rules/encores { Encore }
 import ../rules/ink
 import ../rules/performance { Cue, Performance }
-import ../rules/roses { Rose }
 import ../rules/routines { Routine }
 import ../rules/scenes { Scene }
 import ../rules/sight
 import ../rules/skater { tick_seconds }
-import ../rules/strip { Panel }
 import ../rules/tune
 import ./controls
 import ./encore_book
 import ./music_box
 import ./notices
+import ./routes
 import ./scrapbook
 
 // A hidden tab gets no frames, so a longer gap than this counts as this.
@@ -59,18 +58,6 @@ pub live par = directions.fewest_turns(@script)
 // She waits while a question, a strip or the list of encores is open.
 live is_waiting = ask_to_begin.running or @recalled is not none or @is_choosing
 
-pub fn verdict_on(done: Performance) -> List<Rose> {
-  fewest = directions.fewest_turns(done.script)
-  roses.judge(done.script.errands.size, done.route.scene_changes(), fewest, done.bumps)
-}
-
-// A performance's strip shows that very one, even if another tab has finished it again since.
-pub fn strip_of(done: Performance) -> List<Panel> {
-  var finished = copy scrapbook.finished
-  finished[done.routine] = done
-  strip.ending(done.routine, finished)
-}
-
 pub fn open_curtain_call() { @is_curtain_call = true }
 
 pub fn close_curtain_call() { @is_curtain_call = false }
@@ -84,6 +71,7 @@ pub fn close_recalled() { @recalled = none }
 
 pub fn open_encores() {
   controls.release_held()
+  routes.read_encores()
   @is_choosing = true
 }
 
@@ -211,7 +199,7 @@ action hold_aloft(found: Scene) {
 pub action take_a_bow() {
   restart if running
 
-  scrapbook.record(@now, verdict_on(@now).count(rose => rose.is_won))
+  scrapbook.record(@now)
   controls.release_all()
   await sleep(time_for_curtains)
   open_curtain_call()

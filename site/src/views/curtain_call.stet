@@ -2,8 +2,9 @@
 import widgets/dialog
 import ../art/rose { PaperRose }
 import ../rules/performance { Performance }
+import ../rules/roses
 import ../state/encore_book
-import ../state/scrapbook
+import ../state/routes
 import ../state/show
 import ./paper_strip { PaperStrip }
 
@@ -41,7 +42,7 @@ pub view RecalledStrip(done: Performance) {
 // The children are the buttons that it ends with.
 view Ending(done: Performance, label: Str, heading: Str, children: view(), on.close) {
   // It keeps the panels that it opened with, whatever another tab finishes meanwhile.
-  var panels = show.strip_of(done)
+  var panels = routes.strip_of(done)
 
   // In a low window, giving a button the focus has scrolled down to it.
   task open_at_top { Window.scroll("ending", 0, 0) }
@@ -52,11 +53,11 @@ view Ending(done: Performance, label: Str, heading: Str, children: view(), on.cl
       <p>"It looked like going in circles. Unfolded, it was one long way."</p>
     </hgroup>
     <PaperStrip panels={@panels}/>
-    if scrapbook.unkept.has(done.routine) {
+    if routes.is_unkept(done.routine) {
       <p id="unkept" role="status">"There was no room to save this route, so it wasn't kept."</p>
     }
     <ul id="roses">
-      for i, award in show.verdict_on(done) key i {
+      for i, award in roses.verdict_on(done) key i {
         <li class.won={award.is_won}>
           <span role="img" aria-label={if award.is_won { "A rose" } else { "No rose" }}>
             <PaperRose/>

@@ -1,18 +1,15 @@
 // Choosing an encore, from those that she has begun or by its number.
 import fields
-import storage
 import extra/data_table
 import widgets/dialog
 import ../art/rose { PaperRose }
 import ../rules/address
 import ../rules/encores { Encore }
 import ../rules/ink
-import ../rules/keepsake
 import ../rules/roses { RoseCount }
 import ../state/encore_book
-import ../state/scrapbook
-import ../state/shelf
 import ../state/show
+import ./strip_button { StripButton }
 
 pub data Row { encore: Encore, roses: RoseCount }
 pub Row is fields.Fields
@@ -62,10 +59,6 @@ view NumberBox() {
 }
 
 view Begun() {
-  // Reading a route back is slow, so that's left to the rows that are drawn.
-  var routes = shelf.read()
-  live other_tabs = storage.watch(shelf.prefix, on.outside_change: @routes = shelf.read())
-
   live rows = encore_book.begun().map(encore => Row { encore, roses: encore_book.best(encore) })
   live columns = [
     data_table.column("encore", "Encore"),
@@ -88,7 +81,7 @@ view Begun() {
             for _ in 0..row.roses { <PaperRose/> }
           </span>
           "ink" => <InkCount encore={row.encore}/>
-          else => <StripButton encore={row.encore} route={@routes.get(row.encore)}/>
+          else => <StripButton routine={:encore(row.encore)} class="small">"Strip"</StripButton>
         }
       }
     </data_table.Table>
@@ -100,15 +93,4 @@ view InkCount(encore: Encore) {
   live stage = encores.setting(encore).script.stage
 
   "{ink.shown(@stage, encore_book.inked(encore)).size} of {ink.every_arrow(@stage).size}"
-}
-
-view StripButton(encore: Encore, route: Text?) {
-  live saved = if route is some(text) { keepsake.from_text(:encore(encore), text) } else { none }
-
-  // A route that there was no room for is later than any that's saved.
-  done = scrapbook.finished.get(:encore(encore)) else @saved else return
-
-  <button class="small" aria-label="Encore {encore}'s strip" on.click={show.recall(done)}>
-    "Strip"
-  </button>
 }

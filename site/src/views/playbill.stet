@@ -8,10 +8,10 @@ import ../rules/scenes { Scene }
 import ../rules/turns { Turn }
 import ../state/hints
 import ../state/music_box
-import ../state/scrapbook
 import ../state/show
 import ../state/slots
 import ./scene_map { SceneMap }
+import ./strip_button { StripButton }
 
 // There's room for this many of her latest turns.
 const turns_listed = 7
@@ -20,7 +20,16 @@ pub view Playbill() {
   <aside aria-label="Playbill">
     <nav aria-label="Acts">
       for act in Act.all {
-        <div><ActButton act={act}/><StripButton act={act}/></div>
+        <div>
+          <ActButton act={act}/>
+          <StripButton
+            routine={:act(act)}
+            class="strip"
+            data-tip="Unfold her latest route through {act.title}"
+          >
+            <Icon name={icons.map}/>"Strip"
+          </StripButton>
+        </div>
       }
       <button
         class="encores"
@@ -106,19 +115,6 @@ view ActButton(act: Act) {
     <span class="bouquet">
       for _ in 0..@best { <PaperRose/> }
     </span>
-  </button>
-}
-
-view StripButton(act: Act) {
-  done = scrapbook.finished.get(:act(act)) else return
-
-  <button
-    class="strip"
-    aria-label="Act {act.numeral}'s strip"
-    data-tip="Unfold her latest route through {act.title}"
-    on.click={show.recall(done)}
-  >
-    <Icon name={icons.map}/>"Strip"
   </button>
 }
 
