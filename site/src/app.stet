@@ -4,6 +4,7 @@ import widgets/shortcuts { Command }
 import widgets/toasts
 import widgets/tooltips
 import ./state/controls
+import ./state/dialogs
 import ./state/hints
 import ./state/music_box
 import ./state/show
@@ -27,9 +28,7 @@ var listener = shortcuts.Listener()
 
 fn press_key(event: KeyEvent) {
   music_box.wake()
-
-  // A dialog keeps its keys to itself, but not if the focus has been lost.
-  if show.is_choosing { return }
+  if dialogs.takes_every_key { return }
 
   // Steering comes first, since on some keyboards one of its keys has a shortcut's letter.
   if controls.press_key(event) or event.repeat { return }
@@ -53,18 +52,20 @@ view Page() {
     <h1 class="sr-only">"Around the Paper Tree"</h1>
     <div class="auditorium">
       <Theater/>
-      if show.errand is none and not show.take_a_bow.running {
-        <button class="unfold" on.click={show.open_curtain_call()}>"Unfold her route"</button>
+      if show.has_bowed {
+        <button class="unfold" on.click={dialogs.open_curtain_call()}>"Unfold her route"</button>
       }
       <p id="prompter" role="status">{hints.prompt}</p>
       <p class="how-to">"Drag on the ice to lead her, or hold the arrow keys."</p>
     </div>
     <Playbill/>
-    if show.is_choosing { <EncoreList/> }
-    if show.recalled is some(done) {
-      <RecalledStrip done={done}/>
-    } else if show.is_curtain_call and not show.is_choosing {
-      <CurtainCall/>
+    for i, shown in dialogs.shown key i {
+      match shown {
+        :curtain_call => <CurtainCall/>
+        :encore_list => <EncoreList/>
+        :strip(done) => <RecalledStrip done={done}/>
+        :question => {}  // ConfirmDialog draws it.
+      }
     }
     <dialog.ConfirmDialog/>
     <toasts.ToastList/>

@@ -1,9 +1,7 @@
 // The performance that's on the stage, and the clock that runs it.
 import router
-import widgets/dialog
 import ../rules/address
 import ../rules/directions
-import ../rules/encores { Encore }
 import ../rules/ink
 import ../rules/performance { Cue, Performance }
 import ../rules/routines { Routine }
@@ -12,10 +10,10 @@ import ../rules/sight
 import ../rules/skater { tick_seconds }
 import ../rules/tune
 import ./controls
+import ./dialogs
 import ./encore_book
 import ./music_box
 import ./notices
-import ./routes
 import ./scrapbook
 
 // A hidden tab gets no frames, so a longer gap than this counts as this.
@@ -28,13 +26,6 @@ pub var now = Performance(routine_at(router.fragment()))
 
 // How many times a routine has been begun. The curtains open afresh for each.
 pub var takes = 0
-pub var is_curtain_call = false
-
-// Whether the list of encores is open.
-pub var is_choosing = false
-
-// The finished performance whose strip has been opened from the playbill.
-pub var recalled: Performance? = none
 
 // The prop that she has only just fetched, and is holding aloft.
 pub var trophy: Scene? = none
@@ -49,41 +40,18 @@ pub live scenes_in_sight = Scene.all.filter(it => @panes.any(pane => pane.scene 
 pub live obstacles_in_sight = @script.stage.obstacles.filter(it => @scenes_in_sight.has(it.scene))
 pub live fresh_tracks = @now.route.latest(130)
 live pin = tune.pin_at(@script.stage.grove, @place.point)
+pub live is_over = @now.is_over()
 pub live errand = @now.errand()
 pub live errands_left = @now.errands_left()
 pub live scene_changes = @now.route.scene_changes()
 pub live can_take_back = @now.can_take_back()
 pub live par = directions.fewest_turns(@script)
 
-// She waits while a question, a strip or the list of encores is open.
-live is_waiting = ask_to_begin.running or @recalled is not none or @is_choosing
-
-pub fn open_curtain_call() { @is_curtain_call = true }
-
-pub fn close_curtain_call() { @is_curtain_call = false }
-
-pub fn recall(done: Performance) {
-  controls.release_held()
-  @recalled = done
-}
-
-pub fn close_recalled() { @recalled = none }
-
-pub fn open_encores() {
-  controls.release_held()
-  routes.read_encores()
-  @is_choosing = true
-}
-
-pub fn close_encores() { @is_choosing = false }
-
-pub fn choose(encore: Encore) {
-  close_encores()
-  ask_to_begin(:encore(encore))
-}
+// The run is over, and the curtains have had time to close.
+pub live has_bowed = @is_over and not take_a_bow.running
 
 pub fn take_back() {
-  if not @can_take_back or @is_waiting { return }
+  if not @can_take_back or dialogs.is_any_open { return }
   @now.take_back()
   controls.release_all()
 }
@@ -93,9 +61,7 @@ pub fn begin(chosen: Routine) {
   @takes += 1
   @trophy = none
   take_a_bow.stop()
-  close_curtain_call()
-  close_recalled()
-  close_encores()
+  dialogs.close_all()
   controls.release_all()
   update_address()
 }
@@ -103,14 +69,8 @@ pub fn begin(chosen: Routine) {
 pub action ask_to_begin(chosen: Routine) {
   skip if running
 
-  if not @now.basket.is_empty() and not @now.is_over() {
-    controls.release_all()
-    agrees = await dialog.confirm(
-      "Put the props back?",
-      detail: "{chosen.name()} will start from its beginning.",
-      accept: "Put them back",
-      decline: "Keep skating",
-    )
+  if not @now.basket.is_empty() and not @is_over {
+    agrees = await dialogs.ask_to_put_props_back(chosen)
 
     // The question may have come from a change of address.
     if not agrees { return update_address() }
@@ -147,7 +107,7 @@ task follow_address {
 }
 
 task run_clock {
-  run while not @now.is_over() and not @is_waiting
+  run while not @is_over and not dialogs.is_any_open
 
   var last_frame = await Window.next_frame(), seconds_due = 0.0
   loop {
@@ -183,7 +143,7 @@ fn react_to(cue: Cue) {
     :fetched(found) => {
       music_box.play_fanfare(found)
       hold_aloft(found)
-      if @now.is_over() { take_a_bow() }
+      if @is_over { take_a_bow() }
     }
   }
 }
@@ -196,11 +156,11 @@ action hold_aloft(found: Scene) {
   @trophy = none
 }
 
-pub action take_a_bow() {
+action take_a_bow() {
   restart if running
 
   scrapbook.record(@now)
   controls.release_all()
   await sleep(time_for_curtains)
-  open_curtain_call()
+  dialogs.open_curtain_call()
 }

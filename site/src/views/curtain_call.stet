@@ -3,6 +3,7 @@ import widgets/dialog
 import ../art/rose { PaperRose }
 import ../rules/performance { Performance }
 import ../rules/roses
+import ../state/dialogs
 import ../state/encore_book
 import ../state/routes
 import ../state/show
@@ -13,9 +14,9 @@ pub view CurtainCall() {
     done={show.now}
     label="Curtain call"
     heading={if show.routine == :act(:finale) { "The End" } else { "Brava!" }}
-    on.close={show.close_curtain_call()}
+    on.close={dialogs.close(:curtain_call)}
   >
-    <button on.click={show.close_curtain_call()}>"Fold it up"</button>
+    <button on.click={dialogs.close(:curtain_call)}>"Fold it up"</button>
     <button on.click={show.begin(show.routine)}>"Skate it again"</button>
     if show.routine.next() is some(next) {
       <button class="onward" autofocus on.click={show.begin(next)}>"On to {next.name()}"</button>
@@ -33,9 +34,9 @@ pub view RecalledStrip(done: Performance) {
     done={done}
     label="{done.routine.name()}'s strip"
     heading={done.routine.title()}
-    on.close={show.close_recalled()}
+    on.close={dialogs.close(:strip(done))}
   >
-    <button class="onward" autofocus on.click={show.close_recalled()}>"Fold it up"</button>
+    <button class="onward" autofocus on.click={dialogs.close(:strip(done))}>"Fold it up"</button>
   </Ending>
 }
 

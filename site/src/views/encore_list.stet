@@ -7,6 +7,7 @@ import ../rules/address
 import ../rules/encores { Encore }
 import ../rules/ink
 import ../rules/roses { RoseCount }
+import ../state/dialogs
 import ../state/encore_book
 import ../state/show
 import ./strip_button { StripButton }
@@ -14,17 +15,20 @@ import ./strip_button { StripButton }
 pub data Row { encore: Encore, roses: RoseCount }
 pub Row is fields.Fields
 
+fn choose(encore: Encore) {
+  dialogs.close(:encore_list)
+  show.ask_to_begin(:encore(encore))
+}
+
 pub view EncoreList() {
-  <dialog.Dialog class="encores" aria-label="Encores" on.close={show.close_encores()}>
+  <dialog.Dialog class="encores" aria-label="Encores" on.close={dialogs.close(:encore_list)}>
     <header>
       <h2>"Encores"</h2>
-      <button on.click={show.close_encores()}>"Close"</button>
+      <button on.click={dialogs.close(:encore_list)}>"Close"</button>
     </header>
     <div class="offers">
       if encore_book.lowest_unfinished is some(encore) {
-        <button class="primary" autofocus on.click={show.choose(encore)}>
-          "Begin Encore {encore}"
-        </button>
+        <button class="primary" autofocus on.click={choose(encore)}>"Begin Encore {encore}"</button>
       }
       <NumberBox/>
     </div>
@@ -39,11 +43,7 @@ view NumberBox() {
   var refusals = 0
 
   fn submit() {
-    if address.read_number(@typed.trim()) is some(encore) {
-      show.choose(encore)
-    } else {
-      @refusals += 1
-    }
+    if address.read_number(@typed.trim()) is some(encore) { choose(encore) } else { @refusals += 1 }
   }
 
   <form on.submit={submit()}>
@@ -74,7 +74,7 @@ view Begun() {
     <data_table.Table table={@table} label="Encores with ink or roses" cards={false}>
       view cell(row, field) {
         match field {
-          "encore" => <button class="link" on.click={show.choose(row.encore)}>
+          "encore" => <button class="link" on.click={choose(row.encore)}>
             "Encore {row.encore}"
           </button>
           "roses" => <span class="bouquet" role="img" aria-label="{row.roses} of 3 roses">

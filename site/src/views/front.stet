@@ -17,7 +17,7 @@ pub view Front() {
 }
 
 view Wing() {
-  <g class="curtain" class.closed={show.errand is none} key={show.takes}>
+  <g class="curtain" class.closed={show.is_over} key={show.takes}>
     <Cutout pieces={proscenium.closed_curtain}/>
   </g>
   <Cutout pieces={proscenium.drape}/>

@@ -6,6 +6,7 @@ import ../art/rose { PaperRose }
 import ../rules/acts { Act }
 import ../rules/scenes { Scene }
 import ../rules/turns { Turn }
+import ../state/dialogs
 import ../state/hints
 import ../state/music_box
 import ../state/show
@@ -36,7 +37,7 @@ pub view Playbill() {
         class.under-way={show.routine is :encore(_)}
         aria-haspopup="dialog"
         data-tip="New stages, whose maps she draws herself"
-        on.click={show.open_encores()}
+        on.click={dialogs.open_encore_list()}
       >
         "Encores"
       </button>
