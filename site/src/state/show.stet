@@ -1,6 +1,4 @@
 // The performance that's on the stage, and the clock that runs it.
-import router
-import ../rules/address
 import ../rules/directions
 import ../rules/ink
 import ../rules/performance { Cue, Performance }
@@ -9,11 +7,11 @@ import ../rules/scenes { Scene }
 import ../rules/sight
 import ../rules/skater { tick_seconds }
 import ../rules/tune
+import ./address_bar
 import ./controls
 import ./dialogs
 import ./encore_book
 import ./music_box
-import ./notices
 import ./scrapbook
 
 // A hidden tab gets no frames, so a longer gap than this counts as this.
@@ -22,7 +20,7 @@ const longest_frame_seconds = 0.1
 const time_aloft: Duration = 1300ms
 const time_for_curtains: Duration = 1800ms
 
-pub var now = Performance(routine_at(router.fragment()))
+pub var now = Performance(address_bar.requested())
 
 // How many times a routine has been begun. The curtains open afresh for each.
 pub var takes = 0
@@ -50,6 +48,8 @@ pub live par = directions.fewest_turns(@script)
 // The run is over, and the curtains have had time to close.
 pub live has_bowed = @is_over and not take_a_bow.running
 
+live changes_of_address = address_bar.watch(@routine, on.request: ask_to_begin(value))
+
 pub fn take_back() {
   if not @can_take_back or dialogs.is_any_open { return }
   @now.take_back()
@@ -63,7 +63,7 @@ pub fn begin(chosen: Routine) {
   take_a_bow.stop()
   dialogs.close_all()
   controls.release_all()
-  update_address()
+  address_bar.update(@routine)
 }
 
 pub action ask_to_begin(chosen: Routine) {
@@ -73,37 +73,10 @@ pub action ask_to_begin(chosen: Routine) {
     agrees = await dialogs.ask_to_put_props_back(chosen)
 
     // The question may have come from a change of address.
-    if not agrees { return update_address() }
+    if not agrees { return address_bar.update(@routine) }
   }
 
   begin(chosen)
-}
-
-fn routine_at(fragment: Str) -> Routine {
-  if address.read(fragment) is :encore(encore) { :encore(encore) } else { :act(:year) }
-}
-
-// Whether the address names this encore, or names none during an act.
-fn is_address_of(shown: Routine) -> Bool {
-  request = address.read(router.fragment())
-  if shown is :encore(encore) { request == :encore(encore) } else { request == :nothing }
-}
-
-fn update_address() {
-  if @routine is :encore(encore) {
-    router.replace("#encore-{encore}")
-  } else if not is_address_of(@routine) {
-    router.replace(Href.on_this_site(router.url.cut('#').0) else "/")
-  }
-}
-
-task follow_address {
-  restart on router.fragment()
-
-  // It may only be spelled differently, as #encore-007 is.
-  if is_address_of(@routine) { return update_address() }
-  if address.read(router.fragment()) == :no_such_encore { notices.raise(:no_such_encore) }
-  ask_to_begin(routine_at(router.fragment()))
 }
 
 task run_clock {
