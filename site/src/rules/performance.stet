@@ -6,7 +6,9 @@ import ./route { Route, longest_stride }
 import ./routines { Routine }
 import ./scenes { Scene }
 import ./skater { Impact, Skater, is_step, is_within_boards }
-import ./stage { Place, Stage, has_room, has_room_in, is_straight_on, led_to }
+import ./stage {
+  Place, Stage, canceling_keeps_scene, has_room, has_room_in, is_straight_on, led_to,
+}
 import ./trail { Footstep, Trail, is_run_up }
 import ./turns { Winding, wound }
 
@@ -105,14 +107,21 @@ fn Performance.stride_to(edit self, point: Point) -> Bool {
   there = @script.stage.reach(@skater.place, point)
   if @script.stage.solid_at(there) is not none { return false }
   @skater.place = there
-  made = @script.stage.grove.turns_between(from, point)
-  proof turns.winds_in_parts([], @route.turns, made)
-  @route.record_step(@script.stage, made, point)
+  record_move(edit @route, @script.stage, from, point)
 
   // A stride isn't one of her steps, so there's no going back along it.
   @trail = Trail(footstep(@route, point))
-  proof stage.canceling_keeps_scene(@script.stage, @route.turns)
   true
+}
+
+// Adds a straight move to her route, with the turns that it makes.
+fn record_move(edit route: Route, stage: Stage, from: Point, to: Point) {
+  proved require stage.is_reversible() and route.follows(stage)
+
+  made = stage.grove.turns_between(from, to)
+  proof turns.winds_in_parts([], route.turns, made)
+  route.record_step(stage, made, to)
+  proof canceling_keeps_scene(stage, route.turns)
 }
 
 pub fn Performance.scene(self) -> Scene { @script.stage.scene_at(@skater.place) }
@@ -213,11 +222,8 @@ spec fn fetchable(script: Script, props_fetched: Int, place: Place) -> Scene? {
 fn Performance.skate(edit self, steering: Vector) -> Impact? {
   from = @skater.place.point
   impact = @skater.glide(@script.stage, steering)
-  made = @script.stage.grove.turns_between(from, @skater.place.point)
-  proof turns.winds_in_parts([], @route.turns, made)
-  @route.record_step(@script.stage, made, @skater.place.point)
+  record_move(edit @route, @script.stage, from, @skater.place.point)
   @trail.add(footstep(@route, @skater.place.point))
-  proof stage.canceling_keeps_scene(@script.stage, @route.turns)
   impact
 }
 
@@ -273,7 +279,7 @@ pub fn Performance.take_back(edit self) {
   prove step == (old @trail.steps())[@trail.steps().size - 1]
   @route.cut_back(step.extent)
   prove @route.follows(@script.stage)
-  proof stage.canceling_keeps_scene(@script.stage, @route.turns)
+  proof canceling_keeps_scene(@script.stage, @route.turns)
   prove step.scene == led_to(@script.stage, @route.turns)
   proof route.going_on_counts(@route, old @route)
   place = Place { point: step.point, winding: Winding().after(@route.turns) }
