@@ -144,59 +144,12 @@ pub fn Performance.is_wobbling(self) -> Bool { @wobble > 0 }
 
 pub fn Performance.tick(edit self, steering: Vector) -> List<Cue> {
   spec pushed = (old @skater).steered(old @script.stage, steering)
-  spec is_bumped = old @wobble <= 1 and is_bump(pushed.impact_ahead(old @script.stage))
 
   // She moves, bumps and fetches exactly when she should, and the page is told.
-  claim is_step(@script.stage, pushed, @skater)
-  claim @bumps == old @bumps + Int(is_bumped)
-  claim @wobble == if is_bumped { 80 } else { max(old @wobble - 1, 0) }
-  claim @basket
-    == if fetchable(@script, old @basket.size, @skater.place) is some(scene) {
-      old @basket + [scene]
-    } else {
-      old @basket
-    }
-
-  claim result.has(:bumped) == is_bumped
-  claim every scene: Scene {
-    result.has(:fetched(scene)) == (@basket == old @basket + [scene])
-  }
-
-  // Whatever obstacle stops her, and so any that she bumps, is in the scene that she's in.
-  claim if pushed.impact_ahead(@script.stage) is some(hit) and hit.solid is :obstacle(obstacle) {
-    @script.stage.obstacles.has(obstacle) and obstacle.scene == old @scene()
-  }
-
-  // Tick by tick she skates a path, to which the theorems in grove.stet apply.
-  claim @routine == old @routine and @script == old @script
-  claim is_straight_on(@script.stage, old @skater.place, @skater.place)
-
-  // A prop is only ever fetched in its own scene, and is never lost.
-  claim @basket == old @basket
-    or @basket == old @basket + [led_to(@script.stage, @skater.place.winding.turns)]
-
-  // The route gains just this step's turns, and no point but the one that she has come to.
-  claim @route.only_adds(old @route, @skater.place.point)
-  claim @route.turns
-    == old @route.turns
-      + @script.stage.grove.turns_between(old @skater.place.point, @skater.place.point)
-
-  // A prop goes on the leg that she's on as she fetches it, and stays there.
-  claim every i: Int {
-    @route.has_prop_on(i)
-      == ((old @route).has_prop_on(i)
-        or (i == @route.turns.size and @basket.size > old @basket.size))
-  }
-
-  // Her trail has each spot where a tick has left her since her latest prop, and no other.
-  claim @trail.steps()
-    == if @basket != old @basket {
-      [@here()]
-    } else if @here() == old @here() {
-      old @trail.steps()
-    } else {
-      old @trail.steps() + [@here()]
-    }
+  claim moves_truly(old self, self, pushed)
+  claim bumps_truly(old self, self, pushed.impact_ahead(old @script.stage), result)
+  claim fetches_truly(old self, self, result)
+  claim records_truly(old self, self)
 
   impact = @skate(steering)
   var cues = List<Cue>()
@@ -205,10 +158,56 @@ pub fn Performance.tick(edit self, steering: Vector) -> List<Cue> {
   cues
 }
 
-// These two have README.md's numbers and not the constants, so that a slip in a constant is
-// refused.
+// Tick by tick she skates a path, to which the theorems in grove.stet apply.
+spec fn moves_truly(before: Performance, after: Performance, pushed: Skater) -> Bool {
+  after.routine == before.routine
+    and after.script == before.script
+    and is_step(after.script.stage, pushed, after.skater)
+    and is_straight_on(after.script.stage, before.skater.place, after.skater.place)
+}
+
+spec fn bumps_truly(before: Performance, after: Performance, impact: Impact?, cues: [Cue]) -> Bool {
+  is_bumped = before.wobble <= 1 and is_bump(impact)
+
+  // Whatever obstacle stops her, and so any that she bumps, is in the scene that she's in.
+  is_in_her_scene = if impact is some(hit) and hit.solid is :obstacle(obstacle) {
+    after.script.stage.obstacles.has(obstacle) and obstacle.scene == before.scene()
+  } else {
+    true
+  }
+
+  after.bumps == before.bumps + Int(is_bumped)
+    and after.wobble == (if is_bumped { 80 } else { max(before.wobble - 1, 0) })
+    and cues.has(:bumped) == is_bumped
+    and is_in_her_scene
+}
+
+// This and `fetchable` have README.md's numbers and not the constants, so that a slip in a constant
+// is refused.
 spec fn is_bump(impact: Impact?) -> Bool {
   impact is some(hit) and hit.solid is :obstacle(_) and hit.speed >= 60.0
+}
+
+spec fn fetches_truly(before: Performance, after: Performance, cues: [Cue]) -> Bool {
+  is_basket_right = if fetchable(after.script, before.basket.size, after.skater.place)
+      is some(scene) {
+    after.basket == before.basket + [scene]
+  } else {
+    after.basket == before.basket
+  }
+
+  is_page_told = every scene: Scene {
+    cues.has(:fetched(scene)) == (after.basket == before.basket + [scene])
+  }
+
+  // A prop goes on the leg that she's on as she fetches it, and stays there.
+  is_on_her_leg = every i: Int {
+    after.route.has_prop_on(i)
+      == (before.route.has_prop_on(i)
+        or (i == after.route.turns.size and after.basket.size > before.basket.size))
+  }
+
+  is_basket_right and is_page_told and is_on_her_leg
 }
 
 // The next prop, if a place is in its scene and within her reach of it.
@@ -217,6 +216,25 @@ spec fn fetchable(script: Script, props_fetched: Int, place: Place) -> Scene? {
   is_there = errand == led_to(script.stage, place.winding.turns)
     and place.point.is_within(42, errand.prop_spot())
   if is_there { errand } else { none }
+}
+
+spec fn records_truly(before: Performance, after: Performance) -> Bool {
+  // The route gains just this step's turns, and no point but the one that she has come to.
+  made = after.script.stage.grove.turns_between(before.skater.place.point, after.skater.place.point)
+  is_route_right = after.route.turns == before.route.turns + made
+    and after.route.only_adds(before.route, after.skater.place.point)
+
+  // Her trail has each spot where a tick has left her since her latest prop, and no other.
+  is_trail_right = after.trail.steps()
+    == if after.basket != before.basket {
+      [after.here()]
+    } else if after.here() == before.here() {
+      before.trail.steps()
+    } else {
+      before.trail.steps() + [after.here()]
+    }
+
+  is_route_right and is_trail_right
 }
 
 fn Performance.skate(edit self, steering: Vector) -> Impact? {
