@@ -1,9 +1,9 @@
 // Whole acts, skated by hand in the fewest turns. Each `skate` is one errand. Playing "to the
 // ending" also waits for the strip to open and unfold.
 import test_tabs { BrowserTab, wait }
-import vectors { vec2 }
 import ./audience { drawn_y, fetch_at, skate, theater, whisper }
 import ./rules/acts { Act }
+import ./rules/coach { skate_through }
 import ./rules/encores { Encore }
 import ./rules/ink
 import ./rules/keepsake
@@ -88,14 +88,8 @@ pub fn play_second_act_to_ending(tab: BrowserTab) {
 // Leaves the same run in the browser, with this many more circles round that birch.
 pub fn keep_dizzy_run(tab: BrowserTab, circles: Size) {
   round_birch: List<(F64, F64)> = [(780, 160), (780, 340), (630, 340), (630, 160)]
+  detour = List.filled(circles, round_birch).flat_map(it => it)
   var show = Performance(:act(:voyage))
-  for (x, y) in second_act[..4]
-      + List.filled(circles, round_birch).flat_map(it => it)
-      + second_act[4..] {
-    for _ in 0..360 {
-      if not show.is_over() { _ = show.tick(show.skater.steering_toward(vec2(x, y))) }
-    }
-  }
-
+  skate_through(edit show, second_act[..4] + detour + second_act[4..], ticks: 360)
   tab.store(:local, saved_as.act_route(:voyage), keepsake.to_text(show))
 }

@@ -1,14 +1,9 @@
 import random
 import vectors { vec2 }
+import ./coach { skate_through, tick_toward }
 import ./routines { Routine }
 
 const clockwise_circle: List<(F64, F64)> = [(180, 370), (180, 170), (320, 170), (320, 370)]
-
-fn skate_through(edit show: Performance, path: [(F64, F64)]) {
-  for (x, y) in path {
-    for _ in 0..500 { _ = show.tick(show.skater.steering_toward(vec2(x, y))) }
-  }
-}
 
 test "a turn inks its arrow whichever way she goes, and a bare tree inks nothing" {
   var show = Performance(:act(:voyage))
@@ -34,7 +29,7 @@ test "she inks what a watcher saw her skate, which a full map has too" {
     target = vec2(rng.float() * 960.0, rng.float() * 400.0)
     for _ in 0..150 {
       (left, was) = (show.scene(), show.skater.position().x)
-      _ = show.tick(show.skater.steering_toward(target))
+      tick_toward(edit show, target)
       if show.scene() == left { continue }
 
       // Behind a trunk, rightward is clockwise.

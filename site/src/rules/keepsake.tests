@@ -1,6 +1,7 @@
 import random
 import vectors { vec2 }
 import ../paths { circle }
+import ./coach { skate_toward }
 import ./rink { Vector, point }
 import ./strip
 import ./understudy
@@ -26,9 +27,7 @@ fn blunder_through(routine: Routine, edit rng: random.Rng) -> Performance {
       vec2(rng.float() * 1100.0 - 70.0, rng.float() * 600.0 - 70.0)
     }
 
-    for _ in 0..rng.below(300) {
-      if not show.is_over() { _ = show.tick(show.skater.steering_toward(target)) }
-    }
+    skate_toward(edit show, target, rng.below(300))
   }
 
   show

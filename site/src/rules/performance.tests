@@ -1,5 +1,6 @@
 import vectors { vec2 }
 import ./acts { Act }
+import ./coach { skate_through, skate_toward }
 import ./directions
 import ./rink { point }
 import ./turns { Turn, Winding }
@@ -7,23 +8,10 @@ import ./understudy
 
 const clockwise_circle: List<(F64, F64)> = [(380, 180), (580, 180), (580, 350), (380, 350)]
 
-fn skate_through(edit show: Performance, path: [(F64, F64)]) -> List<Cue> {
-  var cues = List<Cue>()
-  for (x, y) in path {
-    for _ in 0..500 {
-      cues.append(show.tick(show.skater.steering_toward(vec2(x, y))))
-    }
-  }
-
-  cues
-}
-
 test "every act can be finished in its fewest turns, without a bump" {
   (act, fewest) = each((Act.year, 6), (Act.voyage, 6), (Act.crossing, 9), (Act.finale, 14))
   var show = Performance(:act(act))
-  for target in understudy.plan(:act(act)) {
-    for _ in 0..30 { _ = show.tick(show.skater.steering_toward(target)) }
-  }
+  for target in understudy.plan(:act(act)) { skate_toward(edit show, target, 30, goes_on: true) }
 
   expect show.is_over() and show.bumps == 0
   expect show.route.turns.size == fewest
@@ -59,7 +47,7 @@ test "the next prop is picked up once" {
 
 test "the route remembers turns that the winding has undone" {
   var show = Performance(:act(:year))
-  _ = skate_through(edit show, clockwise_circle + clockwise_circle.reversed())
+  skate_through(edit show, clockwise_circle + clockwise_circle.reversed())
   expect show.skater.place.winding.turns == []
   expect show.route.legs.map(leg => leg.scene) == [:spring, :summer, :spring]
 }
@@ -81,7 +69,7 @@ test "she picks up a prop from under 42 units away, and no further" {
     (-29.8, 29.8, false),
   )
   var show = Performance(:act(:year))
-  _ = skate_through(edit show, [(380, 180), (580, 180)])
+  skate_through(edit show, [(380, 180), (580, 180)])
   beside_sun_hat = Place { ..show.skater.place, point: point(810.0 + across, 110.0 + down) }
   show.skater = Skater { place: beside_sun_hat, velocity: vec2(0.0, 0.0) }
   expect show.tick(vec2(0.0, 0.0)).has(:fetched(:summer)) == is_fetched

@@ -1,3 +1,4 @@
+import ./coach { skate_toward }
 import ./understudy
 
 test "all through each act and some encores, the hint takes her one turn closer to the next prop" {
@@ -5,7 +6,7 @@ test "all through each act and some encores, the hint takes her one turn closer 
   var now = Performance(routine)
   stage = routine.script().stage
   for target in understudy.plan(routine) {
-    for _ in 0..30 { _ = now.tick(now.skater.steering_toward(target)) }
+    skate_toward(edit now, target, 30)
     errand = now.errand() else break
     turns_left = directions.shortest_way(stage, now.scene(), errand).size
     expect (hint(now) is none) == (turns_left == 0)

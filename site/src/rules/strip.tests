@@ -1,5 +1,6 @@
 import random
 import vectors { vec2 }
+import ./coach { tick_toward }
 import ./rink { Vector }
 import ./understudy
 
@@ -24,7 +25,7 @@ fn watch(edit show: Performance, targets: [Vector]) -> List<Note> {
   for target in targets {
     for _ in 0..30 {
       before = copy show.skater.place.point
-      cues = show.tick(show.skater.steering_toward(target))
+      cues = tick_toward(edit show, target)
       here = show.skater.place.point
       notes[notes.size - 1].track.push(here)
       notes[notes.size - 1].turns.append(show.script.stage.grove.turns_between(before, here))

@@ -1,5 +1,6 @@
 import random
 import vectors { vec2 }
+import ./coach { skate_toward, tick_toward }
 import ./keepsake
 import ./performance { Performance }
 import ./rink { Vector }
@@ -15,7 +16,7 @@ fn Film.skate(edit self, target: Vector, ticks: Int) {
   for _ in 0..ticks {
     if @now().is_over() { return }
     var next = copy @now()
-    _ = next.tick(next.skater.steering_toward(target))
+    tick_toward(edit next, target)
     @frames.push(next)
   }
 }
@@ -31,7 +32,9 @@ fn Film.units_between(self, from: Int, to: Int) -> F64 {
 
 type Outcome = nothing | prop_since | run_up | start_of_stay | at_prop
 
-// Takes back if she can, and checks the answer against the ticket's words.
+// Takes back if she can, and checks the answer against "Taking back" in README.md. She has to be on
+// an earlier frame, 60 to 80 units before the change, or else at the start of that stay or at her
+// latest prop.
 fn Film.press(edit self) -> Outcome {
   before = copy @now()
   changes = before.route.scene_changes()
@@ -97,9 +100,7 @@ test "a wild run with scene changes taken back is saved, and reads back the same
   var show = Performance(each(understudy.repertoire)), rng = random.new(2), presses = 0
   while not show.is_over() {
     target = whim(show, edit rng)
-    for _ in 0..rng.below(400) {
-      if not show.is_over() { _ = show.tick(show.skater.steering_toward(target)) }
-    }
+    skate_toward(edit show, target, rng.below(400))
 
     while rng.below(4) == 0 and show.can_take_back() {
       show.take_back()

@@ -1,5 +1,6 @@
 // An understudy, who plans a clean run through a routine for the tests to skate.
 import ./acts { Script }
+import ./coach { skate_toward, tick_toward }
 import ./directions
 import ./performance { Performance }
 import ./prompter
@@ -33,11 +34,7 @@ fn places_in(script: Script) -> List<Place> {
 // She stops at the last prop, as she does on the page.
 pub fn perform(routine: Routine) -> Performance {
   var show = Performance(routine)
-  for target in plan(routine) {
-    for _ in 0..30 {
-      if not show.is_over() { _ = show.tick(show.skater.steering_toward(target)) }
-    }
-  }
+  for target in plan(routine) { skate_toward(edit show, target, 30) }
 
   show
 }
@@ -100,7 +97,7 @@ fn led_to(before: Performance, goal: Place) -> (Performance, Int)? {
   for tenths in 1..=50 {
     for _ in 0..12 {
       if show.is_over() { return (show, tenths) }
-      _ = show.tick(show.skater.steering_toward(goal.point.units()))
+      tick_toward(edit show, goal.point.units())
       if not is_roomy(show.script.stage, show.skater.place, slack: 10) { return none }
     }
 
