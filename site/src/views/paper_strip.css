@@ -11,8 +11,8 @@
   scrollbar-color: var(--gold) transparent;
 }
 
-#strip-end { flex: 0 0 2rem; margin-right: auto; }
-ol { display: flex; flex: none; margin: 0 0 0 auto; padding: 0; list-style: none; }
+/* The padding is the room after the last panel, and matches the box's before the first. */
+ol { display: flex; flex: none; margin: 0 auto; padding: 0 2rem 0 0; list-style: none; }
 
 /* The panels lean alternate ways, and every other one is in shade. */
 li { flex: none; margin: 0; perspective: 1600px; transform: skewY(-3.5deg); --shade: 0%; }
@@ -54,16 +54,16 @@ p { margin: 0; padding: 0.3rem 0.6rem 0; font-size: 0.9rem; line-height: 1.3; te
 
 /* From end to end, it winds back and forth. rules/rows.stet counts on these heights. */
 #strip.whole { min-height: 0; overflow: hidden auto; scrollbar-gutter: stable; margin: 0 4px; padding: 0; contain: size; }
-.whole #strip-end { display: none; }
 
 .whole ol {
   --margin: calc(var(--line) * 0.2);
   --gap: calc(var(--line) * 0.6);
-  --join-top: calc(var(--margin) + var(--column-width) * 260 / 960);
+  --join-top: calc(var(--margin) + var(--join-height));
   display: grid;
   grid-template-columns: repeat(var(--columns), var(--column-width));
   row-gap: var(--gap);
   margin: auto;
+  padding: 0;
 }
 
 .whole li { position: relative; perspective: none; transform: none; }
@@ -72,9 +72,7 @@ p { margin: 0; padding: 0.3rem 0.6rem 0; font-size: 0.9rem; line-height: 1.3; te
 .whole .title small { font-size: 0.8em; }
 .whole p { padding: 0 3px; font-size: calc(var(--line) * 0.78); line-height: var(--line); white-space: nowrap; }
 .whole .turns { display: grid; grid-template-columns: repeat(3, minmax(0, 1fr)); gap: 0 2px; }
-.whole .turns :global(.turn) { justify-content: center; gap: 1px; height: calc(var(--line) - 1px); margin-top: 1px; padding: 0; }
-.tight .caption span, .tight :global(.tree-name) { font-size: 0; line-height: 0; }
-.tight :global(.tree-name)::first-letter { font-size: calc(var(--line) * 0.7); line-height: 1; }
+.tight .caption span { font-size: 0; line-height: 0; }
 .tight .thread { stroke-width: 14; }
 .tight .thread-edge, .tight .join-edge { stroke-width: 26; }
 .tight .join { stroke-width: 17; stroke-dasharray: 0 34; }

@@ -5,13 +5,13 @@ import ../art/obstacles
 import ../art/props
 import ../rules/rink { Point }
 import ../rules/routines { Routine }
-import ../rules/rows
+import ../rules/rows { Rows }
 import ../rules/stage { Stage }
 import ../rules/strip { Panel, Stay }
 import ./cast { TreeTrunk }
 import ./picture
-import ./playbill { TurnTag }
 import ./scenery { Crowns, Sheet }
+import ./turn_tag { TagSize, TurnTag }
 
 const time_per_fold: Duration = 520ms
 const longest_unfolding: Duration = 14s
@@ -27,37 +27,19 @@ const wider_than_any_panel = 2000
 
 // It unfolds just once, so its panels mustn't change while it's drawn.
 pub view PaperStrip(panels: [Panel]) {
-  var unfolded = 1
   var is_whole = false
-
-  // The view follows the newest panel, until the player starts to look around.
-  var is_following = true
-
-  // The width and the height inside the strip's box.
-  var room: (Size, Size) = (0, 0)
-  live layout = rows.fit(panels.map(turns_listed), @room.0, @room.1)
+  live folds = unfolding(panels.size)
+  live room = inner_size()
+  live layout = rows.fit(panels.map(turns_listed), @room.size.0, @room.size.1)
+  live is_tight = @is_whole and @layout.panel_width < narrowest_for_words
+  live tag_size: TagSize = if @is_tight { :initial } else if @is_whole { :compact } else { :full }
 
   // An encore takes too long to make up afresh for each panel.
   live stages = Map.of(panels.filter_map(titled), routine => (routine, routine.script().stage))
 
-  fn measure(box: HTMLElement) {
-    ResizeObserver(_ => @room = (box.client_width, box.client_height)).observe(box)
-  }
-
   fn toggle_whole() {
     @is_whole = not @is_whole
-    @is_following = false
-    @unfolded = panels.size
-  }
-
-  task unfold {
-    while @unfolded < panels.size {
-      await sleep(min(time_per_fold, longest_unfolding / panels.size))
-      @unfolded += 1
-
-      // Scrolling the panel into view would also pull the player back up from the buttons.
-      if @is_following { Window.scroll("strip", @unfolded * wider_than_any_panel, 0) }
-    }
+    @folds.finish()
   }
 
   <div
@@ -66,18 +48,19 @@ pub view PaperStrip(panels: [Panel]) {
     role="region"
     aria-label="Her route"
     tabindex="0"
-    on.mount={measure(element)}
-    on.wheel={@is_following = false}
-    on.pointerdown={@is_following = false}
-    on.focus={@is_following = false}
+    on.mount={@room.measure(element)}
+    on.wheel={@folds.stop_following()}
+    on.pointerdown={@folds.stop_following()}
+    on.focus={@folds.stop_following()}
   >
     <ol
-      class.tight={@is_whole and @layout.panel_width < narrowest_for_words}
+      class.tight={@is_tight}
       style.--columns={@layout.columns}
       style.--column-width="{@layout.panel_width}px"
       style.--line="{@layout.line()}px"
+      style.--join-height="{F64(@layout.panel_width) * join_height / picture.width}px"
     >
-      for i, panel in panels[..min(@unfolded, panels.size)] key i {
+      for i, panel in panels[..min(@folds.unfolded, panels.size)] key i {
         cell = @layout.cell(i)
         is_backward = @is_whole and cell.is_backward
         <li
@@ -85,34 +68,58 @@ pub view PaperStrip(panels: [Panel]) {
           style.grid-row={cell.row + 1}
           style.grid-column={cell.column + 1}
         >
-          if @is_whole and i > 0 and @layout.cell(i - 1).row != cell.row {
-            <div class="bend up"></div>
-          }
-          if @is_whole and i + 1 < panels.size and @layout.cell(i + 1).row != cell.row {
-            <div class="bend down"></div>
+          if @is_whole {
+            <Bends layout={@layout} panel={i} panel_count={panels.size}/>
           }
           match panel {
-            :title(:act(act)) => <div class="fold title">
-              <small>"Act {act.numeral}"</small>{act.title}
-            </div>
-            :title(:encore(encore)) => <div class="fold title">
-              <small>"Encore"</small>"{encore}"
-            </div>
+            :title(routine) => <TitlePanel routine={routine}/>
             :stay(routine, stay) => <StayPanel
               stage={@stages.get(routine) else panic("{routine.name()} has no title")}
               stay={stay}
               is_first={panels[i - 1] is :title(_)}
               is_backward={is_backward}
+              tag_size={@tag_size}
             />
           }
         </li>
       }
     </ol>
-    <div id="strip-end"></div>
   </div>
   <button class="link" on.click={toggle_whole()}>
     if @is_whole { "Look closer" } else { "See it end to end" }
   </button>
+}
+
+// Unfolds the panels one by one. The strip follows the newest, until the player looks around.
+helper unfolding(panel_count: Size) {
+  pub var unfolded = 1
+  var is_following = true
+
+  pub fn stop_following() { @is_following = false }
+
+  pub fn finish() {
+    stop_following()
+    @unfolded = panel_count
+  }
+
+  task unfold {
+    while @unfolded < panel_count {
+      await sleep(min(time_per_fold, longest_unfolding / panel_count))
+      @unfolded += 1
+
+      // Scrolling the panel into view would also pull the player back up from the buttons.
+      if @is_following { Window.scroll("strip", @unfolded * wider_than_any_panel, 0) }
+    }
+  }
+}
+
+// Keeps up with the width and the height inside a box.
+helper inner_size() {
+  pub var size: (Size, Size) = (0, 0)
+
+  pub fn measure(box: HTMLElement) {
+    ResizeObserver(_ => @size = (box.client_width, box.client_height)).observe(box)
+  }
 }
 
 fn titled(panel: Panel) -> Routine? {
@@ -123,28 +130,49 @@ fn turns_listed(panel: Panel) -> Size {
   if panel is :stay(_, stay) { stay.turns.size } else { 0 }
 }
 
-// A backward panel is in a row that runs from right to left.
-view StayPanel(stage: Stage, stay: Stay, is_first: Bool, is_backward: Bool) {
-  track = stay.track()
-  (way_in, way_out) = if is_backward { (picture.width, 0.0) } else { (0.0, picture.width) }
+// The paper that comes down to a row's first panel, and goes on down from its last.
+view Bends(layout: Rows, panel: Size, panel_count: Size) {
+  row = layout.cell(panel).row
 
+  if panel > 0 and layout.cell(panel - 1).row != row { <div class="bend up"></div> }
+  if panel + 1 < panel_count and layout.cell(panel + 1).row != row { <div class="bend down"></div> }
+}
+
+view TitlePanel(routine: Routine) {
+  <div class="fold title">
+    match routine {
+      :act(act) => { <small>"Act {act.numeral}"</small>{act.title} }
+      :encore(encore) => { <small>"Encore"</small>"{encore}" }
+    }
+  </div>
+}
+
+// A backward panel is in a row that runs from right to left.
+view StayPanel(stage: Stage, stay: Stay, is_first: Bool, is_backward: Bool, tag_size: TagSize) {
   <div class="fold">
-    <Miniature stage={stage} stay={stay}>
-      if not is_first and track.first() is some(start) {
-        <Join class="arriving" end={start} fold={way_in}/>
-      }
-      if stay.has_exit() and track.last() is some(end) {
-        <Join class="leaving" end={end} fold={way_out}/>
-      }
-    </Miniature>
+    <JoinedMiniature stage={stage} stay={stay} is_first={is_first} is_backward={is_backward}/>
     <p class="caption">
       <b>{stay.scene.title}</b>
       if stay.has_prop() { <span>", for the {stay.scene.prop}"</span> }
     </p>
     <p class="turns">
-      for i, turn in stay.turns key i { <span><TurnTag turn={turn}/></span> }
+      for i, turn in stay.turns key i { <span><TurnTag turn={turn} size={tag_size}/></span> }
     </p>
   </div>
+}
+
+view JoinedMiniature(stage: Stage, stay: Stay, is_first: Bool, is_backward: Bool) {
+  track = stay.track()
+  (way_in, way_out) = if is_backward { (picture.width, 0.0) } else { (0.0, picture.width) }
+
+  <Miniature stage={stage} stay={stay}>
+    if not is_first and track.first() is some(start) {
+      <Join class="arriving" end={start} fold={way_in}/>
+    }
+    if stay.has_exit() and track.last() is some(end) {
+      <Join class="leaving" end={end} fold={way_out}/>
+    }
+  </Miniature>
 }
 
 // Half of the line that joins two panels, from an end of her track to the fold at this x. It's

@@ -59,7 +59,6 @@ nav .encores { flex-basis: 100%; min-height: 1.7rem; }
 
 #winding { flex-wrap: wrap; align-content: start; min-height: 3.1rem; font-size: 0.85rem; line-height: 1.4rem; }
 .aside { color: var(--faint-ink); font-style: italic; }
-.turn { display: flex; align-items: center; gap: 3px; padding: 0 6px; border-radius: 3px; background: var(--tree); color: white; }
 
 footer { display: grid; justify-items: center; gap: 0.5rem; margin-top: auto; --gap: 6px; }
 footer p { margin: 0; font-size: 0.95rem; }

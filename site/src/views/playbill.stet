@@ -5,7 +5,6 @@ import ../art/props
 import ../art/rose { PaperRose }
 import ../rules/acts { Act }
 import ../rules/scenes { Scene }
-import ../rules/turns { Turn }
 import ../state/dialogs
 import ../state/hints
 import ../state/music_box
@@ -13,6 +12,7 @@ import ../state/show
 import ../state/slots
 import ./scene_map { SceneMap }
 import ./strip_button { StripButton }
+import ./turn_tag { TurnTag }
 
 // There's room for this many of her latest turns.
 const turns_listed = 7
@@ -144,15 +144,4 @@ view TurnList() {
     if @left_out > 0 { <li class="aside">"{@left_out} earlier"</li> }
     for i, turn in @wound[@left_out..] key i { <li><TurnTag turn={turn}/></li> }
   </ol>
-}
-
-pub view TurnTag(turn: Turn) {
-  <span
-    class="turn tree-{turn.tree.name}"
-    role="img"
-    aria-label="{turn.tree.title} {turn.way.name}"
-  >
-    <span class="tree-name">{turn.tree.title}</span>
-    <Icon name={if turn.way == :clockwise { icons.rotate_cw } else { icons.rotate_ccw }}/>
-  </span>
 }
