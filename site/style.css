@@ -14,6 +14,9 @@
   --faint-ink: #74606a;
   --red: #9c2436;
   --gold: #e2b655;
+  --prop-gold: #dd9f1e;
+  --paper-button: #ebdcb6;
+  --paper-button-hover: #e2ce9c;
 }
 
 .tree-oak { --tree: #96561c; }
@@ -43,10 +46,10 @@ dialog.confirm { background: var(--paper); }
 }
 
 /* The mouse passes through a tooltip to the button below, whose own tooltip then takes over. */
-.tip { pointer-events: none; }
+.tooltip { pointer-events: none; }
 
 /* The focus can bring a tooltip while the mouse is on another button, which it might hide. */
-aside:has(button:hover:not([aria-describedby])) ~ .tip { visibility: hidden; }
+aside:has(button:hover:not([aria-describedby])) ~ .tooltip { visibility: hidden; }
 
 html { background: var(--night); }
 

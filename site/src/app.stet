@@ -69,6 +69,6 @@ view Page() {
     }
     <dialog.ConfirmDialog/>
     <toasts.ToastList/>
-    <tooltips.Tooltips popup_class="tip"/>
+    <tooltips.Tooltips popup_class="tooltip"/>
   </main>
 }

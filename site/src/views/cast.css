@@ -7,7 +7,7 @@ text { fill: white; font: bold 16px system-ui, sans-serif; text-anchor: middle; 
 .ripple { fill: none; }
 
 .next .medal { opacity: 1; animation: bob 1s ease-in-out infinite alternate; }
-.next .backing { stroke: #dd9f1e; stroke-width: 4; stroke-dasharray: none; }
+.next .backing { stroke: var(--prop-gold); stroke-width: 4; stroke-dasharray: none; }
 .next .tag { fill: var(--red); }
 .next .ripple { stroke: white; stroke-width: 4; animation: ripple 2s ease-out infinite; }
 

@@ -3,8 +3,8 @@
 header { display: flex; align-items: center; justify-content: space-between; }
 h2 { margin: 0; color: var(--red); font-size: 1.55rem; font-style: italic; }
 
-button:not(.primary, .link) { background: #ebdcb6; color: var(--ink); }
-button:not(.primary, .link):hover { background: #e2ce9c; }
+button:not(.primary, .link) { background: var(--paper-button); color: var(--ink); }
+button:not(.primary, .link):hover { background: var(--paper-button-hover); }
 
 .offers { display: flex; flex-wrap: wrap; align-items: end; justify-content: space-between; gap: 0.5rem 1rem; margin: 0.8rem 0; }
 form { display: flex; flex-direction: row; align-items: end; gap: 6px; }

@@ -50,7 +50,7 @@ p { margin: 0; padding: 0.3rem 0.6rem 0; font-size: 0.9rem; line-height: 1.3; te
 .join-edge { stroke: rgb(255 250 240 / 75%); stroke-width: 16; }
 .join { stroke: var(--ink); stroke-width: 9; stroke-dasharray: 0 18; }
 .knot { r: 11px; fill: var(--ink); stroke: #fffaf0; stroke-width: 4; }
-.prize circle { fill: #fffaf0; stroke: #dd9f1e; stroke-width: 4; }
+.prize circle { fill: #fffaf0; stroke: var(--prop-gold); stroke-width: 4; }
 
 /* From end to end, it winds back and forth. rules/rows.stet counts on these heights. */
 #strip.whole { min-height: 0; overflow: hidden auto; scrollbar-gutter: stable; margin: 0 4px; padding: 0; contain: size; }

@@ -29,8 +29,8 @@ h3::before, h3::after { content: ""; flex: 1; border-top: 1px solid #d8c69b; }
 ol { display: flex; justify-content: center; gap: 4px; margin: 0; padding: 0; list-style: none; }
 li { margin: 0; }
 
-button { background: #ebdcb6; color: var(--ink); }
-button:hover:where(:enabled) { background: #e2ce9c; }
+button { background: var(--paper-button); color: var(--ink); }
+button:hover:where(:enabled) { background: var(--paper-button-hover); }
 button[aria-pressed="true"], button.under-way { background: var(--red); color: white; }
 
 nav { display: flex; flex-wrap: wrap; gap: 4px; }
@@ -43,7 +43,7 @@ nav .encores { flex-basis: 100%; min-height: 1.7rem; }
 #props li { position: relative; flex: 0 1 3.4rem; min-width: 0; color: var(--faint-ink); font-size: 0.78rem; }
 #props li > svg { display: block; width: 2.6rem; margin: auto; border: 2px dashed #c9b382; border-radius: 50%; }
 #props .next { color: var(--red); font-weight: bold; }
-#props .next > svg { border: 2px solid #dd9f1e; background: white; box-shadow: 0 0 0 2px #dd9f1e; }
+#props .next > svg { border: 2px solid var(--prop-gold); background: white; box-shadow: 0 0 0 2px var(--prop-gold); }
 #props .fetched > svg { border: 2px solid #3d7a3a; }
 
 .tick {

@@ -2,7 +2,7 @@
 
 rect { fill: #fffaf0; stroke: #c9b382; transition: fill 0.2s; }
 text { fill: var(--ink); font-size: 13px; text-anchor: middle; }
-.goal rect { stroke: #dd9f1e; stroke-width: 3.5; }
+.goal rect { stroke: var(--prop-gold); stroke-width: 3.5; }
 .here rect { fill: var(--red); }
 .here text { fill: white; }
 
