@@ -1,8 +1,22 @@
 import test_tabs { css, wait }
-import ./audience { open_theater, position, progress, skate }
+import ./audience { click_through, open_theater, placard, position, progress, skate, whisper }
 import ./paths { into_summer }
 
 with test_tabs
+
+test "README.md's example fetches the sun hat" {
+  tab = open_theater()
+  expect placard(tab) == "Spring · smooth ice"
+  expect whisper(tab) == "The sun hat is in Summer. Circle the oak clockwise."
+
+  // The oak's foot is at (480, 260), and the sun hat floats over (810, 50).
+  aside = each(50.0, 120.0)
+  click_through(tab, [(480.0 - aside, 130), (480.0 + aside, 130)])
+  expect placard(tab) == "Summer · rough ice"
+  click_through(tab, [(810, 50)])
+  expect tab.texts(css("#props .fetched")) == ["Summer"]
+  expect whisper(tab) == "The mitten is in Winter. Circle the oak clockwise."
+}
 
 test "the music can be turned off, and stays off" {
   tab = open_theater()
